@@ -1,0 +1,41 @@
+import ./samples { policy_json, sample_policy }
+
+fn with_change(before: Str, after: Str) -> Policy {
+  Policy.read(policy_json.replace(before, after))
+}
+
+test "each reason has its own terms at each of its stages" {
+  policy = Policy.read(policy_json)
+  expect policy.terms("fraud", "chargeback").merchant_days == 20
+  expect policy.terms("not_received", "chargeback").merchant_days == 15
+  expect policy.terms("not_received", "chargeback").issuer_days == 30
+  expect policy.terms("fraud", "arbitration").issuer_days is none
+  expect policy.terms("not_received", "inquiry") fails :unknown_stage("not_received", "inquiry")
+  expect policy.terms("froud", "inquiry") fails :unknown_reason("froud")
+}
+
+test "a stage keeps its position when a reason skips an earlier one" {
+  expect sample_policy().terms(each("fraud", "not_received"), "chargeback").position == 1
+}
+
+test "any one acceptable document meets a requirement" {
+  terms = sample_policy().terms("fraud", "chargeback")
+  expect terms.missing(Set()).map(needed => needed.name)
+    == ["proof of purchase", "proof of identity"]
+  expect terms.missing(Set.of(["invoice", "tracking"]))
+    == [Requirement { name: "proof of identity", acceptable: ["3ds_record", "address_match"] }]
+  expect terms.missing(Set.of(["receipt", "address_match"])).is_empty()
+}
+
+test "the stages are listed once each" {
+  expect with_change(`["inquiry",`, `["inquiry", "inquiry",`) fails :repeated_stage("inquiry")
+  expect with_change(`["inquiry",`, "[") fails :unlisted_stage("fraud", "inquiry")
+}
+
+test "a policy that couldn't be followed is refused" {
+  expect with_change("issuer_days", "isuer_days") fails json.Error { .. }
+  expect with_change(": 7,", ": -7,") fails json.Error { .. }
+  expect with_change(`["case_file"]`, "[]") fails json.Error { .. }
+  expect with_change("case_file", each("", "case;file", " case_file")) fails json.Error { .. }
+  expect with_change(`"not_received"`, `"fraud"`) fails json.Error { .. }
+}
