@@ -1,0 +1,144 @@
+// Follows one dispute through its rounds. In each round, the issuer's notice gives the merchant a
+// turn, and a complete submission hands that turn to the issuer or the card network.
+import time { Date }
+import ./policy { Requirement, Terms }
+import ./split { Amount, Outcome, Split, is_decided }
+
+// A party may still move on the day that it's due.
+pub type Turn = merchant(due: Date) | issuer(due: Date) | network | over(Ending)
+
+pub type Ending = merchant_missed(due: Date) | issuer_missed(due: Date)
+
+pub type Move = | submission(documents: List<Text>)
+
+// Something that really happened, but didn't have the effect that a reader might expect.
+pub type Remark = | too_late(date: Date, move: Move)
+
+pub type BadMove = | deadline_out_of_range
+
+pub BadMove is Shown {
+  fn text(self) -> Text {
+    match self {
+      :deadline_out_of_range => "the deadline would be after the year 9999"
+    }
+  }
+}
+
+pub type Dispute {
+  pub readonly split: Split,
+  pub readonly terms: Frozen<Terms>,
+  pub readonly turn: Turn,
+  pub readonly documents: Set<Text> = Set(),
+  pub readonly remarks: List<Remark> = [],
+}
+  // It's somebody's turn for exactly as long as a cent is contested.
+  claim (@turn is :over(_)) == (@split.contested == 0)
+  // What's decided stays decided.
+  claim every method {
+    @split.won >= old @split.won
+      and @split.conceded >= old @split.conceded
+      and @split.lost >= old @split.lost
+  }
+
+// Starts a dispute from its first notice.
+internal fn Dispute.open(date: Date, take terms: Frozen<Terms>, amount: Amount) -> Dispute {
+  claim if succeeds {
+    result.split.disputed == amount and result.split.contested == amount
+  }
+
+  claim if succeeds {
+    result.turn is :merchant(due) and due == date.plus_days(terms.merchant_days)
+  }
+
+  Dispute { split: Split.new(amount), turn: :merchant(deadline(date, terms.merchant_days)), terms }
+}
+
+fn deadline(start: Date, days: Int) -> Date {
+  start.plus_days(days) else fail BadMove.deadline_out_of_range
+}
+
+pub fn Dispute.missing_evidence(self) -> List<Requirement> { @terms.missing(@documents) }
+
+// Says what has become of a dispute by `date`, if nobody has moved.
+pub spec fn has_waited(before: Dispute, after: Dispute, date: Date) -> Bool {
+  match before.turn {
+    :merchant(due) if due < date =>
+      is_decided(before.split, after.split, :lost, before.split.contested)
+    :issuer(due) if due < date =>
+      is_decided(before.split, after.split, :won, before.split.contested)
+    else => after.split == before.split and after.turn == before.turn
+  }
+}
+
+spec fn is_open_on(turn: Turn, date: Date) -> Bool {
+  match turn {
+    :merchant(due) | :issuer(due) => date <= due
+    :network => true
+    :over(_) => false
+  }
+}
+
+spec fn has_all_evidence(dispute: Dispute) -> Bool {
+  every needed in dispute.terms.evidence {
+    any document in needed.acceptable { dispute.documents.has(document) }
+  }
+}
+
+// Decides what's still open if a deadline has been missed by `date`.
+internal fn Dispute.wait_until(edit self, date: Date) {
+  claim has_waited(old self, self, date)
+
+  match @turn {
+    :merchant(due) => if date > due { @end(:lost, :merchant_missed(due)) }
+    :issuer(due) => if date > due { @end(:won, :issuer_missed(due)) }
+    :network | :over(_) => {}
+  }
+}
+
+fn Dispute.end(edit self, outcome: Outcome, ending: Ending) {
+  @split.decide_rest(outcome)
+  @turn = :over(ending)
+}
+
+// Applies a move. The caller gives the moves in the order of their dates.
+internal fn Dispute.apply(edit self, date: Date, move: Move) {
+  claim if fails { identical(self, old self) }
+
+  // A move that's late has no more effect on the money than no move at all.
+  claim if not is_open_on(old @turn, date) { succeeds and has_waited(old self, self, date) }
+
+  // Nothing is lost unless the merchant's own deadline has passed.
+  claim if @split.lost != old @split.lost { old @turn is :merchant(due) and due < date }
+
+  // The merchant has answered only once they've submitted, and no evidence is missing.
+  claim if old @turn is :merchant(_) and @turn is :issuer(_) | :network {
+    move is :submission(_) and has_all_evidence(self)
+  }
+
+  // A submission that's on time and complete always counts, and one that's incomplete buys no time.
+  claim if succeeds and move is :submission(_) and old @turn is :merchant(due) and date <= due {
+    if has_all_evidence(self) { @turn is :issuer(_) | :network } else { @turn == old @turn }
+  }
+
+  @wait_until(date)
+  if @turn is :over(_) {
+    @remarks.push(:too_late(date, move))
+    return
+  }
+
+  match move {
+    :submission(documents) => @submit(date, documents)
+  }
+}
+
+fn Dispute.submit(edit self, date: Date, documents: [Text]) {
+  // This comes first, so that a refusal changes nothing.
+  next: Turn = if @terms.issuer_days is some(days) {
+    :issuer(deadline(date, days))
+  } else {
+    :network
+  }
+
+  @documents.extend(documents)
+  if @turn is :merchant(_) and @missing_evidence().is_empty() { @turn = next }
+}

@@ -1,0 +1,66 @@
+import ./samples { day, sample_policy }
+
+// Opens a dispute over 100.00 on day 1.
+fn opened(stage: Str) -> Dispute {
+  Dispute.open(day(1), sample_policy().terms("fraud", stage), 100.00)
+}
+
+// Returns what's won, conceded, lost and contested.
+fn Dispute.portions(self) -> Text {
+  "{@split.won} {@split.conceded} {@split.lost} {@split.contested}"
+}
+
+fn Dispute.needs(self) -> List<Text> { @missing_evidence().map(needed => needed.name) }
+
+test "the merchant has until the end of the due date" {
+  var dispute = opened("inquiry")
+  dispute.wait_until(day(8))
+  expect dispute.turn == :merchant(day(8))
+
+  dispute.wait_until(day(9))
+  expect dispute.turn == :over(:merchant_missed(day(8)))
+  expect dispute.portions() == "0.00 0.00 100.00 0.00"
+}
+
+test "the issuer's days run from the submission that completes the evidence" {
+  var dispute = opened("chargeback")
+  dispute.apply(day(2), :submission(["receipt"]))
+  expect dispute.turn == :merchant(day(21)) and dispute.needs() == ["proof of identity"]
+
+  dispute.apply(day(21), :submission(["3ds_record"]))
+  dispute.apply(day(30), :submission(["invoice"]))
+  dispute.wait_until(day(51))
+  expect dispute.turn == :issuer(day(51))
+
+  dispute.wait_until(day(52))
+  expect dispute.turn == :over(:issuer_missed(day(51)))
+  expect dispute.portions() == "100.00 0.00 0.00 0.00"
+}
+
+test "a late submission is remarked on, and saves nothing" {
+  var dispute = opened("inquiry")
+  dispute.apply(day(9), :submission(["receipt"]))
+  expect dispute.portions() == "0.00 0.00 100.00 0.00"
+  expect dispute.remarks == [:too_late(day(9), :submission(["receipt"]))]
+}
+
+test "the network has no deadline" {
+  var dispute = opened("arbitration")
+  dispute.apply(day(2), :submission(["case_file"]))
+  dispute.wait_until(day(100_000))
+  expect dispute.turn == :network
+}
+
+test "a deadline has to fit in the calendar" {
+  terms = sample_policy().terms("fraud", "inquiry")
+  expect Dispute.open(
+    Date { year: 9999, month: 12, day: 25 },
+    terms,
+    1.00,
+  ) fails :deadline_out_of_range
+
+  var dispute = Dispute.open(Date { year: 9999, month: 12, day: 24 }, terms, 1.00)
+  expect dispute.apply(Date { year: 9999, month: 12, day: 25 }, :submission([
+    "receipt",
+  ])) fails :deadline_out_of_range
+}
