@@ -2,23 +2,35 @@
 // turn, and a complete submission hands that turn to the issuer or the card network.
 import time { Date }
 import ./policy { Requirement, Terms }
-import ./split { Amount, Outcome, Split, is_decided }
+import ./split { Amount, Money, Outcome, Portion, Split, is_decided }
 
 // A party may still move on the day that it's due.
 pub type Turn = merchant(due: Date) | issuer(due: Date) | network | over(Ending)
 
-pub type Ending = merchant_missed(due: Date) | issuer_missed(due: Date)
+// What decided the last contested cent.
+pub type Ending =
+  | merchant_missed(due: Date)
+  | issuer_missed(due: Date)
+  | conceded(Date)
+  | withdrawn(Date)
+  | ruled(Date)
 
-pub type Move = | submission(documents: List<Text>)
+pub type Move =
+  | submission(documents: List<Text>)
+  | concession(Amount)        // The merchant gives up this much.
+  | withdrawal(Amount)        // The issuer gives up this much.
+  | ruling(awarded: Portion)  // The merchant wins this much of what's open, and loses the rest.
 
 // Something that really happened, but didn't have the effect that a reader might expect.
 pub type Remark = | too_late(date: Date, move: Move)
 
-pub type BadMove = | deadline_out_of_range
+pub type BadMove = more_than_contested(amount: Money, contested: Money) | deadline_out_of_range
 
 pub BadMove is Shown {
   fn text(self) -> Text {
     match self {
+      :more_than_contested(amount, contested) =>
+        "{amount} is more than the {contested} that's still contested"
       :deadline_out_of_range => "the deadline would be after the year 9999"
     }
   }
@@ -107,8 +119,34 @@ internal fn Dispute.apply(edit self, date: Date, move: Move) {
   // A move that's late has no more effect on the money than no move at all.
   claim if not is_open_on(old @turn, date) { succeeds and has_waited(old self, self, date) }
 
-  // Nothing is lost unless the merchant's own deadline has passed.
-  claim if @split.lost != old @split.lost { old @turn is :merchant(due) and due < date }
+  // Nothing is lost except by a ruling or the merchant's own deadline, or conceded by anyone else.
+  claim if @split.lost != old @split.lost {
+    move is :ruling(_) or (old @turn is :merchant(due) and due < date)
+  }
+
+  claim if @split.conceded != old @split.conceded { move is :concession(_) }
+
+  // A move that's on time decides exactly the cents that it names.
+  claim if is_open_on(old @turn, date) {
+    match move {
+      :submission(_) => @split == old @split
+      :concession(amount) => if amount > old @split.contested {
+        fails
+      } else {
+        succeeds and is_decided(old @split, @split, :conceded, amount)
+      }
+      :withdrawal(amount) => if amount > old @split.contested {
+        fails
+      } else {
+        succeeds and is_decided(old @split, @split, :won, amount)
+      }
+      :ruling(awarded) => if awarded > old @split.contested {
+        fails
+      } else {
+        succeeds and @split.won == old @split.won + awarded and @split.contested == 0
+      }
+    }
+  }
 
   // The merchant has answered only once they've submitted, and no evidence is missing.
   claim if old @turn is :merchant(_) and @turn is :issuer(_) | :network {
@@ -128,7 +166,20 @@ internal fn Dispute.apply(edit self, date: Date, move: Move) {
 
   match move {
     :submission(documents) => @submit(date, documents)
+    :concession(amount) => @decide(:conceded, amount, :conceded(date))
+    :withdrawal(amount) => @decide(:won, amount, :withdrawn(date))
+    :ruling(awarded) => {
+      @decide(:won, awarded, :ruled(date))
+      @end(:lost, :ruled(date))
+    }
   }
+}
+
+// If anything is left open, the turn and its deadline stay as they were.
+fn Dispute.decide(edit self, outcome: Outcome, amount: Portion, ending: Ending) {
+  if amount > @split.contested { fail BadMove.more_than_contested(amount, @split.contested) }
+  @split.decide(outcome, amount)
+  if @split.contested == 0 { @turn = :over(ending) }
 }
 
 fn Dispute.submit(edit self, date: Date, documents: [Text]) {

@@ -64,3 +64,39 @@ test "a deadline has to fit in the calendar" {
     "receipt",
   ])) fails :deadline_out_of_range
 }
+
+test "a missed deadline decides only what's still open" {
+  var dispute = opened("inquiry")
+  dispute.apply(day(2), :concession(20.00))
+  dispute.apply(day(3), :withdrawal(30.00))
+  expect dispute.turn == :merchant(day(8))
+
+  var ignored = copy dispute
+  ignored.wait_until(day(9))
+  expect ignored.portions() == "30.00 20.00 50.00 0.00"
+
+  dispute.apply(day(4), :submission(["receipt"]))
+  dispute.wait_until(day(19))
+  expect dispute.portions() == "80.00 20.00 0.00 0.00"
+}
+
+test "giving up the last cent ends the dispute, and no more can be given up" {
+  var dispute = opened("inquiry")
+  dispute.apply(day(2), :withdrawal(99.99))
+  expect dispute.apply(
+    day(2),
+    each(Move.concession(0.02), Move.withdrawal(0.02), Move.ruling(0.02)),
+  ) fails :more_than_contested(0.02, 0.01)
+
+  dispute.apply(day(3), :concession(0.01))
+  expect dispute.turn == :over(:conceded(day(3)))
+}
+
+test "a ruling divides what's still open" {
+  var dispute = opened("arbitration")
+  dispute.apply(day(2), :concession(10.00))
+  dispute.apply(day(2), :submission(["case_file"]))
+  dispute.apply(day(90), :ruling(60.00))
+  expect dispute.portions() == "60.00 10.00 30.00 0.00"
+  expect dispute.turn == :over(:ruled(day(90)))
+}
