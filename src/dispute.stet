@@ -16,21 +16,30 @@ pub type Ending =
   | ruled(Date)
 
 pub type Move =
+  | notice(terms: Frozen<Terms>, demand: Amount?)
   | submission(documents: List<Text>)
   | concession(Amount)        // The merchant gives up this much.
   | withdrawal(Amount)        // The issuer gives up this much.
   | ruling(awarded: Portion)  // The merchant wins this much of what's open, and loses the rest.
 
-// Something that really happened, but didn't have the effect that a reader might expect.
-pub type Remark = | too_late(date: Date, move: Move)
+// Something that happened which the split and the turn don't show.
+pub type Remark =
+  | too_late(date: Date, move: Move)
+  | reason_changed(date: Date, before: Text, after: Text)
+  | reminder(date: Date)
+  | demand_changed(date: Date, demand: Amount, contested: Portion)
 
-pub type BadMove = more_than_contested(amount: Money, contested: Money) | deadline_out_of_range
+pub type BadMove =
+  | more_than_contested(amount: Money, contested: Money)
+  | earlier_stage(stage: Text, current: Text)
+  | deadline_out_of_range
 
 pub BadMove is Shown {
   fn text(self) -> Text {
     match self {
       :more_than_contested(amount, contested) =>
         "{amount} is more than the {contested} that's still contested"
+      :earlier_stage(stage, current) => "the dispute can't go back from {current} to {stage}"
       :deadline_out_of_range => "the deadline would be after the year 9999"
     }
   }
@@ -126,10 +135,17 @@ internal fn Dispute.apply(edit self, date: Date, move: Move) {
 
   claim if @split.conceded != old @split.conceded { move is :concession(_) }
 
+  // A notice that's accepted puts its terms in force, and always calls for the merchant's answer.
+  claim if succeeds and is_open_on(old @turn, date) and move is :notice(terms, _) {
+    @terms == terms and @turn is :merchant(due) and date <= due
+  }
+
   // A move that's on time decides exactly the cents that it names.
   claim if is_open_on(old @turn, date) {
     match move {
-      :submission(_) => @split == old @split
+      :notice(_, none) | :submission(_) => @split == old @split
+      :notice(_, some(demand)) =>
+        fails or @split.won == old @split.won + max(old @split.contested - demand, 0)
       :concession(amount) => if amount > old @split.contested {
         fails
       } else {
@@ -165,6 +181,7 @@ internal fn Dispute.apply(edit self, date: Date, move: Move) {
   }
 
   match move {
+    :notice(terms, demand) => @receive_notice(date, terms, demand)
     :submission(documents) => @submit(date, documents)
     :concession(amount) => @decide(:conceded, amount, :conceded(date))
     :withdrawal(amount) => @decide(:won, amount, :withdrawn(date))
@@ -180,6 +197,30 @@ fn Dispute.decide(edit self, outcome: Outcome, amount: Portion, ending: Ending) 
   if amount > @split.contested { fail BadMove.more_than_contested(amount, @split.contested) }
   @split.decide(outcome, amount)
   if @split.contested == 0 { @turn = :over(ending) }
+}
+
+fn Dispute.receive_notice(edit self, date: Date, take terms: Frozen<Terms>, demand: Amount?) {
+  proved require @turn is not :over(_)
+
+  if terms.position < @terms.position { fail BadMove.earlier_stage(terms.stage, @terms.stage) }
+
+  // A reminder mustn't restart the clock, or the merchant would count on days that they don't have.
+  if @turn is :merchant(_) and terms.stage == @terms.stage and terms.reason == @terms.reason {
+    @remarks.push(:reminder(date))
+  } else {
+    @turn = :merchant(deadline(date, terms.merchant_days))
+  }
+
+  if terms.reason != @terms.reason {
+    @remarks.push(:reason_changed(date, @terms.reason, terms.reason))
+  }
+
+  @terms = terms
+
+  if demand is some(amount) and amount != @split.contested {
+    @split.restate(amount)
+    @remarks.push(:demand_changed(date, amount, @split.contested))
+  }
 }
 
 fn Dispute.submit(edit self, date: Date, documents: [Text]) {

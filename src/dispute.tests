@@ -100,3 +100,63 @@ test "a ruling divides what's still open" {
   expect dispute.portions() == "60.00 10.00 30.00 0.00"
   expect dispute.turn == :over(:ruled(day(90)))
 }
+
+fn notice(reason: Str, stage: Str, demand: Amount? = none) -> Move {
+  :notice(sample_policy().terms(reason, stage), demand)
+}
+
+test "a new reason brings its own deadline and evidence, and leaves the portions alone" {
+  var dispute = opened("chargeback")
+  dispute.apply(day(2), :concession(20.00))
+  dispute.apply(day(3), :submission(["receipt", "3ds_record"]))
+  dispute.apply(day(10), notice("not_received", "chargeback"))
+  expect dispute.turn == :merchant(day(25)) and dispute.needs() == ["proof of delivery"]
+  expect dispute.portions() == "0.00 20.00 0.00 80.00"
+  expect dispute.remarks == [:reason_changed(day(10), "fraud", "not_received")]
+}
+
+test "a notice needs an answer even if its evidence is already on file" {
+  var dispute = opened("inquiry")
+  dispute.apply(day(2), :submission(["receipt", "3ds_record"]))
+  dispute.apply(day(3), notice("fraud", "chargeback"))
+  expect dispute.turn == :merchant(day(23)) and dispute.needs().is_empty()
+
+  dispute.apply(day(4), :submission([]))
+  expect dispute.turn == :issuer(day(34))
+}
+
+test "a repeated notice buys no time, but asks again once the merchant has answered" {
+  var dispute = opened("inquiry")
+  dispute.apply(day(5), notice("fraud", "inquiry"))
+  expect dispute.turn == :merchant(day(8)) and dispute.remarks == [:reminder(day(5))]
+
+  dispute.apply(day(6), :submission(["receipt"]))
+  dispute.apply(day(7), notice("fraud", "inquiry"))
+  expect dispute.turn == :merchant(day(14))
+}
+
+test "a notice can lower or raise the demand, but can't reopen what's decided" {
+  (demand, portions) = each(
+    (Money(50), "20.00 30.00 0.00 50.00"),
+    (Money(70), "0.00 30.00 0.00 70.00"),
+    (Money(100), "0.00 30.00 0.00 70.00"),
+    (Money(120), "0.00 30.00 0.00 90.00"),
+  )
+  var dispute = opened("inquiry")
+  dispute.apply(day(2), :concession(30.00))
+  dispute.apply(day(3), notice("fraud", "chargeback", demand))
+  expect dispute.portions() == portions
+}
+
+test "a notice can't go back a stage, or undo the issuer's missed deadline" {
+  var dispute = opened("chargeback")
+  expect dispute.apply(day(2), notice("fraud", "inquiry")) fails :earlier_stage(
+    "inquiry",
+    "chargeback",
+  )
+
+  dispute.apply(day(2), :submission(["receipt", "3ds_record"]))
+  dispute.apply(day(33), notice("not_received", "rebuttal", 100.00))
+  expect dispute.portions() == "100.00 0.00 0.00 0.00"
+  expect dispute.remarks is [:too_late(_, :notice(_, _))]
+}

@@ -53,3 +53,18 @@ pub fn Split.decide_rest(edit self, outcome: Outcome) {
 
   @decide(outcome, @contested)
 }
+
+// Follows a new demand. Less than what's contested gives up the difference, and more than what was
+// ever disputed adds the increase. Anything between would reopen decided cents, so it does nothing.
+pub fn Split.restate(edit self, demand: Amount) {
+  claim @disputed == max(old @disputed, demand)
+  claim @won == old @won + max(old @contested - demand, 0)
+  claim @conceded == old @conceded and @lost == old @lost
+
+  if demand < @contested {
+    @decide(:won, @contested - demand)
+  } else if demand > @disputed {
+    @contested += demand - @disputed
+    @disputed = demand
+  }
+}
