@@ -68,3 +68,14 @@ pub fn Split.restate(edit self, demand: Amount) {
     @disputed = demand
   }
 }
+
+// Returns none if the total is too large for a Money.
+pub fn Split.plus(self, other: Split) -> Split? {
+  Split {
+    disputed: try @disputed.checked_add(other.disputed),
+    won: @won + other.won,
+    conceded: @conceded + other.conceded,
+    lost: @lost + other.lost,
+    contested: @contested + other.contested,
+  }
+}

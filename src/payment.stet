@@ -1,0 +1,69 @@
+// Holds a payment's refunds and disputes.
+import time { Date }
+import ./dispute { Dispute, Move }
+import ./split { Amount, Money, Portion, Split }
+
+pub type Payment {
+  pub readonly paid: Amount,
+  pub readonly refunded: Portion = 0,
+  pub readonly disputes: Map<Text, Dispute> = Map(),
+}
+  claim @refunded <= @paid
+
+pub type PaymentError =
+  | more_than_unrefunded(amount: Money, unrefunded: Money)
+  | unknown_dispute(Text)
+  | first_notice_needs_amount(dispute: Text)
+
+pub PaymentError is Shown {
+  fn text(self) -> Text {
+    match self {
+      :more_than_unrefunded(amount, unrefunded) =>
+        "{amount} is more than the {unrefunded} that's left to refund"
+      :unknown_dispute(id) => "no earlier notice opened the dispute {id} on this payment"
+      :first_notice_needs_amount(id) => "this is the first notice of {id}, so it needs an amount"
+    }
+  }
+}
+
+internal fn Payment.new(paid: Amount) -> Payment { Payment { paid } }
+
+// A refund settles no dispute, since the issuer can still take the disputed money as well.
+internal fn Payment.refund(edit self, amount: Amount) {
+  claim fails == (old @refunded + amount > @paid)
+  claim @refunded == if succeeds { old @refunded + amount } else { old @refunded }
+  claim identical(@disputes, old @disputes)
+
+  unrefunded = @paid - @refunded
+  if amount > unrefunded { fail PaymentError.more_than_unrefunded(amount, unrefunded) }
+  @refunded += amount
+}
+
+// Applies a move to a dispute. A notice opens the dispute if it's new.
+internal fn Payment.apply(edit self, id: Str, date: Date, move: Move) {
+  if edit @disputes.get(id) is some(dispute) { return dispute.apply(date, move) }
+
+  :notice(terms, demand) = move else fail PaymentError.unknown_dispute(id)
+  amount = demand else fail PaymentError.first_notice_needs_amount(id)
+  @disputes[id] = Dispute.open(date, terms, amount)
+}
+
+internal fn Payment.wait_until(edit self, date: Date) {
+  for _, edit dispute in @disputes { dispute.wait_until(date) }
+}
+
+// Adds up the disputes. Returns none if their total is too large for a Money.
+pub fn Payment.split(self) -> Split? {
+  claim (result is none)
+    == (@disputes.values().sum(one => one.split.disputed.units) > Int.max_value())
+  claim if result is some(total) {
+    total.won == @disputes.values().sum(one => one.split.won)
+      and total.conceded == @disputes.values().sum(one => one.split.conceded)
+      and total.lost == @disputes.values().sum(one => one.split.lost)
+      and total.contested == @disputes.values().sum(one => one.split.contested)
+  }
+
+  var total = Split.new(0)
+  for _, dispute in @disputes { total = try total.plus(dispute.split) }
+  total
+}
