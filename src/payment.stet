@@ -1,6 +1,6 @@
-// Holds a payment's refunds and disputes.
+// Holds a payment's refunds and disputes, and flags money that the merchant could pay back twice.
 import time { Date }
-import ./dispute { Dispute, Move }
+import ./dispute { Dispute, Move, has_waited }
 import ./split { Amount, Money, Portion, Split }
 
 pub type Payment {
@@ -49,6 +49,10 @@ internal fn Payment.apply(edit self, id: Str, date: Date, move: Move) {
 }
 
 internal fn Payment.wait_until(edit self, date: Date) {
+  claim every id, before in old @disputes {
+    @disputes.get(id) is some(after) and has_waited(before, after, date)
+  }
+
   for _, edit dispute in @disputes { dispute.wait_until(date) }
 }
 
@@ -66,4 +70,57 @@ pub fn Payment.split(self) -> Split? {
   var total = Split.new(0)
   for _, dispute in @disputes { total = try total.plus(dispute.split) }
   total
+}
+
+// How much refunded money the disputes claim again. It's a range because nothing says which cents a
+// refund covered.
+pub data RefundFlag { at_least: Portion, at_most: Portion }
+
+pub data Totals {
+  split: Split,
+  refund_flag: RefundFlag?,
+  // What the disputes claim beyond the whole payment, as when one is filed twice.
+  overclaimed: Portion,
+}
+
+// Returns none if the disputes' total is too large for a Money.
+pub fn Payment.totals(self) -> Totals? {
+  claim (result is none) == (@split() is none)
+  claim if result is some(totals) { totals.split == @split() }
+
+  // A refund is flagged exactly when there's a dispute that the merchant hasn't won in full.
+  claim if result is some(totals) {
+    (totals.refund_flag is not none)
+      == (@refunded > 0 and @disputes.values().any(one => one.split.won < one.split.disputed))
+  }
+
+  // Whatever the merchant could be out of pocket beyond the payment is reported as certain.
+  claim if result is some(totals) {
+    (totals.refund_flag?.at_least else 0) + totals.overclaimed
+      == max(@refunded + totals.split.disputed - totals.split.won - @paid, 0)
+  }
+
+  split = try @split()
+  Totals {
+    split,
+    refund_flag: flag_refund(@paid, @refunded, split.claimed()),
+    overclaimed: max(split.claimed() - @paid, 0),
+  }
+}
+
+fn flag_refund(paid: Amount, refunded: Portion, claimed: Portion) -> RefundFlag? {
+  proved require refunded <= paid
+
+  // However the claim falls across refunded and unrefunded cents, the flag's range covers it.
+  claim every again: Amount {
+    if again <= refunded and 0 <= claimed - again <= paid - refunded {
+      result is some(flag) and flag.at_least <= again <= flag.at_most
+    }
+  }
+
+  claim if result is some(flag) { flag.at_least <= flag.at_most <= min(refunded, claimed) }
+
+  if refunded == 0 or claimed == 0 { return none }
+  unrefunded = paid - refunded
+  RefundFlag { at_least: max(min(claimed, paid) - unrefunded, 0), at_most: min(refunded, claimed) }
 }

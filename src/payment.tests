@@ -35,3 +35,49 @@ test "a total that's too large isn't given" {
   payment.apply("b", day(1), inquiry(0.01))
   expect payment.split() is none
 }
+
+fn Payment.flag(self) -> RefundFlag? { (@totals() else panic("the total is small")).refund_flag }
+
+test "the flag gives the least and the most that's claimed again" {
+  (demand, at_least, at_most) = each(
+    (Money(100), Money(30), Money(30)),
+    (Money(80), Money(10), Money(30)),
+    (Money(30), Money(0), Money(30)),
+    (Money(20), Money(0), Money(20)),
+  )
+  var payment = Payment.new(100.00)
+  payment.refund(30.00)
+  expect payment.flag() is none
+
+  payment.apply("a", day(1), inquiry(demand))
+  expect payment.flag() == RefundFlag { at_least, at_most }
+}
+
+test "a refund during or after a dispute is flagged, and settles nothing" {
+  var payment = Payment.new(100.00)
+  payment.apply("a", day(1), inquiry(100.00))
+  payment.wait_until(day(each(2, 9)))
+  expect payment.flag() is none
+
+  split = payment.split()
+  payment.refund(100.00)
+  expect payment.flag() == RefundFlag { at_least: 100.00, at_most: 100.00 }
+  expect payment.split() == split
+}
+
+test "the flag goes once the merchant has won everything" {
+  var payment = Payment.new(100.00)
+  payment.refund(100.00)
+  payment.apply("a", day(1), inquiry(100.00))
+  payment.apply("a", day(2), :withdrawal(100.00))
+  expect payment.flag() is none
+}
+
+test "disputes count together, against the refund and against the payment" {
+  var payment = Payment.new(100.00)
+  payment.refund(30.00)
+  payment.apply("a", day(1), inquiry(60.00))
+  payment.apply("b", day(1), inquiry(60.00))
+  expect payment.flag() == RefundFlag { at_least: 30.00, at_most: 30.00 }
+  expect payment.totals()?.overclaimed == 20.00
+}

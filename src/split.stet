@@ -27,6 +27,9 @@ pub fn Split.new(disputed: Portion) -> Split {
   Split { disputed, contested: disputed }
 }
 
+// Returns what the issuer has taken or still wants.
+pub fn Split.claimed(self) -> Portion { @conceded + @lost + @contested }
+
 // Says that `after` is `before` with `amount` moved from contested to `outcome`, and nothing else.
 pub spec fn is_decided(before: Split, after: Split, outcome: Outcome, amount: Money) -> Bool {
   after.disputed == before.disputed
