@@ -1,0 +1,98 @@
+// The library's entry point. It replays a log under a policy, and says where each payment stands.
+import time { Date }
+import ./payment { Payment, PaymentError, Totals }
+import ./policy { NoTerms, Policy }
+import ./split { Amount, Portion }
+
+// `line` is any number by which the caller knows the entry.
+pub data Entry { line: Int, date: Date, payment: Text, event: Event }
+
+pub type Event =
+  | payment(Amount)
+  | refund(Amount)
+  | notice(dispute: Text, stage: Text, reason: Text, demand: Amount?)
+  | submission(dispute: Text, documents: List<Text>)
+  | concession(dispute: Text, amount: Amount)
+  | withdrawal(dispute: Text, amount: Amount)
+  | ruling(dispute: Text, awarded: Portion)
+
+pub data Statement {
+  date: Date,
+  // The payments that have been disputed, oldest first.
+  accounts: List<Account>,
+  // The entries that contradict the policy or an earlier entry, and so had no effect.
+  refused: List<Refusal>,
+  // The lines of the entries that are dated after the statement.
+  later_lines: List<Int>,
+}
+
+pub data Account { id: Text, payment: Payment, totals: Totals }
+pub data Refusal { line: Int, message: Text }
+
+pub data TotalTooLarge { payment: Text }
+
+pub TotalTooLarge is Shown {
+  fn text(self) -> Text {
+    "the disputes of {@payment} total more cents than can be counted"
+  }
+}
+
+type BadPayment = repeated(Text) | unknown(Text)
+
+BadPayment is Shown {
+  fn text(self) -> Text {
+    match self {
+      :repeated(id) => "the payment {id} is already in the log"
+      :unknown(id) => "no earlier entry records the payment {id}"
+    }
+  }
+}
+
+// Applies the entries by date, and those of one day in the order given. One bad entry doesn't stop
+// the rest, since it would hide every other dispute's deadline, so look at the result's `refused`.
+pub fn replay(policy: Policy, entries: [Entry], today: Date) -> Statement {
+  var payments = Map<Text, Payment>(), refused = List<Refusal>()
+  for entry in entries.filter(entry => entry.date <= today).sorted_by(entry => entry.date) {
+    record(edit payments, policy, entry) catch problem {
+      refused.push(Refusal { line: entry.line, message: "{problem}" })
+    }
+  }
+
+  Statement {
+    date: today,
+    accounts: accounts_on(today, payments),
+    refused,
+    later_lines: entries.filter(entry => entry.date > today).map(entry => entry.line),
+  }
+}
+
+fn record(edit payments: Map<Text, Payment>, policy: Policy, entry: Entry) {
+  if entry.event is :payment(amount) and not payments.has(entry.payment) {
+    payments[entry.payment] = Payment.new(amount)
+    return
+  }
+
+  edit payment = payments.get(entry.payment) else fail BadPayment.unknown(entry.payment)
+  match entry.event {
+    :payment(_) => fail BadPayment.repeated(entry.payment)
+    :refund(amount) => payment.refund(amount)
+    :notice(id, stage, reason, demand) =>
+      payment.apply(id, entry.date, :notice(policy.terms(reason, stage), demand))
+    :submission(id, documents) => payment.apply(id, entry.date, :submission(documents))
+    :concession(id, amount) => payment.apply(id, entry.date, :concession(amount))
+    :withdrawal(id, amount) => payment.apply(id, entry.date, :withdrawal(amount))
+    :ruling(id, awarded) => payment.apply(id, entry.date, :ruling(awarded))
+  }
+}
+
+fn accounts_on(today: Date, take payments: Map<Text, Payment>) -> List<Account> {
+  var accounts = List<Account>()
+  for id, edit payment in payments {
+    if payment.disputes.is_empty() { continue }
+    payment.wait_until(today)
+    totals = payment.totals() else fail TotalTooLarge { payment: id }
+    accounts.push(Account { id, payment, totals })
+  }
+
+  accounts
+}

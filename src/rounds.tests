@@ -1,0 +1,62 @@
+import ./samples { day, sample_policy }
+import ./split { Money }
+
+// Replays events of one payment, each with its day. They're numbered from line 1.
+fn replayed(today: Int, events: [(Int, Event)]) -> Statement {
+  var entries = List<Entry>()
+  for index, (number, event) in events {
+    entries.push(Entry { line: index + 1, date: day(number), payment: "P", event })
+  }
+
+  replay(sample_policy(), entries, day(today))
+}
+
+fn inquiry(id: Str, demand: Amount) -> Event { :notice(id, "inquiry", "fraud", demand) }
+
+test "a payment that nobody disputes has no account" {
+  expect replayed(1, []).accounts.is_empty()
+  expect replayed(1, [(1, :payment(9.00)), (1, :refund(9.00))]).accounts.is_empty()
+}
+
+test "entries are applied by date, and deadlines run up to the statement's date" {
+  statement =
+    replayed(9, [(2, :concession("D", 4.00)), (1, :payment(9.00)), (1, inquiry("D", 9.00))])
+  expect statement.refused.is_empty()
+  expect statement.accounts[0].totals.split.conceded == 4.00
+  expect statement.accounts[0].totals.split.lost == 5.00
+}
+
+test "entries after the statement's date are listed, and not applied" {
+  statement = replayed(2, [(1, :payment(9.00)), (2, inquiry("D", 9.00)), (3, :ruling("D", 0))])
+  expect statement.accounts[0].totals.split.contested == 9.00
+  expect statement.later_lines == [3]
+}
+
+test "a bad entry is refused, and the rest still count" {
+  statement = replayed(2, [
+    (1, :refund(1.00)),
+    (1, :payment(9.00)),
+    (1, :payment(8.00)),
+    (1, :notice("D", "inquiry", "froud", 9.00)),
+    (1, inquiry("D", 9.00)),
+    (2, :withdrawal("D", 9.01)),
+    (2, :submission("E", [])),
+  ])
+  expect statement.accounts[0].totals.split.contested == 9.00
+  expect statement.refused.map(refusal => "{refusal.line}: {refusal.message}") == [
+    "1: no earlier entry records the payment P",
+    "3: the payment P is already in the log",
+    "4: the policy has no reason froud",
+    "6: 9.01 is more than the 9.00 that's still contested",
+    "7: no earlier notice opened the dispute E on this payment",
+  ]
+}
+
+test "a total that can't be counted fails the statement" {
+  most = Money.units(Int.max_value())
+  expect replayed(1, [
+    (1, :payment(most)),
+    (1, inquiry("D", most)),
+    (1, inquiry("E", 0.01)),
+  ]) fails TotalTooLarge { payment: "P" }
+}
