@@ -1,0 +1,125 @@
+// Reads the log from CSV.
+import csv
+import time { Date }
+import ./rounds { Entry, Event, Refusal }
+import ./split { Amount, Money, Portion }
+
+// Each row that isn't blank is in one of these lists.
+pub data LogFile { entries: List<Entry> = [], unreadable: List<Refusal> = [] }
+
+pub data BadHeader { column: Text }
+
+pub BadHeader is Shown {
+  fn text(self) -> Text { "the header needs exactly one column named {@column}" }
+}
+
+type Column = date | event | payment | dispute | stage | reason | amount | documents
+
+// Each kind of event, and the columns that it reads besides date, event and payment.
+table Kind   | columns: List<Column> {
+  payment    | [:amount]
+  refund     | [:amount]
+  notice     | [:dispute, :stage, :reason, :amount]
+  submission | [:dispute, :documents]
+  concession | [:dispute, :amount]
+  withdrawal | [:dispute, :amount]
+  ruling     | [:dispute, :amount]
+}
+
+data BadRow { message: Text }
+
+// `positions` has each Column's place among the cells.
+type Row { cells: [Text], positions: [Size] }
+
+// Fails only if the file as a whole can't be read. A row that makes no sense is set aside.
+pub fn read(text: Str) -> LogFile {
+  var reader = csv.reader(text, ','), log = LogFile {}
+  header: List<Text> = if reader.next() {
+    reader.row.map(name => name.trim().lower_ascii())
+  } else {
+    []
+  }
+
+  positions = Column.all.map(column => position_of(column, header))
+  while reader.next() {
+    if reader.row.all(cell => cell.is_blank()) { continue }
+    entry = read_entry(reader.line, Row { cells: reader.row, positions }, header.size) catch e {
+      log.unreadable.push(Refusal { line: reader.line, message: e.message })
+      continue
+    }
+
+    log.entries.push(entry)
+  }
+
+  log
+}
+
+fn position_of(column: Column, header: [Text]) -> Size {
+  if header.find(column.name) is some(at) and not header[at + 1..].has(column.name) { return at }
+  fail BadHeader { column: column.name }
+}
+
+fn read_entry(line: Int, row: Row, width: Size) -> Entry {
+  // A comma too many or too few would put values under the wrong names.
+  if row.cells.size != width {
+    fail BadRow {
+      message: "the row has {row.cells.size.with_noun("cell", "cells")}, and the header has {width}",
+    }
+  }
+
+  date = Date.read(row.needed(:date)) else fail row.misfit(:date, "a date such as 2027-01-31")
+  Entry { line, date, payment: row.needed(:payment), event: row.event() }
+}
+
+fn Row.event(self) -> Event {
+  kind = Kind.from_name(@needed(:event))
+    else fail @misfit(:event, "one of {Kind.all.map(known => known.name).join(", ")}")
+
+  // Whoever put an amount on a submission, say, expected it to do something.
+  for column in Column.all {
+    if column is :date | :event | :payment or kind.columns.has(column) { continue }
+    if not @cell(column).is_empty() { fail @misfit(column, "blank in a {kind.name}") }
+  }
+
+  match kind {
+    :payment => :payment(@amount())
+    :refund => :refund(@amount())
+    :notice => {
+      demand: Amount? = if @cell(:amount).is_empty() { none } else { @amount() }
+      :notice(@needed(:dispute), @needed(:stage), @needed(:reason), demand)
+    }
+    :submission => :submission(@needed(:dispute), @documents())
+    :concession => :concession(@needed(:dispute), @amount())
+    :withdrawal => :withdrawal(@needed(:dispute), @amount())
+    :ruling => :ruling(@needed(:dispute), @portion())
+  }
+}
+
+fn Row.cell(self, column: Column) -> Str { @cells[@positions[Int(column)]].trim() }
+
+fn Row.needed(self, column: Column) -> Str {
+  if @cell(column).is_empty() { fail BadRow { message: "the {column.name} is missing" } }
+  @cell(column)
+}
+
+fn Row.misfit(self, column: Column, expected: Str) -> BadRow {
+  BadRow { message: "the {column.name} must be {expected}, not \"{@cell(column)}\"" }
+}
+
+fn Row.documents(self) -> List<Text> {
+  @cell(:documents).split(';').filter(name => not name.is_blank()).map(name => Text(name.trim()))
+}
+
+fn Row.amount(self) -> Amount { Amount.of(@portion()) else fail @misfit(:amount, "above 0") }
+
+fn Row.portion(self) -> Portion {
+  parse_money(@needed(:amount)) else fail @misfit(:amount, "a sum such as 1234.50")
+}
+
+// Takes only plain digits and at most two places, since 1.500 may mean 1500, and 1.2E+5 is what a
+// spreadsheet leaves of a number that it rounded.
+fn parse_money(text: Str) -> Portion? {
+  if not text.bytes.all(byte => byte.is_digit() or byte == '.') { return none }
+  if text.cut('.').1 is some(cents) and cents.size > 2 { return none }
+  Portion.of(try Money.read(text))
+}

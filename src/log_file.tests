@@ -1,0 +1,76 @@
+import ./samples { day }
+
+const header = "date,event,payment,dispute,stage,reason,amount,documents\n"
+
+fn problem(row: Str) -> Text {
+  log = read(header + row)
+  expect log.entries.is_empty() and log.unreadable.size == 1
+  log.unreadable[0].message
+}
+
+test "every kind of event is read" {
+  log = read(
+    header + """
+      2027-01-01,payment,P,,,,100,
+      2027-01-02,refund,P,,,,0.5,
+      2027-01-03,notice,P,D,inquiry,fraud,99.99,
+      2027-01-04,notice,P,D,chargeback,fraud,,
+      2027-01-05,submission,P,D,,,,receipt; tracking;
+      2027-01-06,submission,P,D,,,,
+      2027-01-07,concession,P,D,,,1.00,
+      2027-01-08,withdrawal,P,D,,,2.00,
+      2027-01-09,ruling,P,D,,,0,
+      """
+  )
+  expect log.entries.map(entry => entry.event) == [
+    :payment(100.00),
+    :refund(0.50),
+    :notice("D", "inquiry", "fraud", 99.99),
+    :notice("D", "chargeback", "fraud", none),
+    :submission("D", ["receipt", "tracking"]),
+    :submission("D", []),
+    :concession("D", 1.00),
+    :withdrawal("D", 2.00),
+    :ruling("D", 0),
+  ]
+}
+
+test "a spreadsheet's export is read, whatever its order of columns" {
+  log = read(
+    "\u{feff}Note,Amount,Date,Event,Payment,Dispute,Stage,Reason,Documents\r\n"
+      + "\"two\r\nlines\", 5 ,2027-01-01,payment,P,,,,\r\n,,,,,,,,\r\n\r\n"
+      + ",1,2027-01-02,refund,P,,,,\r\n"
+  )
+  expect log == LogFile {
+    entries: [
+      Entry { line: 2, date: day(1), payment: "P", event: :payment(5.00) },
+      Entry { line: 6, date: day(2), payment: "P", event: :refund(1.00) },
+    ],
+  }
+}
+
+test "a row that makes no sense is set aside, with the reason" {
+  expect problem("2027-02-30,refund,P,,,,1,")
+    == `the date must be a date such as 2027-01-31, not "2027-02-30"`
+  expect problem("2027-01-01,appeal,P,,,,1,").starts_with("the event must be one of payment, ")
+  expect problem("2027-01-01,refund,,,,,1,") == "the payment is missing"
+  expect problem("2027-01-01,notice,P,D,,fraud,1,") == "the stage is missing"
+  expect problem("2027-01-01,ruling,P,D,,,,") == "the amount is missing"
+  expect problem("2027-01-01,refund,P,,,,0.00,") == `the amount must be above 0, not "0.00"`
+  expect problem("2027-01-01,refund,P,,,,1,000,") == "the row has 9 cells, and the header has 8"
+  expect problem("2027-01-01,submission,P,D,,,5,")
+    == `the amount must be blank in a submission, not "5"`
+}
+
+test "an amount is never guessed or rounded" {
+  amount = each("1.500", "0.001", "1e3", "-1", "$1", ".", "1..", "92233720368547758.08")
+  expect problem("2027-01-01,refund,P,,,,{amount},")
+    == "the amount must be a sum such as 1234.50, not \"{amount}\""
+}
+
+test "a file without its columns, or with an open quote, isn't read" {
+  expect read("") fails BadHeader { column: "date" }
+  expect read(header.replace("documents", "docs")) fails BadHeader { column: "documents" }
+  expect read("amount," + header) fails BadHeader { column: "amount" }
+  expect read(header + "\"2027") fails csv.ParseError { line: 2, kind: :unclosed_quote }
+}
