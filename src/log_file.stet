@@ -1,7 +1,8 @@
 // Reads the log from CSV.
 import csv
 import time { Date }
-import ./rounds { Entry, Event, Refusal }
+import ./policy { Policy }
+import ./rounds { Entry, Event, Refusal, Statement }
 import ./split { Amount, Money, Portion }
 
 // Each row that isn't blank is in one of these lists.
@@ -52,6 +53,14 @@ pub fn read(text: Str) -> LogFile {
   }
 
   log
+}
+
+// Replays the entries. The statement counts the unreadable rows among those that were refused.
+pub fn LogFile.statement(self, policy: Policy, today: Date) -> Statement {
+  var statement = rounds.replay(policy, @entries, today)
+  statement.refused.extend(@unreadable)
+  statement.refused.sort_by(refusal => refusal.line)
+  statement
 }
 
 fn position_of(column: Column, header: [Text]) -> Size {

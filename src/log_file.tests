@@ -1,6 +1,4 @@
-import ./samples { day }
-
-const header = "date,event,payment,dispute,stage,reason,amount,documents\n"
+import ./samples { day, header }
 
 fn problem(row: Str) -> Text {
   log = read(header + row)

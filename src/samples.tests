@@ -3,6 +3,10 @@ import time { Date }
 import ./policy { Policy }
 
 pub const policy_json: [u8] = embed "../examples/policy.json"
+pub const log_csv: Str = embed "../examples/log.csv"
+pub const report_txt: Str = embed "../examples/report.txt"
+
+pub const header = "date,event,payment,dispute,stage,reason,amount,documents\n"
 
 pub fn sample_policy() -> Policy { Policy.read(policy_json) }
 

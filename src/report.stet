@@ -1,0 +1,144 @@
+// Words a statement for the merchant: first what's due, and then each payment in full.
+import printf
+import time { Date }
+import unicode
+import ./dispute { Dispute, Ending, Remark, Turn }
+import ./payment { RefundFlag }
+import ./rounds { Account, Statement }
+import ./split { Split }
+
+pub fn render(statement: Statement) -> Text {
+  var out = "Disputes on {statement.date}\n"
+  add_gap(edit out, "refused", statement.refused.map(refusal => refusal.line))
+  add_gap(edit out, "dated later", statement.later_lines)
+  out.add("\n" + agenda(statement.accounts))
+  for account in statement.accounts { add_account(edit out, account, statement.date) }
+  out
+}
+
+// Names come from other people's files, so each line is made safe for a terminal.
+fn add_line(edit out: Text, line: Str) { out.add(printf.replace_control_chars(line) + "\n") }
+
+fn add_gap(edit out: Text, why: Str, lines: [Int]) {
+  first = lines.min() else return
+  add_line(edit out, "Left out: {lines.size.with_noun("row", "rows")} {why}, from line {first}")
+}
+
+// Lists the open disputes, with the merchant's turns first and the earliest deadline at the top.
+fn agenda(accounts: [Account]) -> Text {
+  var rows = List<((Int, Int), List<Text>)>()
+  for account in accounts {
+    for id, dispute in account.payment.disputes {
+      (rank, due): (Int, Date?) = match dispute.turn {
+        :merchant(date) => (0, date)
+        :issuer(date) => (1, date)
+        :network => (2, none)
+        :over(_) => continue
+      }
+
+      cells: List<Text> = [
+        dispute.turn.name,
+        due.map(date => "{date}") else "-",
+        account.id,
+        id,
+        dispute.terms.stage,
+        "{dispute.split.contested}",
+      ]
+      rows.push(((rank, due?.day_number() else 0), cells))
+    }
+  }
+
+  if rows.is_empty() { return "Nothing is contested.\n" }
+  rows.sort_by(((urgency, _)) => urgency)
+  var lines: List<List<Text>> = [["Turn", "Due", "Payment", "Dispute", "Stage", "Contested"]]
+  for (_, cells) in take rows { lines.push(cells) }
+  unicode.format_table(lines, [:left, :left, :left, :left, :left, :right])
+}
+
+fn add_account(edit out: Text, account: Account, today: Date) {
+  Account { id, payment, totals } = account
+  out.add("\n")
+  add_line(edit out, "Payment {id}: paid {payment.paid}, refunded {payment.refunded}")
+  add_line(edit out, "  {describe_split(totals.split)}")
+  if totals.refund_flag is some(flag) { add_line(edit out, "  FLAG: {describe_flag(flag)}") }
+  if totals.overclaimed > 0 {
+    add_line(edit out, "  FLAG: {totals.overclaimed} more is claimed than was paid")
+  }
+
+  for dispute_id, dispute in payment.disputes {
+    add_line(edit out, "  Dispute {dispute_id}: {dispute.terms.reason}, at {dispute.terms.stage}")
+    if payment.disputes.size > 1 { add_line(edit out, "    {describe_split(dispute.split)}") }
+    add_details(edit out, dispute, today)
+  }
+}
+
+fn add_details(edit out: Text, dispute: Dispute, today: Date) {
+  add_line(edit out, "    {describe_turn(dispute, today)}")
+  if dispute.turn is :merchant(_) {
+    missing = dispute.missing_evidence()
+    if missing.is_empty() {
+      add_line(edit out, "    Needed: a submission, but no new documents")
+    }
+
+    for needed in missing {
+      add_line(edit out, "    Needed: {needed.name} ({needed.acceptable.join(" or ")})")
+    }
+  }
+
+  if not dispute.documents.is_empty() {
+    add_line(edit out, "    On file: {dispute.documents.keys().join(", ")}")
+  }
+
+  for remark in dispute.remarks { add_line(edit out, "    Note: {describe_remark(remark)}") }
+}
+
+fn describe_split(split: Split) -> Text {
+  "Disputed {split.disputed} = won {split.won} + conceded {split.conceded}"
+    + " + lost {split.lost} + contested {split.contested}"
+}
+
+fn describe_flag(flag: RefundFlag) -> Text {
+  RefundFlag { at_least, at_most } = flag
+  if at_least == at_most { return "{at_most} already refunded is claimed again" }
+  if at_least == 0 {
+    return "up to {at_most} already refunded may be claimed again"
+  }
+
+  "between {at_least} and {at_most} already refunded is claimed again"
+}
+
+fn describe_turn(dispute: Dispute, today: Date) -> Text {
+  at_stake = dispute.split.contested
+  match dispute.turn {
+    :merchant(due) =>
+      "Next: the merchant submits evidence by {countdown(due, today)}, or loses {at_stake}"
+    :issuer(due) => "Next: the issuer replies by {countdown(due, today)}, or gives up {at_stake}"
+    :network => "Next: the network rules on {at_stake}"
+    :over(ending) => "Over: {describe_ending(ending)}"
+  }
+}
+
+fn countdown(due: Date, today: Date) -> Text {
+  days = time.days_between(today, due)
+  if days == 0 { "{due} (today)" } else { "{due} (in {days.with_noun("day", "days")})" }
+}
+
+fn describe_ending(ending: Ending) -> Text {
+  match ending {
+    :merchant_missed(due) => "the merchant missed the deadline of {due}"
+    :issuer_missed(due) => "the issuer missed the deadline of {due}"
+    :conceded(date) => "the merchant conceded on {date}"
+    :withdrawn(date) => "the issuer withdrew on {date}"
+    :ruled(date) => "there was a ruling on {date}"
+  }
+}
+
+fn describe_remark(remark: Remark) -> Text {
+  match remark {
+    :too_late(date, move) => "the {move.name} of {date} came after the dispute was over"
+    :reason_changed(date, before, after) => "the reason changed from {before} to {after} on {date}"
+    :reminder(date) => "the notice of {date} was a repeat, and didn't move the deadline"
+    :demand_changed(date, demand, contested) =>
+      "the notice of {date} asked for {demand}, which left {contested} contested"
+  }
+}
