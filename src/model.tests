@@ -1,0 +1,178 @@
+// Compares the library, from CSV to statement, with a model that lives through every day and
+// follows every cent. The model has its own copy of the example policy's rules.
+import ./dispute { Turn }
+import ./log_file
+import ./samples { day, header, sample_policy }
+import ./split { Money }
+
+// A turn with no issuer's days ends in a ruling.
+table Round | reason: Str | stage: Str | rank: Int | days: Int | issuer_days: Int?
+    | needs: List<List<Document>> {
+  inquiry     | "fraud"        | "inquiry"     | 0 | 7  | 14   | [[:receipt]]
+  chargeback  | "fraud"        | "chargeback"  | 1 | 20 | 30   | [[:receipt], [:address_match]]
+  undelivered | "not_received" | "chargeback"  | 1 | 15 | 30   | [[:receipt], [:tracking, :signature]]
+  arbitration | "fraud"        | "arbitration" | 3 | 5  | none | [[:case_file]]
+}
+
+type Document = receipt | address_match | tracking | signature | case_file
+type Cents = Int where 1 <= it <= 12
+type Wait = Int where 0 <= it <= 16
+type Id = a | b
+
+type Action =
+  | notice(Round, Cents?)
+  | submit(List<Document>)
+  | concede(Cents)
+  | withdraw(Cents)
+  | rule(Cents)
+
+type Step = wait(Wait) | refund(Cents) | act(Id, Action)
+
+const paid = 20
+
+type Fate = open | won | conceded | lost
+type Party = merchant | issuer | network
+
+type Case {
+  cents: List<Fate>,
+  round: Round,
+  party: Party = :merchant,
+  days_left: Int,
+  documents: List<Document> = [],
+}
+
+fn Case.count(self, fate: Fate) -> Int { @cents.count(cent => cent == fate) }
+
+fn Case.settle(edit self, how_many: Int, fate: Fate) {
+  for _ in 0..how_many {
+    @cents[@cents.find(:open) else panic("enough are open")] = fate
+  }
+}
+
+fn Case.unmet(self) -> Int {
+  @round.needs.count(choices => choices.all(choice => not @documents.has(choice)))
+}
+
+fn Case.pass_midnight(edit self) {
+  @days_left -= 1
+  if @days_left >= 0 or @party is :network { return }
+  @settle(@count(:open), if @party is :merchant { :lost } else { :won })
+}
+
+// Returns false if the action is refused.
+fn Case.act(edit self, action: Action) -> Bool {
+  open = @count(:open)
+  if open == 0 { return true }
+  match action {
+    :concede(cents) | :withdraw(cents) | :rule(cents) if cents > open => return false
+    :concede(cents) => @settle(cents, :conceded)
+    :withdraw(cents) => @settle(cents, :won)
+    :rule(cents) => {
+      @settle(cents, :won)
+      @settle(open - cents, :lost)
+    }
+    :submit(documents) => {
+      @documents.extend(documents)
+      if @party is :merchant and @unmet() == 0 {
+        @party = if @round.issuer_days is none { :network } else { :issuer }
+        @days_left = @round.issuer_days else 0
+      }
+    }
+    :notice(round, demand) => {
+      if round.rank < @round.rank { return false }
+      if round != @round or @party is not :merchant { @days_left = round.days }
+      @round = round
+      @party = :merchant
+      if demand is some(cents) {
+        while @count(:open) > cents { @settle(1, :won) }
+        while @cents.size < cents { @cents.push(:open) }
+      }
+    }
+  }
+
+  true
+}
+
+type Model { today: Int = 1, refunded: Int = 0, cases: Map<Id, Case> = Map() }
+
+// Returns false if the step is refused.
+fn Model.step(edit self, step: Step) -> Bool {
+  match step {
+    :wait(days) => for _ in 0..days {
+      @today += 1
+      for _, edit case in @cases { case.pass_midnight() }
+    }
+    :refund(cents) => {
+      if @refunded + cents > paid { return false }
+      @refunded += cents
+    }
+    :act(id, action) => {
+      if edit @cases.get(id) is some(case) { return case.act(action) }
+      :notice(round, some(cents)) = action else return false
+      @cases[id] = Case { cents: List.filled(cents, Fate.open), round, days_left: round.days }
+    }
+  }
+
+  true
+}
+
+// Returns a step's row of the log, apart from its date.
+fn row_for(step: Step) -> Text? {
+  match step {
+    :wait(_) => none
+    :refund(cents) => "refund,P,,,,{Money.units(cents)},"
+    :act(id, :notice(round, demand)) => {
+      amount = demand.map(cents => Money.units(cents).text()) else ""
+      "notice,P,{id.name},{round.stage},{round.reason},{amount},"
+    }
+    :act(id, :submit(documents)) =>
+      "submission,P,{id.name},,,,{documents.map(document => document.name).join(";")}"
+    :act(id, :concede(cents)) => "concession,P,{id.name},,,{Money.units(cents)},"
+    :act(id, :withdraw(cents)) => "withdrawal,P,{id.name},,,{Money.units(cents)},"
+    :act(id, :rule(cents)) => "ruling,P,{id.name},,,{Money.units(cents)},"
+  }
+}
+
+fn Case.has_turn(self, turn: Turn, today: Int) -> Bool {
+  if @count(:open) == 0 { return turn is :over(_) }
+  match @party {
+    :merchant => turn == :merchant(day(today + @days_left))
+    :issuer => turn == :issuer(day(today + @days_left))
+    :network => turn is :network
+  }
+}
+
+fn Model.expect_same(self, log: Str, refused_lines: [Int]) {
+  statement = log_file.read(log).statement(sample_policy(), day(@today))
+  expect statement.refused.map(refusal => refusal.line) == refused_lines
+  [account] = statement.accounts else panic("the one payment is disputed")
+  expect account.payment.disputes.size == @cases.size
+
+  var claimed = 0
+  for id, case in @cases {
+    found = account.payment.disputes[id.name]
+    portions = [found.split.contested, found.split.won, found.split.conceded, found.split.lost]
+    expect portions.map(portion => portion.units) == Fate.all.map(fate => case.count(fate))
+    expect case.has_turn(found.turn, @today)
+    expect found.missing_evidence().size == case.unmet()
+    claimed += case.cents.count(cent => cent is not :won)
+  }
+
+  // The refund covers the payment's first cents, and the claim may start there or at the far end.
+  cents = List.filled_by(paid, cent => cent)
+  at_most = cents.count(cent => cent < @refunded and cent < claimed)
+  at_least = cents.count(cent => cent < @refunded and cent >= paid - claimed)
+  flag = account.totals.refund_flag.map(range => (range.at_least.units, range.at_most.units))
+  expect flag == if at_most > 0 { (at_least, at_most) } else { none }
+  expect account.totals.overclaimed.units == max(claimed - paid, 0)
+}
+
+test "the statement matches the model after every step" (first: Round, steps: List<Step>) {
+  var model = Model {}, refused_lines = List<Int>()
+  var log = header + "{day(1)},payment,P,,,,{Money.units(paid)},\n"
+  for step in [Step.act(:a, :notice(first, 12))] + steps {
+    if row_for(step) is some(row) { log.add("{day(model.today)},{row}\n") }
+    if not model.step(step) { refused_lines.push(log.count("\n")) }
+    model.expect_same(log, refused_lines)
+  }
+}
