@@ -1,0 +1,44 @@
+#!/bin/sh
+# Runs the built program, $PROGRAM, on large logs of three shapes. Set COUNT to try another size.
+set -eu
+
+count=${COUNT:-50000}
+cp "$(dirname "$0")/../examples/policy.json" .
+
+# Makes a log from an awk statement that prints the rows for each i, and reports on it.
+report_on() {
+  awk -v count="$count" 'BEGIN {
+    print "date,event,payment,dispute,stage,reason,amount,documents"
+    print "2027-01-01,payment,P,,,,1000000000,"
+    for (i = 0; i < count; i++) { '"$1"' }
+  }' > log.csv
+  timeout 120 "$PROGRAM" policy.json log.csv --on 2027-01-06 > out
+}
+
+expect_lines() {
+  found=$(grep -c -- "$2" out || true)
+  [ "$found" = "$1" ] || { echo "expected $1 lines with '$2', but found $found"; exit 1; }
+}
+
+# Many payments, each with a refund and a dispute whose reason changes.
+report_on '
+  print "2027-01-01,payment,P" i ",,,,100,"
+  print "2027-01-02,refund,P" i ",,,,30,"
+  print "2027-01-03,notice,P" i ",D,inquiry,fraud,100,"
+  print "2027-01-04,submission,P" i ",D,,,,receipt"
+  print "2027-01-05,notice,P" i ",D,chargeback,not_received,,"
+  print "2027-01-06,concession,P" i ",D,,,20,"'
+expect_lines "$count" 'conceded 20.00 + lost 0.00 + contested 80.00'
+expect_lines "$count" 'FLAG: 30.00 already refunded'
+expect_lines "$count" 'Needed: proof of delivery'
+
+# One payment with many disputes.
+report_on 'print "2027-01-02,notice,P,D" i ",inquiry,fraud,1,"'
+expect_lines 1 "^  Disputed $count.00 = .* contested $count.00"
+
+# One dispute with many notices and documents.
+report_on '
+  print "2027-01-02,notice,P,D,inquiry,fraud,1,"
+  print "2027-01-02,submission,P,D,,,,photo" i'
+expect_lines "$((count - 1))" 'was a repeat'
+expect_lines 1 'Needed: proof of purchase'
