@@ -51,19 +51,24 @@ BadPayment is Shown {
 // Applies the entries by date, and those of one day in the order given. One bad entry doesn't stop
 // the rest, since it would hide every other dispute's deadline, so look at the result's `refused`.
 pub fn replay(policy: Policy, entries: [Entry], today: Date) -> Statement {
-  var payments = Map<Text, Payment>(), refused = List<Refusal>()
-  for entry in entries.filter(entry => entry.date <= today).sorted_by(entry => entry.date) {
+  // Sorting positions saves a copy of the whole log.
+  var order = List.filled_by(entries.size, at => at)
+  order.sort_by_int(at => entries[at].date.day_number())
+
+  var payments = Map<Text, Payment>(), refused = List<Refusal>(), later_lines = List<Int>()
+  for at in order {
+    entry = entries[at]
+    if entry.date > today {
+      later_lines.push(entry.line)
+      continue
+    }
+
     record(edit payments, policy, entry) catch problem {
       refused.push(Refusal { line: entry.line, message: "{problem}" })
     }
   }
 
-  Statement {
-    date: today,
-    accounts: accounts_on(today, payments),
-    refused,
-    later_lines: entries.filter(entry => entry.date > today).map(entry => entry.line),
-  }
+  Statement { date: today, accounts: accounts_on(today, payments), refused, later_lines }
 }
 
 fn record(edit payments: Map<Text, Payment>, policy: Policy, entry: Entry) {
