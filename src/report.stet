@@ -135,6 +135,8 @@ fn describe_ending(ending: Ending) -> Text {
 
 fn describe_remark(remark: Remark) -> Text {
   match remark {
+    :too_late(date, :notice(_, _)) =>
+      "the notice of {date} came after the dispute was over. If it stands, log it as a new dispute"
     :too_late(date, move) => "the {move.name} of {date} came after the dispute was over"
     :reason_changed(date, before, after) => "the reason changed from {before} to {after} on {date}"
     :reminder(date) => "the notice of {date} was a repeat, and didn't move the deadline"

@@ -69,3 +69,11 @@ test "a name can't forge a line or drive the terminal" {
   report = report_on(6, log_csv.replace("D-2", "\"D\u{1b}[2J\nOver\""))
   expect not report.contains("\u{1b}") and report.lines().size == report_txt.lines().size
 }
+
+test "a notice that comes too late says how to follow it" {
+  report = report_on(6, log_csv + "2027-01-05,notice,P-1003,D-3,chargeback,fraud,75.50,")
+  expect report
+    == report_txt
+      + "    Note: the notice of 2027-01-05 came after the dispute was over."
+      + " If it stands, log it as a new dispute\n"
+}
