@@ -100,6 +100,11 @@ pub fn Payment.totals(self) -> Totals? {
       == max(@refunded + totals.split.disputed - totals.split.won - @paid, 0)
   }
 
+  // The flag's range is worked out from this payment's own refunds and all that its disputes claim.
+  claim if result is some(totals) {
+    totals.refund_flag == flag_refund(@paid, @refunded, totals.split.disputed - totals.split.won)
+  }
+
   split = try @split()
   Totals {
     split,
