@@ -1,6 +1,6 @@
 // These tests run the real main on a simulated machine.
 import server/scenarios { CommandResult, run_command, start_command, write_file }
-import ./samples { log_csv, policy_json, report_txt }
+import ./samples { header, log_csv, policy_json, report_txt }
 
 const example = "policy.json log.csv --on 2027-01-06"
 
@@ -57,4 +57,194 @@ test "a reader that goes away ends the tool with 141" with scenarios {
     process.close_output()
     expect process.wait_for_exit(1m) == 141
   })
+}
+
+const two_stage_policy = """
+  \{"stages": ["inquiry", "chargeback"], "reasons": \{"fraud": \{
+    "inquiry":
+      \{"merchant_days": 7, "issuer_days": 14, "evidence": \{"proof of purchase": ["receipt"]}},
+    "chargeback":
+      \{"merchant_days": 20, "issuer_days": 30, "evidence": \{"proof of identity": ["3ds_record"]}}
+  }}}
+  """
+
+fn run_on(rows: Str) -> CommandResult {
+  write_file("policy.json", two_stage_policy)
+  write_file("log.csv", header + rows)
+  run_command(example)
+}
+
+test "a late notice that claims refunded money is flagged" with scenarios {
+  rows = """
+    2026-11-01,payment,P,,,,100.00,
+    2026-11-10,notice,P,D,inquiry,fraud,100.00,
+    2026-11-12,submission,P,D,,,,receipt
+    2026-12-01,refund,P,,,,100.00,
+    2027-01-02,notice,P,D,chargeback,fraud,100.00,
+    """
+  stdout = """
+    Disputes on 2027-01-06
+
+    Nothing is contested.
+
+    Payment P: paid 100.00, refunded 100.00
+      Disputed 100.00 = won 100.00 + conceded 0.00 + lost 0.00 + contested 0.00
+      Dispute D: fraud, at inquiry
+        Over: the issuer missed the deadline of 2026-11-26
+        On file: receipt
+        Note: the notice of 2027-01-02 came after the dispute was over. If it stands, log it as a new dispute
+        FLAG: the notice of 2027-01-02 asks for 100.00, so 100.00 already refunded is claimed again
+
+    """
+  with_tool(() => { expect run_on(rows) == CommandResult { stdout } })
+}
+
+test "each late notice has its own flag, even if the refund comes after it" with scenarios {
+  rows = """
+    2026-11-01,payment,P,,,,100.00,
+    2026-11-10,notice,P,D,inquiry,fraud,100.00,
+    2026-11-12,withdrawal,P,D,,,100.00,
+    2026-12-20,notice,P,D,chargeback,fraud,20.00,
+    2026-12-28,notice,P,D,chargeback,fraud,80.00,
+    2027-01-02,notice,P,D,chargeback,fraud,,
+    2027-01-04,refund,P,,,,30.00,
+    """
+  stdout = """
+    Disputes on 2027-01-06
+
+    Nothing is contested.
+
+    Payment P: paid 100.00, refunded 30.00
+      Disputed 100.00 = won 100.00 + conceded 0.00 + lost 0.00 + contested 0.00
+      Dispute D: fraud, at inquiry
+        Over: the issuer withdrew on 2026-11-12
+        Note: the notice of 2026-12-20 came after the dispute was over. If it stands, log it as a new dispute
+        FLAG: the notice of 2026-12-20 asks for 20.00, so up to 20.00 already refunded may be claimed again
+        Note: the notice of 2026-12-28 came after the dispute was over. If it stands, log it as a new dispute
+        FLAG: the notice of 2026-12-28 asks for 80.00, so between 10.00 and 30.00 already refunded is claimed again
+        Note: the notice of 2027-01-02 came after the dispute was over. If it stands, log it as a new dispute
+        FLAG: the notice of 2027-01-02 asks for 80.00, so between 10.00 and 30.00 already refunded is claimed again
+
+    """
+  with_tool(() => { expect run_on(rows) == CommandResult { stdout } })
+}
+
+test "a refused notice's amount doesn't stand for a late notice's blank one" with scenarios {
+  rows = """
+    2026-11-01,payment,P,,,,100.00,
+    2026-11-02,refund,P,,,,30.00,
+    2026-11-10,notice,P,D,inquiry,fraud,100.00,
+    2026-11-12,submission,P,D,,,,receipt
+    2026-11-20,notice,P,D,chargeback,fraud,90.00,
+    2026-11-21,notice,P,D,inquiry,fraud,50.00,
+    2026-11-25,ruling,P,D,,,90.00,
+    2027-01-02,notice,P,D,chargeback,fraud,,
+    2027-01-03,withdrawal,P,D,,,90.00,
+    """
+  stdout = """
+    Disputes on 2027-01-06
+    Left out: 1 row refused, from line 7
+
+    Nothing is contested.
+
+    Payment P: paid 100.00, refunded 30.00
+      Disputed 100.00 = won 100.00 + conceded 0.00 + lost 0.00 + contested 0.00
+      Dispute D: fraud, at chargeback
+        Over: there was a ruling on 2026-11-25
+        On file: receipt
+        Note: the notice of 2026-11-20 asked for 90.00, which left 90.00 contested
+        Note: the notice of 2027-01-02 came after the dispute was over. If it stands, log it as a new dispute
+        FLAG: the notice of 2027-01-02 asks for 90.00, so between 20.00 and 30.00 already refunded is claimed again
+        Note: the withdrawal of 2027-01-03 came after the dispute was over
+
+    """
+  with_tool(() => {
+    expect run_on(rows) == CommandResult {
+      exit_code: 1,
+      stdout,
+      stderr: "disputes: log: line 7: the dispute can't go back from chargeback to inquiry\n",
+    }
+  })
+}
+
+test "a late notice for more than was paid leaves the payment's own flags alone" with scenarios {
+  rows = """
+    2026-11-01,payment,P,,,,100.00,
+    2026-11-02,refund,P,,,,40.00,
+    2026-11-10,notice,P,D,inquiry,fraud,50.00,
+    2027-01-02,notice,P,D,chargeback,fraud,120.00,
+    """
+  stdout = """
+    Disputes on 2027-01-06
+
+    Nothing is contested.
+
+    Payment P: paid 100.00, refunded 40.00
+      Disputed 50.00 = won 0.00 + conceded 0.00 + lost 50.00 + contested 0.00
+      FLAG: up to 40.00 already refunded may be claimed again
+      Dispute D: fraud, at inquiry
+        Over: the merchant missed the deadline of 2026-11-17
+        Note: the notice of 2027-01-02 came after the dispute was over. If it stands, log it as a new dispute
+        FLAG: the notice of 2027-01-02 asks for 120.00, so 40.00 already refunded is claimed again
+
+    """
+  with_tool(() => { expect run_on(rows) == CommandResult { stdout } })
+}
+
+test "a refund that's dated after the report flags no late notice" with scenarios {
+  rows = """
+    2026-11-01,payment,P,,,,100.00,
+    2026-11-10,notice,P,D,inquiry,fraud,100.00,
+    2026-11-12,submission,P,D,,,,receipt
+    2027-01-02,notice,P,D,chargeback,fraud,100.00,
+    2027-01-07,refund,P,,,,100.00,
+    """
+  stdout = """
+    Disputes on 2027-01-06
+    Left out: 1 row dated later, from line 6
+
+    Nothing is contested.
+
+    Payment P: paid 100.00, refunded 0.00
+      Disputed 100.00 = won 100.00 + conceded 0.00 + lost 0.00 + contested 0.00
+      Dispute D: fraud, at inquiry
+        Over: the issuer missed the deadline of 2026-11-26
+        On file: receipt
+        Note: the notice of 2027-01-02 came after the dispute was over. If it stands, log it as a new dispute
+
+    """
+  with_tool(() => { expect run_on(rows) == CommandResult { stdout } })
+}
+
+test "a late notice keeps its flag once it's logged as a new dispute" with scenarios {
+  rows = """
+    2026-11-01,payment,P,,,,100.00,
+    2026-11-02,refund,P,,,,25.00,
+    2026-11-10,notice,P,D,inquiry,fraud,60.00,
+    2026-11-12,submission,P,D,,,,receipt
+    2027-01-02,notice,P,D,chargeback,fraud,60.00,
+    2027-01-02,notice,P,E,chargeback,fraud,60.00,
+    """
+  stdout = """
+    Disputes on 2027-01-06
+
+    Turn      Due         Payment  Dispute  Stage       Contested
+    merchant  2027-01-22  P        E        chargeback      60.00
+
+    Payment P: paid 100.00, refunded 25.00
+      Disputed 120.00 = won 60.00 + conceded 0.00 + lost 0.00 + contested 60.00
+      FLAG: up to 25.00 already refunded may be claimed again
+      Dispute D: fraud, at inquiry
+        Disputed 60.00 = won 60.00 + conceded 0.00 + lost 0.00 + contested 0.00
+        Over: the issuer missed the deadline of 2026-11-26
+        On file: receipt
+        Note: the notice of 2027-01-02 came after the dispute was over. If it stands, log it as a new dispute
+        FLAG: the notice of 2027-01-02 asks for 60.00, so up to 25.00 already refunded may be claimed again
+      Dispute E: fraud, at chargeback
+        Disputed 60.00 = won 0.00 + conceded 0.00 + lost 0.00 + contested 60.00
+        Next: the merchant submits evidence by 2027-01-22 (in 16 days), or loses 60.00
+        Needed: proof of identity (3ds_record)
+
+    """
+  with_tool(() => { expect run_on(rows) == CommandResult { stdout } })
 }
