@@ -1,7 +1,8 @@
-// Compares the library, from CSV to statement, with a model that lives through every day and
+// Compares the library, from CSV to report, with a model that lives through every day and
 // follows every cent. The model has its own copy of the example policy's rules.
 import ./dispute { Turn }
 import ./log_file
+import ./report
 import ./samples { day, header, sample_policy }
 import ./split { Money }
 
@@ -39,6 +40,10 @@ type Case {
   party: Party = :merchant,
   days_left: Int,
   documents: List<Document> = [],
+  // Every amount that an accepted notice gave.
+  amounts: List<Int>,
+  // The day of each notice that found no cent open, and the cents that it asked for.
+  late_notices: List<(Int, Int)> = [],
 }
 
 fn Case.count(self, fate: Fate) -> Int { @cents.count(cent => cent == fate) }
@@ -60,9 +65,17 @@ fn Case.pass_midnight(edit self) {
 }
 
 // Returns false if the action is refused.
-fn Case.act(edit self, action: Action) -> Bool {
+fn Case.act(edit self, action: Action, today: Int) -> Bool {
   open = @count(:open)
-  if open == 0 { return true }
+  if open == 0 {
+    if action is :notice(_, demand) {
+      if demand is some(cents) { @amounts.push(cents) }
+      @late_notices.push((today, @amounts[@amounts.size - 1]))
+    }
+
+    return true
+  }
+
   match action {
     :concede(cents) | :withdraw(cents) | :rule(cents) if cents > open => return false
     :concede(cents) => @settle(cents, :conceded)
@@ -84,6 +97,7 @@ fn Case.act(edit self, action: Action) -> Bool {
       @round = round
       @party = :merchant
       if demand is some(cents) {
+        @amounts.push(cents)
         while @count(:open) > cents { @settle(1, :won) }
         while @cents.size < cents { @cents.push(:open) }
       }
@@ -107,9 +121,14 @@ fn Model.step(edit self, step: Step) -> Bool {
       @refunded += cents
     }
     :act(id, action) => {
-      if edit @cases.get(id) is some(case) { return case.act(action) }
+      if edit @cases.get(id) is some(case) { return case.act(action, @today) }
       :notice(round, some(cents)) = action else return false
-      @cases[id] = Case { cents: List.filled(cents, Fate.open), round, days_left: round.days }
+      @cases[id] = Case {
+        cents: List.filled(cents, Fate.open),
+        round,
+        days_left: round.days,
+        amounts: [cents],
+      }
     }
   }
 
@@ -142,6 +161,51 @@ fn Case.has_turn(self, turn: Turn, today: Int) -> Bool {
   }
 }
 
+// Returns the least and the most refunded cents that a claim takes, or none if it can't take any.
+fn Model.claimed_again(self, claimed: Int) -> (Int, Int)? {
+  // The refund covers the payment's first cents, and the claim may start there or at the far end.
+  cents = List.filled_by(paid, cent => cent)
+  at_most = cents.count(cent => cent < @refunded and cent < claimed)
+  at_least = cents.count(cent => cent < @refunded and cent >= paid - claimed)
+  if at_most > 0 { (at_least, at_most) } else { none }
+}
+
+// Returns each flag that a late notice should have in the report, after the line that's above it.
+fn Model.late_flags(self) -> List<Text> {
+  var lines = List<Text>()
+  for _, case in @cases {
+    for (number, cents) in case.late_notices {
+      (least, most) = @claimed_again(cents) else continue
+      range: Text = if least == most {
+        "{Money.units(most)} already refunded is"
+      } else if least == 0 {
+        "up to {Money.units(most)} already refunded may be"
+      } else {
+        "between {Money.units(least)} and {Money.units(most)} already refunded is"
+      }
+
+      notice = "the notice of {day(number)}"
+      lines.push(
+        "    Note: {notice} came after the dispute was over. If it stands, log it as a new dispute"
+      )
+      lines.push("    FLAG: {notice} asks for {Money.units(cents)}, so {range} claimed again")
+    }
+  }
+
+  lines
+}
+
+// Returns each flag that's inside one of a report's disputes, after the line that's above it.
+fn flags_in_disputes(text: Str) -> List<Text> {
+  lines = text.lines()
+  var found = List<Text>()
+  for at, line in lines {
+    if line.starts_with("    FLAG") { found += [Text(lines[at - 1]), Text(line)] }
+  }
+
+  found
+}
+
 fn Model.expect_same(self, log: Str, refused_lines: [Int]) {
   statement = log_file.read(log).statement(sample_policy(), day(@today))
   expect statement.refused.map(refusal => refusal.line) == refused_lines
@@ -158,13 +222,10 @@ fn Model.expect_same(self, log: Str, refused_lines: [Int]) {
     claimed += case.cents.count(cent => cent is not :won)
   }
 
-  // The refund covers the payment's first cents, and the claim may start there or at the far end.
-  cents = List.filled_by(paid, cent => cent)
-  at_most = cents.count(cent => cent < @refunded and cent < claimed)
-  at_least = cents.count(cent => cent < @refunded and cent >= paid - claimed)
   flag = account.totals.refund_flag.map(range => (range.at_least.units, range.at_most.units))
-  expect flag == if at_most > 0 { (at_least, at_most) } else { none }
+  expect flag == @claimed_again(claimed)
   expect account.totals.overclaimed.units == max(claimed - paid, 0)
+  expect flags_in_disputes(report.render(statement)) == @late_flags()
 }
 
 test "the statement matches the model after every step" (first: Round, steps: List<Step>) {
@@ -174,5 +235,34 @@ test "the statement matches the model after every step" (first: Round, steps: Li
     if row_for(step) is some(row) { log.add("{day(model.today)},{row}\n") }
     if not model.step(step) { refused_lines.push(log.count("\n")) }
     model.expect_same(log, refused_lines)
+  }
+}
+
+// Leaves a dispute over 12 cents open, or ends it. Random steps alone seldom win one in full.
+table History     | steps: List<Step> {
+  open            | []
+  merchant_missed | [:wait(8)]
+  issuer_missed   | [:act(:a, :submit([:receipt])), :wait(15)]
+  conceded        | [:act(:a, :concede(12))]
+  withdrawn       | [:act(:a, :withdraw(12))]
+  ruled           | [:act(:a, :rule(12))]
+}
+
+// This doesn't use the model's rules, so it holds even where the model and the library share a gap.
+test "no notice asks for a refunded payment without a warning" (
+  refund: Cents,
+  history: History,
+  steps: List<Step>,
+) {
+  var today = 1, log = header + "{day(1)},payment,P,,,,{Money.units(paid)},\n"
+  opening: List<Step> = [:refund(refund), :act(:a, :notice(:inquiry, 12))]
+  for step in opening + history.steps + steps {
+    if step is :wait(days) { today += days }
+    if row_for(step) is some(row) { log.add("{day(today)},{row}\n") }
+    if step is not :act(_, :notice(_, _)) { continue }
+
+    statement = log_file.read(log).statement(sample_policy(), day(today))
+    if statement.refused.any(refusal => refusal.line == log.count("\n")) { continue }
+    expect report.render(statement).contains("already refunded")
   }
 }
