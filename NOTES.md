@@ -1,20 +1,10 @@
 # Notes
 
 ## Open questions about the spec
-1. **Which cents did a refund cover?** If 30.00 of 100.00 was refunded and a dispute claims 30.00, the
-   log can't say whether it's the same 30.00. The program flags it anyway, and gives both the least
-   and the most that can be claimed again.
-2. **Does a refund settle a dispute?** Here it doesn't, since the issuer may still take the money. It's
-   flagged, and the deadline keeps running until a concession, a withdrawal or a ruling is logged.
-3. **Does a change of reason restart the clock?** Here it does. The merchant gets the new reason's
-   days from the date of the notice, even if that ends sooner than the old deadline.
-4. **Must a document be sent again at a later stage?** Here it stays on file, and counts wherever it's
-   acceptable. The merchant still has to answer each new notice with a submission.
-5. **Can a later notice claim more?** Here the disputed amount grows to match, and only the increase
-   is added to what's contested.
-6. **Can a notice revive a dispute that's over?** Here it can't, even if it was the issuer's deadline
-   that ended it. The report notes the late notice, which claims nothing, and so raises no refund flag,
-   until it's logged as a new dispute.
+1. **Should a notice that's on time be flagged for the won cents that it asks for again?** Say 100.00
+   was paid and refunded, the issuer withdraws 99.00, and then sends a notice for 100.00. Here the
+   payment's flag names just the 1.00 that's contested. Had the notice been late, its flag would
+   name 100.00.
 
 ## Rules that must always hold
 1. Won, conceded, lost and contested cents always total the disputed amount.
@@ -24,8 +14,26 @@
 5. The merchant loses nothing except by a ruling or by missing a deadline of their own.
 6. The merchant is never told that they've answered while evidence is missing.
 7. No row of the log is dropped in silence.
+8. If a payment has a refund, every accepted notice that comes after its dispute is over is flagged.
+9. A late notice changes no cent that's won, conceded, lost or contested.
 
 ## Other rules
+- The log can't say which cents a refund covered. If 30.00 of 100.00 was refunded and a dispute claims
+  30.00, it's flagged anyway, with both the least and the most that can be claimed again.
+- A refund doesn't settle a dispute, since the issuer may still take the money. It's flagged, and the
+  deadline keeps running until a concession, a withdrawal or a ruling is logged.
+- A change of reason restarts the clock. The merchant gets the new reason's days from the date of the
+  notice, even if that ends sooner than the old deadline.
+- A document stays on file at later stages, and counts wherever it's acceptable. The merchant still has
+  to answer each new notice with a submission.
+- A later notice may claim more. The disputed amount grows to match, and only the increase is added to
+  what's contested.
+- A notice can't revive a dispute that's over, even if it was the issuer's deadline that ended it. This
+  late notice gets a note, and a flag of its own if the payment has any refund by the report's date,
+  before or after the notice. Nothing logged later removes the flag, not even a new dispute.
+- A late notice's flag has the range and the wording that the payment's would have if the notice's
+  amount were all that was claimed. A blank amount stands for the last one given by a notice of that
+  dispute, late ones included. Refused rows don't count.
 - A later notice for less than what's contested gives up the difference, which is won. One for more,
   but within the disputed amount, leaves the portions as they are.
 - A notice may skip stages, and may come during anyone's turn, but can't go back to an earlier stage.
@@ -36,7 +44,8 @@
 - A move that comes after its dispute is over gets a note in the report, and doesn't count as refused.
 - A document that no requirement accepts is kept on file, since another reason may accept it.
 - Conceded and lost cents still count as claimed, so a refund is flagged even after the dispute is over.
-  Won cents don't. Don't log the money that a concession returns as a refund too.
+  Won cents and late notices don't count toward the payment's own flags. Don't log the money that a
+  concession returns as a refund too.
 - A payment may have several disputes, whose names only have to differ within that payment. If they
   claim more than was paid, that's flagged too.
 - A row is refused if it refunds more than is left of the payment, decides more than is contested,

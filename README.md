@@ -16,6 +16,11 @@ That prints [examples/report.txt](examples/report.txt), which includes:
         Next: the merchant submits evidence by 2027-01-08 (in 2 days), or loses 100.00
         Needed: proof of delivery (tracking or signature)
 
+A notice that comes after its dispute is over revives nothing. If the payment has a refund, that notice
+gets a flag of its own, under its note:
+
+    FLAG: the notice of 2027-01-02 asks for 100.00, so 100.00 already refunded is claimed again
+
 Without `--on`, it reports on today, in your time zone. It exits with 1 if some rows were refused
 (it names each one, and reports on the rest), 2 if it can't use its input, and 3 if output was lost.
 
@@ -47,12 +52,16 @@ The log is CSV, as in [examples/log.csv](examples/log.csv). Every row has a `dat
 | `ruling` | `dispute`, `amount` | The merchant wins this much of what's open, maybe 0, and loses the rest. |
 
 Rows are applied by date, and those of one day from top to bottom. [NOTES.md](NOTES.md) has the finer
-points, and the questions that the spec leaves open.
+points, and what the spec leaves open.
 
 ## The library
 `rounds.replay(policy, entries, today)` returns a `Statement`, and uses no files or clock.
 [examples/library.stet](examples/library.stet) is a short program that calls it. `Policy.read` and
 `log_file.read` read the two formats, and `report.render` words a statement.
+
+A payment's own flags are in its account's `totals`. For those of late notices, pass each of a
+dispute's `remarks` to `account.payment.late_flag`, which returns the notice's `date`, `amount` and
+`range`, or none if that remark has no flag.
 
 ## What's proved
 - Won, conceded, lost and contested cents total the disputed amount, in each dispute and each payment.
@@ -65,8 +74,9 @@ points, and the questions that the spec leaves open.
 - The merchant's turn passes to the issuer or the network only on a submission that leaves no evidence
   missing, and an incomplete one buys no time. The requirements that are listed as missing are exactly
   those that no document on file meets.
-- A payment is flagged exactly when it has a refund and a dispute that the merchant hasn't won in full.
-  However a claim falls across the payment's refunded and unrefunded cents, the flag's range covers it.
+- A payment has its own refund flag exactly when it has a refund and a dispute that the merchant hasn't
+  won in full. However a claim falls across the payment's refunded and unrefunded cents, the flag's
+  range covers it.
 - A move that a dispute refuses leaves that dispute as it was.
 
 ## What's only tested

@@ -24,7 +24,7 @@ pub type Move =
 
 // Something that happened which the split and the turn don't show.
 pub type Remark =
-  | too_late(date: Date, move: Move)
+  | too_late(date: Date, move: Move)  // A notice's blank amount is filled in.
   | reason_changed(date: Date, before: Text, after: Text)
   | reminder(date: Date)
   | demand_changed(date: Date, demand: Amount, contested: Portion)
@@ -49,6 +49,9 @@ pub type Dispute {
   pub readonly split: Split,
   pub readonly terms: Frozen<Terms>,
   pub readonly turn: Turn,
+  // The last amount that an accepted notice gave, even a late one. The split doesn't always show
+  // it.
+  pub readonly last_demand: Amount,
   pub readonly documents: Set<Text> = Set(),
   pub readonly remarks: List<Remark> = [],
 }
@@ -71,7 +74,8 @@ internal fn Dispute.open(date: Date, take terms: Frozen<Terms>, amount: Amount) 
     result.turn is :merchant(due) and due == date.plus_days(terms.merchant_days)
   }
 
-  Dispute { split: Split.new(amount), turn: :merchant(deadline(date, terms.merchant_days)), terms }
+  turn: Turn = :merchant(deadline(date, terms.merchant_days))
+  Dispute { split: Split.new(amount), turn, terms, last_demand: amount }
 }
 
 fn deadline(start: Date, days: Int) -> Date {
@@ -175,10 +179,7 @@ internal fn Dispute.apply(edit self, date: Date, move: Move) {
   }
 
   @wait_until(date)
-  if @turn is :over(_) {
-    @remarks.push(:too_late(date, move))
-    return
-  }
+  if @turn is :over(_) { return @remark_late(date, move) }
 
   match move {
     :notice(terms, demand) => @receive_notice(date, terms, demand)
@@ -189,6 +190,15 @@ internal fn Dispute.apply(edit self, date: Date, move: Move) {
       @decide(:won, awarded, :ruled(date))
       @end(:lost, :ruled(date))
     }
+  }
+}
+
+fn Dispute.remark_late(edit self, date: Date, move: Move) {
+  if move is :notice(terms, demand) {
+    @last_demand = demand else @last_demand
+    @remarks.push(:too_late(date, :notice(terms, @last_demand)))
+  } else {
+    @remarks.push(:too_late(date, move))
   }
 }
 
@@ -216,6 +226,7 @@ fn Dispute.receive_notice(edit self, date: Date, take terms: Frozen<Terms>, dema
   }
 
   @terms = terms
+  @last_demand = demand else @last_demand
 
   if demand is some(amount) and amount != @split.contested {
     @split.restate(amount)

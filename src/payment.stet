@@ -1,6 +1,6 @@
 // Holds a payment's refunds and disputes, and flags money that the merchant could pay back twice.
 import time { Date }
-import ./dispute { Dispute, Move, has_waited }
+import ./dispute { Dispute, Move, Remark, has_waited }
 import ./split { Amount, Money, Portion, Split }
 
 pub type Payment {
@@ -111,6 +111,16 @@ pub fn Payment.totals(self) -> Totals? {
     refund_flag: flag_refund(@paid, @refunded, split.claimed()),
     overclaimed: max(split.claimed() - @paid, 0),
   }
+}
+
+// A notice that came after its dispute was over, and the refunded money that it alone claims again.
+pub data LateFlag { date: Date, amount: Amount, range: RefundFlag }
+
+// Returns the flag that goes with a remark of one of this payment's disputes, if there is one. A
+// late notice is in no portion, so the totals can't flag it.
+pub fn Payment.late_flag(self, remark: Remark) -> LateFlag? {
+  :too_late(date, :notice(_, some(amount))) = remark else return none
+  LateFlag { date, amount, range: try flag_refund(@paid, @refunded, amount) }
 }
 
 fn flag_refund(paid: Amount, refunded: Portion, claimed: Portion) -> RefundFlag? {

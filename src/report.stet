@@ -3,7 +3,7 @@ import printf
 import time { Date }
 import unicode
 import ./dispute { Dispute, Ending, Remark, Turn }
-import ./payment { RefundFlag }
+import ./payment { LateFlag, Payment, RefundFlag }
 import ./rounds { Account, Statement }
 import ./split { Split }
 
@@ -69,6 +69,7 @@ fn add_account(edit out: Text, account: Account, today: Date) {
     add_line(edit out, "  Dispute {dispute_id}: {dispute.terms.reason}, at {dispute.terms.stage}")
     if payment.disputes.size > 1 { add_line(edit out, "    {describe_split(dispute.split)}") }
     add_details(edit out, dispute, today)
+    for remark in dispute.remarks { add_remark(edit out, payment, remark) }
   }
 }
 
@@ -88,8 +89,12 @@ fn add_details(edit out: Text, dispute: Dispute, today: Date) {
   if not dispute.documents.is_empty() {
     add_line(edit out, "    On file: {dispute.documents.keys().join(", ")}")
   }
+}
 
-  for remark in dispute.remarks { add_line(edit out, "    Note: {describe_remark(remark)}") }
+fn add_remark(edit out: Text, payment: Payment, remark: Remark) {
+  add_line(edit out, "    Note: {describe_remark(remark)}")
+  LateFlag { date, amount, range } = payment.late_flag(remark) else return
+  add_line(edit out, "    FLAG: the notice of {date} asks for {amount}, so {describe_flag(range)}")
 }
 
 fn describe_split(split: Split) -> Text {

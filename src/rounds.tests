@@ -1,3 +1,4 @@
+import ./payment { LateFlag, RefundFlag }
 import ./samples { day, sample_policy }
 import ./split { Money }
 
@@ -50,6 +51,48 @@ test "a bad entry is refused, and the rest still count" {
     "6: 9.01 is more than the 9.00 that's still contested",
     "7: no earlier notice opened the dispute E on this payment",
   ]
+}
+
+// Returns the flags on the late notices of the dispute D.
+fn Statement.late_flags(self) -> List<LateFlag> {
+  account = @accounts[0]
+  account.payment.disputes["D"].remarks.filter_map(remark => account.payment.late_flag(remark))
+}
+
+test "a caller gets a late notice's flag as values, however the dispute ended" {
+  ending = each(
+    Event.submission("D", []),
+    Event.submission("D", ["receipt"]),
+    Event.concession("D", 9.00),
+    Event.withdrawal("D", 9.00),
+    Event.ruling("D", 4.00),
+  )
+  statement = replayed(31, [
+    (1, :payment(9.00)),
+    (1, inquiry("D", 9.00)),
+    (2, ending),
+    (30, inquiry("D", 8.00)),
+    (31, :refund(3.00)),
+  ])
+  range = RefundFlag { at_least: 2.00, at_most: 3.00 }
+  expect statement.late_flags() == [LateFlag { date: day(30), amount: 8.00, range }]
+}
+
+test "a late notice's blank amount is the last that its own dispute gave, whatever was contested" {
+  // These are less than, exactly and more than the 6.00 that's contested.
+  demand = each(Money(5), Money(6), Money(7))
+  statement = replayed(30, [
+    (1, :payment(9.00)),
+    (1, :refund(9.00)),
+    (1, inquiry("D", 9.00)),
+    (2, :concession("D", 3.00)),
+    (3, inquiry("D", demand)),
+    (4, inquiry("E", 1.00)),
+    (29, :notice("D", "inquiry", "froud", 2.00)),
+    (30, :notice("D", "inquiry", "fraud", none)),
+  ])
+  expect statement.refused.map(refusal => refusal.line) == [7]
+  expect statement.late_flags().map(flag => flag.amount) == [demand]
 }
 
 test "a total that can't be counted fails the statement" {
