@@ -77,10 +77,14 @@ dispute's `remarks` to `account.payment.late_flag`, which returns the notice's `
 - A payment has its own refund flag exactly when it has a refund and a dispute that the merchant hasn't
   won in full. However a claim falls across the payment's refunded and unrefunded cents, the flag's
   range covers it.
+- A notice that reaches a dispute that's over changes no cent, and is flagged exactly when the payment
+  has a refund. The flag has the notice's date and amount, and the range that the amount would have by
+  itself. A blank amount is the last one that the dispute accepted.
+- No move changes or removes a dispute's remarks, and what's been refunded never goes down.
 - A move that a dispute refuses leaves that dispute as it was.
 
 ## What's only tested
 Reading the policy and the log, putting the entries in order and giving each to its dispute, the due
-dates after the first, keeping documents on file, and the report's wording. Generated logs are compared
-with a model that follows every day and every cent. Everything is held in memory: a log of a million
-rows takes about a second and 400 MB.
+dates after the first, keeping documents on file, and the report's wording, including that it prints
+each flag. Generated logs are compared with a model that follows every day and every cent. Everything
+is held in memory: a log of a million rows takes about a second and 400 MB.

@@ -63,11 +63,17 @@ pub type Dispute {
       and @split.conceded >= old @split.conceded
       and @split.lost >= old @split.lost
   }
+  // No remark is changed or removed, so nothing that comes later takes a late notice's flag away.
+  claim every method {
+    @remarks.size >= old @remarks.size and @remarks[..old @remarks.size] == old @remarks
+  }
 
 // Starts a dispute from its first notice.
 internal fn Dispute.open(date: Date, take terms: Frozen<Terms>, amount: Amount) -> Dispute {
   claim if succeeds {
-    result.split.disputed == amount and result.split.contested == amount
+    result.split.disputed == amount
+      and result.split.contested == amount
+      and result.last_demand == amount
   }
 
   claim if succeeds {
@@ -95,7 +101,7 @@ pub spec fn has_waited(before: Dispute, after: Dispute, date: Date) -> Bool {
   }
 }
 
-spec fn is_open_on(turn: Turn, date: Date) -> Bool {
+pub spec fn is_open_on(turn: Turn, date: Date) -> Bool {
   match turn {
     :merchant(due) | :issuer(due) => date <= due
     :network => true
@@ -112,6 +118,7 @@ spec fn has_all_evidence(dispute: Dispute) -> Bool {
 // Decides what's still open if a deadline has been missed by `date`.
 internal fn Dispute.wait_until(edit self, date: Date) {
   claim has_waited(old self, self, date)
+  claim @last_demand == old @last_demand
 
   match @turn {
     :merchant(due) => if date > due { @end(:lost, :merchant_missed(due)) }
@@ -131,6 +138,14 @@ internal fn Dispute.apply(edit self, date: Date, move: Move) {
 
   // A move that's late has no more effect on the money than no move at all.
   claim if not is_open_on(old @turn, date) { succeeds and has_waited(old self, self, date) }
+
+  // A late notice is put on record with its amount, and a blank one stands for the last one given.
+  claim if not is_open_on(old @turn, date) and move is :notice(terms, demand) {
+    @remarks == old @remarks + [:too_late(date, :notice(terms, demand else old @last_demand))]
+  }
+
+  claim @last_demand
+    == if succeeds and move is :notice(_, some(demand)) { demand } else { old @last_demand }
 
   // Nothing is lost except by a ruling or the merchant's own deadline, or conceded by anyone else.
   claim if @split.lost != old @split.lost {

@@ -1,6 +1,6 @@
 // Holds a payment's refunds and disputes, and flags money that the merchant could pay back twice.
 import time { Date }
-import ./dispute { Dispute, Move, Remark, has_waited }
+import ./dispute { Dispute, Move, Remark, has_waited, is_open_on }
 import ./split { Amount, Money, Portion, Split }
 
 pub type Payment {
@@ -9,6 +9,8 @@ pub type Payment {
   pub readonly disputes: Map<Text, Dispute> = Map(),
 }
   claim @refunded <= @paid
+  // No refund is forgotten, so nothing that comes later takes a late notice's flag away.
+  claim every method { @refunded >= old @refunded }
 
 pub type PaymentError =
   | more_than_unrefunded(amount: Money, unrefunded: Money)
@@ -41,6 +43,18 @@ internal fn Payment.refund(edit self, amount: Amount) {
 
 // Applies a move to a dispute. A notice opens the dispute if it's new.
 internal fn Payment.apply(edit self, id: Str, date: Date, move: Move) {
+  // A late notice changes no cent, and is flagged if anything has been refunded.
+  claim if move is :notice(_, _)
+      and (old @disputes).get(id) is some(before)
+      and not is_open_on(before.turn, date) {
+    succeeds
+      and @disputes.get(id) is some(after)
+      and has_waited(before, after, date)
+      and after.remarks.size == before.remarks.size + 1
+      and after.remarks.last() is some(remark)
+      and (@late_flag(remark) is not none) == (old @refunded > 0)
+  }
+
   if edit @disputes.get(id) is some(dispute) { return dispute.apply(date, move) }
 
   :notice(terms, demand) = move else fail PaymentError.unknown_dispute(id)
@@ -119,6 +133,22 @@ pub data LateFlag { date: Date, amount: Amount, range: RefundFlag }
 // Returns the flag that goes with a remark of one of this payment's disputes, if there is one. A
 // late notice is in no portion, so the totals can't flag it.
 pub fn Payment.late_flag(self, remark: Remark) -> LateFlag? {
+  // Any refund flags a late notice, as if its amount were all that was claimed. Nothing else does.
+  claim if @refunded > 0 and remark is :too_late(date, :notice(_, some(amount))) {
+    result is some(flag)
+      and flag.date == date
+      and flag.amount == amount
+      and flag.range == flag_refund(@paid, @refunded, amount)
+  } else {
+    result is none
+  }
+
+  // Whatever the notice could take beyond the unrefunded part of the payment is reported as
+  // certain.
+  claim if result is some(flag) {
+    flag.range.at_least == max(@refunded + min(flag.amount, @paid) - @paid, 0)
+  }
+
   :too_late(date, :notice(_, some(amount))) = remark else return none
   LateFlag { date, amount, range: try flag_refund(@paid, @refunded, amount) }
 }
