@@ -1,5 +1,5 @@
 #!/bin/sh
-# Runs the built program, $PROGRAM, on large logs of three shapes. Set COUNT to try another size.
+# Runs the built program, $PROGRAM, on large logs of four shapes. Set COUNT to try another size.
 set -eu
 
 count=${COUNT:-50000}
@@ -42,3 +42,10 @@ report_on '
   print "2027-01-02,submission,P,D,,,,photo" i'
 expect_lines "$((count - 1))" 'was a repeat'
 expect_lines 1 'Needed: proof of purchase'
+
+# One dispute with many late notices, whose blank amounts all go back to the first notice.
+report_on '
+  if (i == 0) print "2026-12-01,payment,Q,,,,100,\n2026-12-02,notice,Q,D,inquiry,fraud,80,"
+  if (i == 0) print "2027-01-06,refund,Q,,,,30,"
+  print "2027-01-02,notice,Q,D,chargeback,fraud,,"'
+expect_lines "$count" 'asks for 80.00, so between 10.00 and 30.00 already refunded'
