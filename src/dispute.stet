@@ -49,8 +49,7 @@ pub type Dispute {
   pub readonly split: Split,
   pub readonly terms: Frozen<Terms>,
   pub readonly turn: Turn,
-  // The last amount that an accepted notice gave, even a late one. The split doesn't always show
-  // it.
+  // The last amount that an accepted notice gave, even a late one. The split may not show it.
   pub readonly last_demand: Amount,
   pub readonly documents: Set<Text> = Set(),
   pub readonly remarks: List<Remark> = [],

@@ -143,8 +143,7 @@ pub fn Payment.late_flag(self, remark: Remark) -> LateFlag? {
     result is none
   }
 
-  // Whatever the notice could take beyond the unrefunded part of the payment is reported as
-  // certain.
+  // Whatever the notice could take beyond the payment's unrefunded cents is reported as certain.
   claim if result is some(flag) {
     flag.range.at_least == max(@refunded + min(flag.amount, @paid) - @paid, 0)
   }
