@@ -92,10 +92,12 @@ pub fn Dispute.missing_evidence(self) -> List<Requirement> { @terms.missing(@doc
 // Says what has become of a dispute by `date`, if nobody has moved.
 pub spec fn has_waited(before: Dispute, after: Dispute, date: Date) -> Bool {
   match before.turn {
-    :merchant(due) if due < date =>
-      is_decided(before.split, after.split, :lost, before.split.contested)
-    :issuer(due) if due < date =>
-      is_decided(before.split, after.split, :won, before.split.contested)
+    :merchant(due) if due < date => is_decided(
+      before.split, after.split, :lost, before.split.contested,
+    ) and after.turn == :over(:merchant_missed(due))
+    :issuer(due) if due < date => is_decided(
+      before.split, after.split, :won, before.split.contested,
+    ) and after.turn == :over(:issuer_missed(due))
     else => after.split == before.split and after.turn == before.turn
   }
 }
@@ -108,6 +110,17 @@ pub spec fn is_open_on(turn: Turn, date: Date) -> Bool {
   }
 }
 
+// Says that nobody is still waited for whose deadline was before `date`.
+pub spec fn is_current_on(turn: Turn, date: Date) -> Bool {
+  if turn is :merchant(due) | :issuer(due) { date <= due } else { true }
+}
+
+spec fn is_reminder(dispute: Dispute, terms: Terms) -> Bool {
+  dispute.turn is :merchant(_)
+    and terms.stage == dispute.terms.stage
+    and terms.reason == dispute.terms.reason
+}
+
 spec fn has_all_evidence(dispute: Dispute) -> Bool {
   every needed in dispute.terms.evidence {
     any document in needed.acceptable { dispute.documents.has(document) }
@@ -117,6 +130,7 @@ spec fn has_all_evidence(dispute: Dispute) -> Bool {
 // Decides what's still open if a deadline has been missed by `date`.
 internal fn Dispute.wait_until(edit self, date: Date) {
   claim has_waited(old self, self, date)
+  claim is_current_on(@turn, date)
   claim @last_demand == old @last_demand
 
   match @turn {
@@ -191,6 +205,32 @@ internal fn Dispute.apply(edit self, date: Date, move: Move) {
   claim if succeeds and move is :submission(_) and old @turn is :merchant(due) and date <= due {
     if has_all_evidence(self) { @turn is :issuer(_) | :network } else { @turn == old @turn }
   }
+
+  // A turn's days run from the move that starts it. No other move changes a deadline.
+  claim if succeeds and is_open_on(old @turn, date) {
+    match move {
+      :notice(terms, _) if not is_reminder(old self, terms) =>
+        @turn is :merchant(due) and due == date.plus_days(terms.merchant_days)
+      :submission(_)
+        if old @turn is :merchant(_) and has_all_evidence(self) => if @terms.issuer_days
+            is some(days) {
+              @turn is :issuer(due) and due == date.plus_days(days)
+            } else {
+              @turn is :network
+            }
+      :concession(amount) if amount == old @split.contested => @turn == :over(:conceded(date))
+      :withdrawal(amount) if amount == old @split.contested => @turn == :over(:withdrawn(date))
+      :ruling(_) => @turn == :over(:ruled(date))
+      else => @turn == old @turn
+    }
+  }
+
+  // Nobody is left with a deadline that they've already missed.
+  claim is_current_on(@turn, date)
+
+  // Only a notice that's on time changes the terms, and never to those of an earlier stage.
+  claim @terms == old @terms or (move is :notice(_, _) and is_open_on(old @turn, date))
+  claim @terms.position >= old @terms.position
 
   @wait_until(date)
   if @turn is :over(_) { return @remark_late(date, move) }
