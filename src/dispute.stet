@@ -62,6 +62,12 @@ pub type Dispute {
       and @split.conceded >= old @split.conceded
       and @split.lost >= old @split.lost
   }
+  // The merchant never counts as having answered while evidence is missing.
+  claim if @turn is :issuer(_) | :network { has_all_evidence(self) }
+  // A document stays on file.
+  claim every method {
+    every document in old @documents { @documents.has(document) }
+  }
   // No remark is changed or removed, so nothing that comes later takes a late notice's flag away.
   claim every method {
     @remarks.size >= old @remarks.size and @remarks[..old @remarks.size] == old @remarks
@@ -79,6 +85,10 @@ internal fn Dispute.open(date: Date, take terms: Frozen<Terms>, amount: Amount) 
     result.turn is :merchant(due) and due == date.plus_days(terms.merchant_days)
   }
 
+  claim if succeeds {
+    result.terms == terms and result.documents.is_empty() and result.remarks.is_empty()
+  }
+
   turn: Turn = :merchant(deadline(date, terms.merchant_days))
   Dispute { split: Split.new(amount), turn, terms, last_demand: amount }
 }
@@ -87,7 +97,13 @@ fn deadline(start: Date, days: Int) -> Date {
   start.plus_days(days) else fail BadMove.deadline_out_of_range
 }
 
-pub fn Dispute.missing_evidence(self) -> List<Requirement> { @terms.missing(@documents) }
+pub fn Dispute.missing_evidence(self) -> List<Requirement> {
+  claim every needed: Requirement {
+    result.has(needed) == (@terms.evidence.has(needed) and not is_met(needed, self))
+  }
+
+  @terms.missing(@documents)
+}
 
 // Says what has become of a dispute by `date`, if nobody has moved.
 pub spec fn has_waited(before: Dispute, after: Dispute, date: Date) -> Bool {
@@ -121,17 +137,19 @@ spec fn is_reminder(dispute: Dispute, terms: Terms) -> Bool {
     and terms.reason == dispute.terms.reason
 }
 
+spec fn is_met(needed: Requirement, dispute: Dispute) -> Bool {
+  any document in needed.acceptable { dispute.documents.has(document) }
+}
+
 spec fn has_all_evidence(dispute: Dispute) -> Bool {
-  every needed in dispute.terms.evidence {
-    any document in needed.acceptable { dispute.documents.has(document) }
-  }
+  every needed in dispute.terms.evidence { is_met(needed, dispute) }
 }
 
 // Decides what's still open if a deadline has been missed by `date`.
 internal fn Dispute.wait_until(edit self, date: Date) {
   claim has_waited(old self, self, date)
   claim is_current_on(@turn, date)
-  claim @last_demand == old @last_demand
+  claim identical(self, Dispute { ..old self, split: @split, turn: @turn })
 
   match @turn {
     :merchant(due) => if date > due { @end(:lost, :merchant_missed(due)) }
@@ -194,6 +212,15 @@ internal fn Dispute.apply(edit self, date: Date, move: Move) {
         succeeds and @split.won == old @split.won + awarded and @split.contested == 0
       }
     }
+  }
+
+  // The file gains the documents of a submission that's on time, and nothing else.
+  claim if succeeds and is_open_on(old @turn, date) and move is :submission(sent) {
+    every document: Text {
+      @documents.has(document) == ((old @documents).has(document) or sent.has(document))
+    }
+  } else {
+    identical(@documents, old @documents)
   }
 
   // The merchant has answered only once they've submitted, and no evidence is missing.
