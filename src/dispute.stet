@@ -1,7 +1,7 @@
 // Follows one dispute through its rounds. In each round, the issuer's notice gives the merchant a
 // turn, and a complete submission hands that turn to the issuer or the card network.
 import time { Date }
-import ./policy { Requirement, Terms }
+import ./policy { Days, Requirement, Terms }
 import ./split { Amount, Money, Outcome, Portion, Split, is_decided }
 
 // A party may still move on the day that it's due.
@@ -75,6 +75,7 @@ pub type Dispute {
 
 // Starts a dispute from its first notice.
 internal fn Dispute.open(date: Date, take terms: Frozen<Terms>, amount: Amount) -> Dispute {
+  claim succeeds == fits_calendar(date, terms.merchant_days)
   claim if succeeds {
     result.split.disputed == amount
       and result.split.contested == amount
@@ -145,6 +146,27 @@ spec fn has_all_evidence(dispute: Dispute) -> Bool {
   every needed in dispute.terms.evidence { is_met(needed, dispute) }
 }
 
+pub spec fn fits_calendar(start: Date, days: Days) -> Bool { start.plus_days(days) is not none }
+
+spec fn would_answer(dispute: Dispute, sent: [Text]) -> Bool {
+  dispute.turn is :merchant(_) and every needed in dispute.terms.evidence {
+    is_met(needed, dispute) or any document in needed.acceptable { sent.has(document) }
+  }
+}
+
+// Lists the only grounds on which a dispute refuses a move.
+pub spec fn is_refused(dispute: Dispute, date: Date, move: Move) -> Bool {
+  is_open_on(dispute.turn, date) and match move {
+    :notice(terms, _) => terms.position < dispute.terms.position
+      or not (is_reminder(dispute, terms) or fits_calendar(date, terms.merchant_days))
+    :submission(sent) => would_answer(dispute, sent)
+      and dispute.terms.issuer_days is some(days)
+      and not fits_calendar(date, days)
+    :concession(amount) | :withdrawal(amount) => amount > dispute.split.contested
+    :ruling(awarded) => awarded > dispute.split.contested
+  }
+}
+
 // Decides what's still open if a deadline has been missed by `date`.
 internal fn Dispute.wait_until(edit self, date: Date) {
   claim has_waited(old self, self, date)
@@ -165,6 +187,7 @@ fn Dispute.end(edit self, outcome: Outcome, ending: Ending) {
 
 // Applies a move. The caller gives the moves in the order of their dates.
 internal fn Dispute.apply(edit self, date: Date, move: Move) {
+  claim fails == is_refused(old self, date, move)
   claim if fails { identical(self, old self) }
 
   // A move that's late has no more effect on the money than no move at all.
@@ -316,13 +339,14 @@ fn Dispute.receive_notice(edit self, date: Date, take terms: Frozen<Terms>, dema
 }
 
 fn Dispute.submit(edit self, date: Date, documents: [Text]) {
+  is_complete = @terms.evidence.all(needed => {
+    needed.acceptable.any(document => @documents.has(document) or documents.has(document))
+  })
+
   // This comes first, so that a refusal changes nothing.
-  next: Turn = if @terms.issuer_days is some(days) {
-    :issuer(deadline(date, days))
-  } else {
-    :network
+  if @turn is :merchant(_) and is_complete {
+    @turn = if @terms.issuer_days is some(days) { :issuer(deadline(date, days)) } else { :network }
   }
 
   @documents.extend(documents)
-  if @turn is :merchant(_) and @missing_evidence().is_empty() { @turn = next }
 }

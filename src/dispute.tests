@@ -65,6 +65,20 @@ test "a deadline has to fit in the calendar" {
   ])) fails :deadline_out_of_range
 }
 
+test "a submission that doesn't start the issuer's turn needs no room in the calendar" {
+  terms = sample_policy().terms("fraud", "inquiry")
+  last_week = Date { year: 9999, month: 12, day: 24 }
+  var unanswered = Dispute.open(last_week, terms, 1.00)
+  unanswered.apply(last_week, :submission(["photo"]))
+  expect unanswered.documents.has("photo")
+
+  earlier = Date { year: 9999, month: 12, day: 17 }
+  var answered = Dispute.open(earlier, terms, 1.00)
+  answered.apply(earlier, :submission(["receipt"]))
+  answered.apply(last_week, :submission(["photo"]))
+  expect answered.documents.has("photo")
+}
+
 test "a missed deadline decides only what's still open" {
   var dispute = opened("inquiry")
   dispute.apply(day(2), :concession(20.00))
