@@ -217,8 +217,12 @@ internal fn Dispute.apply(edit self, date: Date, move: Move) {
   claim if is_open_on(old @turn, date) {
     match move {
       :notice(_, none) | :submission(_) => @split == old @split
-      :notice(_, some(demand)) =>
-        fails or @split.won == old @split.won + max(old @split.contested - demand, 0)
+      :notice(_, some(demand)) => if succeeds {
+        @split.won == old @split.won + max(old @split.contested - demand, 0)
+          and @split.disputed == max(old @split.disputed, demand)
+          and @split.contested
+            == min(old @split.contested, demand) + max(demand - old @split.disputed, 0)
+      }
       :concession(amount) => if amount > old @split.contested {
         fails
       } else {
@@ -232,10 +236,16 @@ internal fn Dispute.apply(edit self, date: Date, move: Move) {
       :ruling(awarded) => if awarded > old @split.contested {
         fails
       } else {
-        succeeds and @split.won == old @split.won + awarded and @split.contested == 0
+        succeeds
+          and @split.won == old @split.won + awarded
+          and @split.lost == old @split.lost + old @split.contested - awarded
+          and @split.contested == 0
       }
     }
   }
+
+  // The merchant never has more at stake than the issuer has just asked for.
+  claim if succeeds and move is :notice(_, some(demand)) { @split.contested <= demand }
 
   // The file gains the documents of a submission that's on time, and nothing else.
   claim if succeeds and is_open_on(old @turn, date) and move is :submission(sent) {
