@@ -146,6 +146,12 @@ spec fn has_all_evidence(dispute: Dispute) -> Bool {
   every needed in dispute.terms.evidence { is_met(needed, dispute) }
 }
 
+// Says that `turn` is the one that the merchant's answer on `date` starts.
+spec fn follows_answer(turn: Turn, terms: Terms, date: Date) -> Bool {
+  days = terms.issuer_days else return turn is :network
+  turn is :issuer(due) and due == date.plus_days(days)
+}
+
 pub spec fn fits_calendar(start: Date, days: Days) -> Bool { start.plus_days(days) is not none }
 
 spec fn would_answer(dispute: Dispute, sent: [Text]) -> Bool {
@@ -271,13 +277,8 @@ internal fn Dispute.apply(edit self, date: Date, move: Move) {
     match move {
       :notice(terms, _) if not is_reminder(old self, terms) =>
         @turn is :merchant(due) and due == date.plus_days(terms.merchant_days)
-      :submission(_)
-        if old @turn is :merchant(_) and has_all_evidence(self) => if @terms.issuer_days
-            is some(days) {
-              @turn is :issuer(due) and due == date.plus_days(days)
-            } else {
-              @turn is :network
-            }
+      :submission(_) if old @turn is :merchant(_) and has_all_evidence(self) =>
+        follows_answer(@turn, @terms, date)
       :concession(amount) if amount == old @split.contested => @turn == :over(:conceded(date))
       :withdrawal(amount) if amount == old @split.contested => @turn == :over(:withdrawn(date))
       :ruling(_) => @turn == :over(:ruled(date))
