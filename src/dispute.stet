@@ -308,6 +308,13 @@ internal fn Dispute.apply(edit self, date: Date, move: Move) {
   }
 }
 
+// Returns what `apply` would leave. It's for claims, which can't call a method that edits.
+internal fn Dispute.after_move(self, date: Date, move: Move) -> Dispute {
+  var moved = copy self
+  moved.apply(date, move)
+  moved
+}
+
 fn Dispute.remark_late(edit self, date: Date, move: Move) {
   if move is :notice(terms, demand) {
     @last_demand = demand else @last_demand

@@ -1,6 +1,6 @@
 // Holds a payment's refunds and disputes, and flags money that the merchant could pay back twice.
 import time { Date }
-import ./dispute { Dispute, Move, Remark, has_waited, is_open_on }
+import ./dispute { Dispute, Move, Remark, fits_calendar, has_waited, is_open_on, is_refused }
 import ./split { Amount, Money, Portion, Split }
 
 pub type Payment {
@@ -11,6 +11,7 @@ pub type Payment {
   claim @refunded <= @paid
   // No refund is forgotten, so nothing that comes later takes a late notice's flag away.
   claim every method { @refunded >= old @refunded }
+  claim every method { @paid == old @paid }
 
 pub type PaymentError =
   | more_than_unrefunded(amount: Money, unrefunded: Money)
@@ -41,8 +42,37 @@ internal fn Payment.refund(edit self, amount: Amount) {
   @refunded += amount
 }
 
+pub spec fn Payment.accepts(self, id: Str, date: Date, move: Move) -> Bool {
+  if @disputes.get(id) is some(dispute) { return not is_refused(dispute, date, move) }
+  move is :notice(terms, some(_)) and fits_calendar(date, terms.merchant_days)
+}
+
+// Says that a move has reached the dispute `id`, or opened it, and has changed nothing else.
+pub spec fn has_moved(before: Payment, after: Payment, id: Str, date: Date, move: Move) -> Bool {
+  is_rest_unchanged = every other: Text {
+    other == id or identical(after.disputes.get(other), before.disputes.get(other))
+  }
+
+  moved = after.disputes.get(id) else return false
+  has_arrived = if before.disputes.get(id) is some(dispute) {
+    dispute.after_move(date, move) returns expected and identical(moved, expected)
+  } else {
+    move is :notice(terms, some(amount))
+      and Dispute.open(date, terms, amount) returns expected
+      and identical(moved, expected)
+  }
+
+  has_arrived
+    and is_rest_unchanged
+    and after.paid == before.paid
+    and after.refunded == before.refunded
+}
+
 // Applies a move to a dispute. A notice opens the dispute if it's new.
 internal fn Payment.apply(edit self, id: Str, date: Date, move: Move) {
+  claim succeeds == (old self).accepts(id, date, move)
+  claim if succeeds { has_moved(old self, self, id, date, move) } else { identical(self, old self) }
+
   // A late notice changes no cent, and is flagged if anything has been refunded.
   claim if move is :notice(_, _)
       and (old @disputes).get(id) is some(before)
