@@ -1,6 +1,7 @@
 // The library's entry point. It replays a log under a policy, and says where each payment stands.
 import time { Date }
-import ./payment { Payment, PaymentError, Totals }
+import ./dispute { Move }
+import ./payment { Payment, PaymentError, Totals, has_moved }
 import ./policy { NoTerms, Policy }
 import ./split { Amount, Portion }
 
@@ -71,7 +72,60 @@ pub fn replay(policy: Policy, entries: [Entry], today: Date) -> Statement {
   Statement { date: today, accounts: accounts_on(today, payments), refused, later_lines }
 }
 
+// Returns the dispute that an event names and its move, if it has one that the policy knows.
+spec fn move_of(event: Event, policy: Policy) -> (Text, Move)? {
+  match event {
+    :payment(_) | :refund(_) => none
+    :notice(id, stage, reason, demand) => if policy.terms(reason, stage) returns terms {
+      (id, :notice(terms, demand))
+    } else {
+      none
+    }
+    :submission(id, documents) => (id, :submission(documents))
+    :concession(id, amount) => (id, :concession(amount))
+    :withdrawal(id, amount) => (id, :withdrawal(amount))
+    :ruling(id, awarded) => (id, :ruling(awarded))
+  }
+}
+
+// Says whether an entry makes sense. `before` is its payment, if that's been recorded.
+spec fn is_valid(entry: Entry, policy: Policy, before: Payment?) -> Bool {
+  payment = before else return entry.event is :payment(_)
+  if entry.event is :refund(amount) { return payment.refunded + amount <= payment.paid }
+  move_of(entry.event, policy) is some((id, move)) and payment.accepts(id, entry.date, move)
+}
+
+// Says that an entry has had its effect on its payment, and no other effect.
+spec fn is_recorded(entry: Entry, policy: Policy, before: Payment?, after: Payment) -> Bool {
+  if entry.event is :payment(amount) {
+    return after.paid == amount and after.refunded == 0 and after.disputes.is_empty()
+  }
+
+  payment = before else return false
+  if entry.event is :refund(amount) {
+    return after.paid == payment.paid
+      and after.refunded == payment.refunded + amount
+      and identical(after.disputes, payment.disputes)
+  }
+
+  (id, move) = move_of(entry.event, policy) else return false
+  has_moved(payment, after, id, entry.date, move)
+}
+
 fn record(edit payments: Map<Text, Payment>, policy: Policy, entry: Entry) {
+  spec before = (old payments).get(entry.payment)
+
+  claim succeeds == is_valid(entry, policy, before)
+  claim if succeeds {
+    payments.get(entry.payment) is some(after) and is_recorded(entry, policy, before, after)
+  } else {
+    identical(payments, old payments)
+  }
+
+  claim every other: Text {
+    other == entry.payment or identical(payments.get(other), (old payments).get(other))
+  }
+
   if entry.event is :payment(amount) and not payments.has(entry.payment) {
     payments[entry.payment] = Payment.new(amount)
     return
