@@ -119,6 +119,15 @@ pub spec fn has_waited(before: Dispute, after: Dispute, date: Date) -> Bool {
   }
 }
 
+// Says the same, and that all but the split and the turn are as they were.
+pub spec fn has_only_waited(before: Dispute, after: Dispute, date: Date) -> Bool {
+  has_waited(before, after, date)
+    and after.terms == before.terms
+    and after.last_demand == before.last_demand
+    and identical(after.documents, before.documents)
+    and after.remarks == before.remarks
+}
+
 pub spec fn is_open_on(turn: Turn, date: Date) -> Bool {
   match turn {
     :merchant(due) | :issuer(due) => date <= due
@@ -175,9 +184,8 @@ pub spec fn is_refused(dispute: Dispute, date: Date, move: Move) -> Bool {
 
 // Decides what's still open if a deadline has been missed by `date`.
 internal fn Dispute.wait_until(edit self, date: Date) {
-  claim has_waited(old self, self, date)
+  claim has_only_waited(old self, self, date)
   claim is_current_on(@turn, date)
-  claim identical(self, Dispute { ..old self, split: @split, turn: @turn })
 
   match @turn {
     :merchant(due) => if date > due { @end(:lost, :merchant_missed(due)) }

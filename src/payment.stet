@@ -1,6 +1,8 @@
 // Holds a payment's refunds and disputes, and flags money that the merchant could pay back twice.
 import time { Date }
-import ./dispute { Dispute, Move, Remark, fits_calendar, has_waited, is_open_on, is_refused }
+import ./dispute {
+  Dispute, Move, Remark, fits_calendar, has_only_waited, has_waited, is_open_on, is_refused,
+}
 import ./split { Amount, Money, Portion, Split }
 
 pub type Payment {
@@ -92,10 +94,20 @@ internal fn Payment.apply(edit self, id: Str, date: Date, move: Move) {
   @disputes[id] = Dispute.open(date, terms, amount)
 }
 
-internal fn Payment.wait_until(edit self, date: Date) {
-  claim every id, before in old @disputes {
-    @disputes.get(id) is some(after) and has_waited(before, after, date)
+// Says that a payment has the same refunds and disputes, each of which has waited until `date`.
+pub spec fn has_aged(before: Payment, after: Payment, date: Date) -> Bool {
+  has_each_waited = every id, dispute in before.disputes {
+    after.disputes.get(id) is some(waited) and has_only_waited(dispute, waited, date)
   }
+
+  has_each_waited
+    and after.disputes.keys() == before.disputes.keys()
+    and after.paid == before.paid
+    and after.refunded == before.refunded
+}
+
+internal fn Payment.wait_until(edit self, date: Date) {
+  claim has_aged(old self, self, date)
 
   for _, edit dispute in @disputes { dispute.wait_until(date) }
 }

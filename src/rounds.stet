@@ -1,7 +1,7 @@
 // The library's entry point. It replays a log under a policy, and says where each payment stands.
 import time { Date }
-import ./dispute { Move }
-import ./payment { Payment, PaymentError, Totals, has_moved }
+import ./dispute { Move, is_current_on }
+import ./payment { Payment, PaymentError, Totals, has_aged, has_moved }
 import ./policy { NoTerms, Policy }
 import ./split { Amount, Portion }
 
@@ -52,6 +52,18 @@ BadPayment is Shown {
 // Applies the entries by date, and those of one day in the order given. One bad entry doesn't stop
 // the rest, since it would hide every other dispute's deadline, so look at the result's `refused`.
 pub fn replay(policy: Policy, entries: [Entry], today: Date) -> Statement {
+  // Nobody is told to move by a day that has passed.
+  claim if succeeds {
+    result.date == today and every account in result.accounts {
+      every _, dispute in account.payment.disputes { is_current_on(dispute.turn, today) }
+    }
+  }
+
+  // An account's portions and flags are those of its payment as it stands.
+  claim if succeeds {
+    every account in result.accounts { account.totals == account.payment.totals() }
+  }
+
   // Sorting positions saves a copy of the whole log.
   var order = List.filled_by(entries.size, at => at)
   order.sort_by_int(at => entries[at].date.day_number())
@@ -144,13 +156,45 @@ fn record(edit payments: Map<Text, Payment>, policy: Policy, entry: Entry) {
   }
 }
 
+// Says that an account shows one of the disputed payments, as it stands `today`.
+spec fn is_account_in(account: Account, payments: Map<Text, Payment>, today: Date) -> Bool {
+  payments.get(account.id) is some(payment)
+    and not payment.disputes.is_empty()
+    and has_aged(payment, account.payment, today)
+}
+
 fn accounts_on(today: Date, take payments: Map<Text, Payment>) -> List<Account> {
+  claim if succeeds {
+    every account in result { is_account_in(account, old payments, today) }
+  }
+
+  claim if succeeds {
+    every account in result { account.totals == account.payment.totals() }
+  }
+
+  claim if succeeds {
+    every id, payment in old payments {
+      payment.disputes.is_empty() or result.count(account => account.id == id) == 1
+    }
+  }
+
   var accounts = List<Account>()
   for id, edit payment in payments {
+    invariant every account in accounts { is_account_in(account, old payments, today) }
+    invariant every account in accounts { account.totals == account.payment.totals() }
+    invariant every key, given in old payments {
+      accounts.count(account => account.id == key)
+        == Int(not _rest.has(key) and not given.disputes.is_empty())
+    }
+
     if payment.disputes.is_empty() { continue }
+    spec before = payment
+    prove identical((old payments).get(id), some(before))
     payment.wait_until(today)
     totals = payment.totals() else fail TotalTooLarge { payment: id }
-    accounts.push(Account { id, payment, totals })
+    account = Account { id, payment, totals }
+    prove is_account_in(account, old payments, today)
+    accounts.push(account)
   }
 
   accounts
