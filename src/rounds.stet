@@ -64,10 +64,7 @@ pub fn replay(policy: Policy, entries: [Entry], today: Date) -> Statement {
     every account in result.accounts { account.totals == account.payment.totals() }
   }
 
-  // Sorting positions saves a copy of the whole log.
-  var order = List.filled_by(entries.size, at => at)
-  order.sort_by_int(at => entries[at].date.day_number())
-
+  order = date_order(entries)
   var payments = Map<Text, Payment>(), refused = List<Refusal>(), later_lines = List<Int>()
   for at in order {
     entry = entries[at]
@@ -82,6 +79,22 @@ pub fn replay(policy: Policy, entries: [Entry], today: Date) -> Statement {
   }
 
   Statement { date: today, accounts: accounts_on(today, payments), refused, later_lines }
+}
+
+// Returns the entries' positions in the order that they apply, which saves a copy of the whole log.
+fn date_order(entries: [Entry]) -> List<Int> {
+  claim is_permutation(result, range_list(0, entries.size))
+  claim every at in result { 0 <= at < entries.size }
+  claim every place, later in result {
+    every earlier in result[..place] {
+      entries[earlier].date < entries[later].date
+        or (entries[earlier].date == entries[later].date and earlier < later)
+    }
+  }
+
+  var order = List.filled_by(entries.size, at => at)
+  order.sort_by_int(at => entries[at].date.day_number())
+  order
 }
 
 // Returns the dispute that an event names and its move, if it has one that the policy knows.
