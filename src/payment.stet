@@ -1,7 +1,8 @@
 // Holds a payment's refunds and disputes, and flags money that the merchant could pay back twice.
 import time { Date }
 import ./dispute {
-  Dispute, Move, Remark, fits_calendar, has_only_waited, has_waited, is_open_on, is_refused,
+  Dispute, Move, Remark, fits_calendar, has_only_waited, has_waited, is_current_on, is_open_on,
+  is_refused,
 }
 import ./split { Amount, Money, Portion, Split }
 
@@ -108,6 +109,7 @@ pub spec fn has_aged(before: Payment, after: Payment, date: Date) -> Bool {
 
 internal fn Payment.wait_until(edit self, date: Date) {
   claim has_aged(old self, self, date)
+  claim every _, dispute in @disputes { is_current_on(dispute.turn, date) }
 
   for _, edit dispute in @disputes { dispute.wait_until(date) }
 }

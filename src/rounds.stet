@@ -52,11 +52,18 @@ BadPayment is Shown {
 // Applies the entries by date, and those of one day in the order given. One bad entry doesn't stop
 // the rest, since it would hide every other dispute's deadline, so look at the result's `refused`.
 pub fn replay(policy: Policy, entries: [Entry], today: Date) -> Statement {
+  spec log = date_order(entries).map(at => entries[at])
+
+  // Each entry is applied once and in its turn, unless it's listed as later or as refused.
+  claim if succeeds {
+    result.later_lines == log.filter(entry => entry.date > today).map(entry => entry.line)
+      and result.refused.map(refusal => refusal.line) == invalid_lines(log, policy, today)
+      and are_accounts_of(result.accounts, payments_after(log, policy, today), today)
+  }
+
   // Nobody is told to move by a day that has passed.
   claim if succeeds {
-    result.date == today and every account in result.accounts {
-      every _, dispute in account.payment.disputes { is_current_on(dispute.turn, today) }
-    }
+    result.date == today and every account in result.accounts { account.is_current(today) }
   }
 
   // An account's portions and flags are those of its payment as it stands.
@@ -66,7 +73,12 @@ pub fn replay(policy: Policy, entries: [Entry], today: Date) -> Statement {
 
   order = date_order(entries)
   var payments = Map<Text, Payment>(), refused = List<Refusal>(), later_lines = List<Int>()
-  for at in order {
+  for done, at in order {
+    invariant identical(payments, payments_after(log[..done], policy, today))
+    invariant refused.map(refusal => refusal.line) == invalid_lines(log[..done], policy, today)
+    invariant later_lines
+      == log[..done].filter(entry => entry.date > today).map(entry => entry.line)
+
     entry = entries[at]
     if entry.date > today {
       later_lines.push(entry.line)
@@ -169,6 +181,33 @@ fn record(edit payments: Map<Text, Payment>, policy: Policy, entry: Entry) {
   }
 }
 
+// Returns what `record` would leave, or none if it refuses. It's for claims, which can't edit.
+fn after_entry(payments: Map<Text, Payment>, policy: Policy, entry: Entry) -> Map<Text, Payment>? {
+  var recorded = copy payments
+  record(edit recorded, policy, entry) catch _ { return none }
+  recorded
+}
+
+// Returns what the entries up to `today` leave, if they're recorded one after another.
+spec fn payments_after(log: [Entry], policy: Policy, today: Date) -> Map<Text, Payment> {
+  entry = log.last() else return Map()
+  before = payments_after(log[..log.size - 1], policy, today)
+  if entry.date > today { before } else { after_entry(before, policy, entry) else before }
+}
+
+// Returns the lines of the entries up to `today` that make no sense after those before them.
+spec fn invalid_lines(log: [Entry], policy: Policy, today: Date) -> [Int] {
+  entry = log.last() else return []
+  earlier = log[..log.size - 1]
+  payment = payments_after(earlier, policy, today).get(entry.payment)
+  is_invalid = entry.date <= today and not is_valid(entry, policy, payment)
+  invalid_lines(earlier, policy, today) + if is_invalid { [entry.line] } else { [] }
+}
+
+spec fn Account.is_current(self, today: Date) -> Bool {
+  every _, dispute in @payment.disputes { is_current_on(dispute.turn, today) }
+}
+
 // Says that an account shows one of the disputed payments, as it stands `today`.
 spec fn is_account_in(account: Account, payments: Map<Text, Payment>, today: Date) -> Bool {
   payments.get(account.id) is some(payment)
@@ -176,25 +215,27 @@ spec fn is_account_in(account: Account, payments: Map<Text, Payment>, today: Dat
     and has_aged(payment, account.payment, today)
 }
 
-fn accounts_on(today: Date, take payments: Map<Text, Payment>) -> List<Account> {
-  claim if succeeds {
-    every account in result { is_account_in(account, old payments, today) }
+// Says that each disputed payment has one account, and that there are no others.
+spec fn are_accounts_of(accounts: [Account], payments: Map<Text, Payment>, today: Date) -> Bool {
+  has_each = every id, payment in payments {
+    payment.disputes.is_empty() or accounts.count(account => account.id == id) == 1
   }
 
+  has_each and every account in accounts { is_account_in(account, payments, today) }
+}
+
+fn accounts_on(today: Date, take payments: Map<Text, Payment>) -> List<Account> {
+  claim if succeeds { are_accounts_of(result, old payments, today) }
+  claim if succeeds { result.all(account => account.is_current(today)) }
   claim if succeeds {
     every account in result { account.totals == account.payment.totals() }
-  }
-
-  claim if succeeds {
-    every id, payment in old payments {
-      payment.disputes.is_empty() or result.count(account => account.id == id) == 1
-    }
   }
 
   var accounts = List<Account>()
   for id, edit payment in payments {
     invariant every account in accounts { is_account_in(account, old payments, today) }
     invariant every account in accounts { account.totals == account.payment.totals() }
+    invariant every account in accounts { account.is_current(today) }
     invariant every key, given in old payments {
       accounts.count(account => account.id == key)
         == Int(not _rest.has(key) and not given.disputes.is_empty())
