@@ -109,15 +109,19 @@ pub spec fn has_aged(before: Payment, after: Payment, date: Date) -> Bool {
 
 internal fn Payment.wait_until(edit self, date: Date) {
   claim has_aged(old self, self, date)
+  claim @is_too_large() == (old self).is_too_large()
   claim every _, dispute in @disputes { is_current_on(dispute.turn, date) }
 
   for _, edit dispute in @disputes { dispute.wait_until(date) }
 }
 
+pub spec fn Payment.is_too_large(self) -> Bool {
+  @disputes.values().sum(one => one.split.disputed.units) > Int.max_value()
+}
+
 // Adds up the disputes. Returns none if their total is too large for a Money.
 pub fn Payment.split(self) -> Split? {
-  claim (result is none)
-    == (@disputes.values().sum(one => one.split.disputed.units) > Int.max_value())
+  claim (result is none) == @is_too_large()
   claim if result is some(total) {
     total.won == @disputes.values().sum(one => one.split.won)
       and total.conceded == @disputes.values().sum(one => one.split.conceded)

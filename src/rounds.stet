@@ -61,6 +61,11 @@ pub fn replay(policy: Policy, entries: [Entry], today: Date) -> Statement {
       and are_accounts_of(result.accounts, payments_after(log, policy, today), today)
   }
 
+  // No bad entry costs the merchant the statement. Only a total that can't be counted does.
+  claim if fails {
+    any _, payment in payments_after(log, policy, today) { payment.is_too_large() }
+  }
+
   // Nobody is told to move by a day that has passed.
   claim if succeeds {
     result.date == today and every account in result.accounts { account.is_current(today) }
@@ -225,6 +230,10 @@ spec fn are_accounts_of(accounts: [Account], payments: Map<Text, Payment>, today
 }
 
 fn accounts_on(today: Date, take payments: Map<Text, Payment>) -> List<Account> {
+  claim if fails {
+    any _, payment in old payments { payment.is_too_large() }
+  }
+
   claim if succeeds { are_accounts_of(result, old payments, today) }
   claim if succeeds { result.all(account => account.is_current(today)) }
   claim if succeeds {
