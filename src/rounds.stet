@@ -30,6 +30,14 @@ pub data Statement {
 pub data Account { id: Text, payment: Payment, totals: Totals }
 pub data Refusal { line: Int, message: Text }
 
+spec fn Statement.leaves_out(self, line: Int) -> Bool {
+  @later_lines.has(line) or @refused.any(refusal => refusal.line == line)
+}
+
+spec fn has_dispute(accounts: [Account], payment: Str, dispute: Str) -> Bool {
+  accounts.any(account => account.id == payment and account.payment.disputes.has(dispute))
+}
+
 pub data TotalTooLarge { payment: Text }
 
 pub TotalTooLarge is Shown {
@@ -61,6 +69,15 @@ pub fn replay(policy: Policy, entries: [Entry], today: Date) -> Statement {
       and are_accounts_of(result.accounts, payments_after(log, policy, today), today)
   }
 
+  // The merchant hears of every notice, however the log is ordered.
+  claim if succeeds {
+    every entry in entries {
+      if entry.event is :notice(id, _, _, _) {
+        result.leaves_out(entry.line) or has_dispute(result.accounts, entry.payment, id)
+      }
+    }
+  }
+
   // No bad entry costs the merchant the statement. Only a total that can't be counted does.
   claim if fails {
     any _, payment in payments_after(log, policy, today) { payment.is_too_large() }
@@ -83,6 +100,13 @@ pub fn replay(policy: Policy, entries: [Entry], today: Date) -> Statement {
     invariant refused.map(refusal => refusal.line) == invalid_lines(log[..done], policy, today)
     invariant later_lines
       == log[..done].filter(entry => entry.date > today).map(entry => entry.line)
+    invariant every seen in order[..done] {
+      if entries[seen].event is :notice(id, _, _, _) {
+        later_lines.has(entries[seen].line)
+          or refused.any(refusal => refusal.line == entries[seen].line)
+          or (payments.get(entries[seen].payment) is some(payment) and payment.disputes.has(id))
+      }
+    }
 
     entry = entries[at]
     if entry.date > today {
@@ -95,7 +119,11 @@ pub fn replay(policy: Policy, entries: [Entry], today: Date) -> Statement {
     }
   }
 
-  Statement { date: today, accounts: accounts_on(today, payments), refused, later_lines }
+  prove every at in 0..entries.size { order.has(at) }
+  spec recorded = payments
+  accounts = accounts_on(today, payments)
+  proof has_each_dispute(accounts, recorded, today)
+  Statement { date: today, accounts, refused, later_lines }
 }
 
 // Returns the entries' positions in the order that they apply, which saves a copy of the whole log.
@@ -227,6 +255,14 @@ spec fn are_accounts_of(accounts: [Account], payments: Map<Text, Payment>, today
   }
 
   has_each and every account in accounts { is_account_in(account, payments, today) }
+}
+
+proof fn has_each_dispute(accounts: [Account], payments: Map<Text, Payment>, today: Date) {
+  require are_accounts_of(accounts, payments, today)
+
+  claim every payment_id, payment in payments {
+    every id, _ in payment.disputes { has_dispute(accounts, payment_id, id) }
+  }
 }
 
 fn accounts_on(today: Date, take payments: Map<Text, Payment>) -> List<Account> {
