@@ -57,6 +57,12 @@ pub fn read(text: Str) -> LogFile {
 
 // Replays the entries. The statement counts the unreadable rows among those that were refused.
 pub fn LogFile.statement(self, policy: Policy, today: Date) -> Statement {
+  claim if rounds.replay(policy, @entries, today) returns replayed {
+    succeeds
+      and is_permutation(result.refused, replayed.refused + @unreadable)
+      and identical(result, Statement { ..replayed, refused: result.refused })
+  }
+
   var statement = rounds.replay(policy, @entries, today)
   statement.refused.extend(@unreadable)
   statement.refused.sort_by(refusal => refusal.line)

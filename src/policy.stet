@@ -24,6 +24,13 @@ pub data Terms {
 }
 
 pub type Policy { reasons: Map<Text, Map<Text, Frozen<Terms>>> }
+  claim are_under_own_names(@reasons)
+
+spec fn are_under_own_names(reasons: Map<Text, Map<Text, Frozen<Terms>>>) -> Bool {
+  every reason, stages in reasons {
+    every stage, terms in stages { terms.reason == reason and terms.stage == stage }
+  }
+}
 
 pub type PolicyError = repeated_stage(Text) | unlisted_stage(reason: Text, stage: Text)
 
@@ -84,6 +91,9 @@ pub fn Policy.read(source: [u8]) -> Policy {
 }
 
 pub fn Policy.terms(self, reason: Str, stage: Str) -> Frozen<Terms> {
+  claim succeeds == (@reasons.get(reason) is some(known) and known.has(stage))
+  claim if succeeds { result.reason == reason and result.stage == stage }
+
   stages = @reasons.get(reason) else fail NoTerms.unknown_reason(reason)
   stages.get(stage) else fail NoTerms.unknown_stage(reason, stage)
 }
