@@ -1,21 +1,77 @@
 // Compares the library, from CSV to report, with a model that lives through every day and
-// follows every cent. The model has its own copy of the example policy's rules.
+// follows every cent. The model has its own copy of the policy's rules.
+import json { Json }
 import ./dispute { Turn }
 import ./log_file
+import ./policy { Policy }
 import ./report
 import ./samples { day, header, sample_policy }
 import ./split { Money }
 
+type Reason = fraud | not_received
+type Stage = inquiry | chargeback | rebuttal | arbitration
+data Round { reason: Reason, stage: Stage }
+
+type Document = receipt | address_match | tracking | signature | rebuttal_letter | case_file
+type Choices = List<Document> where 1 <= it.size <= 3
+type Needs = List<Choices> where it.size <= 2
+type Days = Int where 0 <= it <= 30
+
 // A turn with no issuer's days ends in a ruling.
-table Round | reason: Str | stage: Str | rank: Int | days: Int | issuer_days: Int?
-    | needs: List<List<Document>> {
-  inquiry     | "fraud"        | "inquiry"     | 0 | 7  | 14   | [[:receipt]]
-  chargeback  | "fraud"        | "chargeback"  | 1 | 20 | 30   | [[:receipt], [:address_match]]
-  undelivered | "not_received" | "chargeback"  | 1 | 15 | 30   | [[:receipt], [:tracking, :signature]]
-  arbitration | "fraud"        | "arbitration" | 3 | 5  | none | [[:case_file]]
+data Rules { days: Days, issuer_days: Days?, needs: Needs }
+type Rulebook = Map<Round, Rules>
+
+fn example_rulebook() -> Rulebook {
+  rows: List<(Reason, Stage, Days, Days?, Needs)> = [
+    (:fraud, :inquiry, 7, 14, [[:receipt]]),
+    (:fraud, :chargeback, 20, 30, [[:receipt], [:address_match]]),
+    (:fraud, :rebuttal, 10, 10, [[:rebuttal_letter]]),
+    (:fraud, :arbitration, 5, none, [[:case_file]]),
+    (:not_received, :chargeback, 15, 30, [[:receipt], [:tracking, :signature]]),
+    (:not_received, :rebuttal, 10, 10, [[:signature], [:rebuttal_letter]]),
+    (:not_received, :arbitration, 5, none, [[:case_file]]),
+  ]
+
+  Map.of(rows, ((reason, stage, days, issuer_days, needs)) => {
+    (Round { reason, stage }, Rules { days, issuer_days, needs })
+  })
 }
 
-type Document = receipt | address_match | tracking | signature | case_file
+// Rules for each stage of each reason, and maybe one round that's left out.
+data DrawnPolicy { rules: [[Rules; 4]; 2], gap: Round? }
+
+fn DrawnPolicy.rulebook(self) -> Rulebook {
+  var rulebook: Rulebook = Map()
+  for reason in Reason.all {
+    for stage in Stage.all {
+      round = Round { reason, stage }
+      if round != @gap { rulebook[round] = @rules[Int(reason)][Int(stage)] }
+    }
+  }
+
+  rulebook
+}
+
+data PolicyJson { stages: List<Stage>, reasons: Map<Text, Map<Text, StageJson>> = Map() }
+data StageJson { merchant_days: Int, issuer_days: Int?, evidence: Map<Text, Choices> }
+
+PolicyJson is Json
+
+fn policy_of(rulebook: Rulebook) -> Policy {
+  var file = PolicyJson { stages: Stage.all }
+
+  // A reason's stages are written backward, since only the list of stages gives their order.
+  for round in rulebook.keys().reversed() {
+    Rules { days, issuer_days, needs } = rulebook[round]
+    var evidence = Map<Text, Choices>()
+    for number, choices in needs { evidence["need {number}"] = choices }
+    edit stages = file.reasons.get_or_insert(round.reason.name, Map())
+    stages[round.stage.name] = StageJson { merchant_days: days, issuer_days, evidence }
+  }
+
+  Policy.read(json.encode(file))
+}
+
 type Cents = Int where 1 <= it <= 12
 type Wait = Int where 0 <= it <= 16
 type Id = a | b
@@ -37,6 +93,7 @@ type Party = merchant | issuer | network
 type Case {
   cents: List<Fate>,
   round: Round,
+  rules: Rules,
   party: Party = :merchant,
   days_left: Int,
   documents: List<Document> = [],
@@ -55,7 +112,7 @@ fn Case.settle(edit self, how_many: Int, fate: Fate) {
 }
 
 fn Case.unmet(self) -> Int {
-  @round.needs.count(choices => choices.all(choice => not @documents.has(choice)))
+  @rules.needs.count(choices => choices.all(choice => not @documents.has(choice)))
 }
 
 fn Case.pass_midnight(edit self) {
@@ -65,7 +122,7 @@ fn Case.pass_midnight(edit self) {
 }
 
 // Returns false if the action is refused.
-fn Case.act(edit self, action: Action, today: Int) -> Bool {
+fn Case.act(edit self, action: Action, rulebook: Rulebook, today: Int) -> Bool {
   open = @count(:open)
   if open == 0 {
     if action is :notice(_, demand) {
@@ -87,13 +144,14 @@ fn Case.act(edit self, action: Action, today: Int) -> Bool {
     :submit(documents) => {
       @documents.extend(documents)
       if @party is :merchant and @unmet() == 0 {
-        @party = if @round.issuer_days is none { :network } else { :issuer }
-        @days_left = @round.issuer_days else 0
+        @party = if @rules.issuer_days is none { :network } else { :issuer }
+        @days_left = @rules.issuer_days else 0
       }
     }
     :notice(round, demand) => {
-      if round.rank < @round.rank { return false }
-      if round != @round or @party is not :merchant { @days_left = round.days }
+      if Int(round.stage) < Int(@round.stage) { return false }
+      @rules = rulebook[round]
+      if round != @round or @party is not :merchant { @days_left = @rules.days }
       @round = round
       @party = :merchant
       if demand is some(cents) {
@@ -107,7 +165,7 @@ fn Case.act(edit self, action: Action, today: Int) -> Bool {
   true
 }
 
-type Model { today: Int = 1, refunded: Int = 0, cases: Map<Id, Case> = Map() }
+type Model { rulebook: Rulebook, today: Int = 1, refunded: Int = 0, cases: Map<Id, Case> = Map() }
 
 // Returns false if the step is refused.
 fn Model.step(edit self, step: Step) -> Bool {
@@ -121,12 +179,14 @@ fn Model.step(edit self, step: Step) -> Bool {
       @refunded += cents
     }
     :act(id, action) => {
-      if edit @cases.get(id) is some(case) { return case.act(action, @today) }
+      if action is :notice(named, _) and not @rulebook.has(named) { return false }
+      if edit @cases.get(id) is some(case) { return case.act(action, @rulebook, @today) }
       :notice(round, some(cents)) = action else return false
       @cases[id] = Case {
         cents: List.filled(cents, Fate.open),
         round,
-        days_left: round.days,
+        rules: @rulebook[round],
+        days_left: @rulebook[round].days,
         amounts: [cents],
       }
     }
@@ -142,7 +202,7 @@ fn row_for(step: Step) -> Text? {
     :refund(cents) => "refund,P,,,,{Money.units(cents)},"
     :act(id, :notice(round, demand)) => {
       amount = demand.map(cents => Money.units(cents).text()) else ""
-      "notice,P,{id.name},{round.stage},{round.reason},{amount},"
+      "notice,P,{id.name},{round.stage.name},{round.reason.name},{amount},"
     }
     :act(id, :submit(documents)) =>
       "submission,P,{id.name},,,,{documents.map(document => document.name).join(";")}"
@@ -206,9 +266,14 @@ fn flags_in_disputes(text: Str) -> List<Text> {
   found
 }
 
-fn Model.expect_same(self, log: Str, refused_lines: [Int]) {
-  statement = log_file.read(log).statement(sample_policy(), day(@today))
+fn Model.expect_same(self, policy: Policy, log: Str, refused_lines: [Int]) {
+  statement = log_file.read(log).statement(policy, day(@today))
   expect statement.refused.map(refusal => refusal.line) == refused_lines
+  if @cases.is_empty() {
+    expect statement.accounts.is_empty()
+    return
+  }
+
   [account] = statement.accounts else panic("the one payment is disputed")
   expect account.payment.disputes.size == @cases.size
 
@@ -228,14 +293,22 @@ fn Model.expect_same(self, log: Str, refused_lines: [Int]) {
   expect flags_in_disputes(report.render(statement)) == @late_flags()
 }
 
-test "the statement matches the model after every step" (first: Round, steps: List<Step>) {
-  var model = Model {}, refused_lines = List<Int>()
+fn follow(policy: Policy, rulebook: Rulebook, first: Round, steps: [Step]) {
+  var model = Model { rulebook }, refused_lines = List<Int>()
   var log = header + "{day(1)},payment,P,,,,{Money.units(paid)},\n"
   for step in [Step.act(:a, :notice(first, 12))] + steps {
     if row_for(step) is some(row) { log.add("{day(model.today)},{row}\n") }
     if not model.step(step) { refused_lines.push(log.count("\n")) }
-    model.expect_same(log, refused_lines)
+    model.expect_same(policy, log, refused_lines)
   }
+}
+
+test "the statement matches the model after every step" (first: Round, steps: List<Step>) {
+  follow(sample_policy(), example_rulebook(), first, steps)
+}
+
+test "it matches under any policy" (drawn: DrawnPolicy, first: Round, steps: List<Step>) {
+  follow(policy_of(drawn.rulebook()), drawn.rulebook(), first, steps)
 }
 
 // Leaves a dispute over 12 cents open, or ends it. Random steps alone seldom win one in full.
@@ -255,7 +328,8 @@ test "no notice asks for a refunded payment without a warning" (
   steps: List<Step>,
 ) {
   var today = 1, log = header + "{day(1)},payment,P,,,,{Money.units(paid)},\n"
-  opening: List<Step> = [:refund(refund), :act(:a, :notice(:inquiry, 12))]
+  inquiry = Round { reason: :fraud, stage: :inquiry }
+  opening: List<Step> = [:refund(refund), :act(:a, :notice(inquiry, 12))]
   for step in opening + history.steps + steps {
     if step is :wait(days) { today += days }
     if row_for(step) is some(row) { log.add("{day(today)},{row}\n") }
