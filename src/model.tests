@@ -5,6 +5,7 @@ import ./dispute { Turn }
 import ./log_file
 import ./policy { Policy }
 import ./report
+import ./rounds { Account }
 import ./samples { day, header, sample_policy }
 import ./split { Money }
 
@@ -74,6 +75,8 @@ fn policy_of(rulebook: Rulebook) -> Policy {
 
 type Cents = Int where 1 <= it <= 12
 type Wait = Int where 0 <= it <= 16
+type Price = Int where 1 <= it <= 24
+type PaymentId = p | q | r
 type Id = a | b
 
 type Action =
@@ -83,9 +86,7 @@ type Action =
   | withdraw(Cents)
   | rule(Cents)
 
-type Step = wait(Wait) | refund(Cents) | act(Id, Action)
-
-const paid = 20
+type Step = wait(Wait) | pay(Price) | refund(Cents) | act(Id, Action)
 
 type Fate = open | won | conceded | lost
 type Party = merchant | issuer | network
@@ -165,30 +166,48 @@ fn Case.act(edit self, action: Action, rulebook: Rulebook, today: Int) -> Bool {
   true
 }
 
-type Model { rulebook: Rulebook, today: Int = 1, refunded: Int = 0, cases: Map<Id, Case> = Map() }
+type Purchase { paid: Int, refunded: Int = 0, cases: Map<Id, Case> = Map() }
+
+// Returns false if the action is refused.
+fn Purchase.act(edit self, id: Id, action: Action, rulebook: Rulebook, today: Int) -> Bool {
+  if action is :notice(named, _) and not rulebook.has(named) { return false }
+  if edit @cases.get(id) is some(case) { return case.act(action, rulebook, today) }
+
+  :notice(round, some(cents)) = action else return false
+  @cases[id] = Case {
+    cents: List.filled(cents, Fate.open),
+    round,
+    rules: rulebook[round],
+    days_left: rulebook[round].days,
+    amounts: [cents],
+  }
+
+  true
+}
+
+type Model { rulebook: Rulebook, today: Int = 1, purchases: Map<PaymentId, Purchase> = Map() }
 
 // Returns false if the step is refused.
-fn Model.step(edit self, step: Step) -> Bool {
+fn Model.step(edit self, payment: PaymentId, step: Step) -> Bool {
   match step {
     :wait(days) => for _ in 0..days {
       @today += 1
-      for _, edit case in @cases { case.pass_midnight() }
+      for _, edit purchase in @purchases {
+        for _, edit case in purchase.cases { case.pass_midnight() }
+      }
+    }
+    :pay(paid) => {
+      if @purchases.has(payment) { return false }
+      @purchases[payment] = Purchase { paid }
     }
     :refund(cents) => {
-      if @refunded + cents > paid { return false }
-      @refunded += cents
+      edit purchase = @purchases.get(payment) else return false
+      if purchase.refunded + cents > purchase.paid { return false }
+      purchase.refunded += cents
     }
     :act(id, action) => {
-      if action is :notice(named, _) and not @rulebook.has(named) { return false }
-      if edit @cases.get(id) is some(case) { return case.act(action, @rulebook, @today) }
-      :notice(round, some(cents)) = action else return false
-      @cases[id] = Case {
-        cents: List.filled(cents, Fate.open),
-        round,
-        rules: @rulebook[round],
-        days_left: @rulebook[round].days,
-        amounts: [cents],
-      }
+      edit purchase = @purchases.get(payment) else return false
+      return purchase.act(id, action, @rulebook, @today)
     }
   }
 
@@ -196,19 +215,21 @@ fn Model.step(edit self, step: Step) -> Bool {
 }
 
 // Returns a step's row of the log, apart from its date.
-fn row_for(step: Step) -> Text? {
+fn row_for(payment: PaymentId, step: Step) -> Text? {
+  name = payment.name
   match step {
     :wait(_) => none
-    :refund(cents) => "refund,P,,,,{Money.units(cents)},"
+    :pay(cents) => "payment,{name},,,,{Money.units(cents)},"
+    :refund(cents) => "refund,{name},,,,{Money.units(cents)},"
     :act(id, :notice(round, demand)) => {
       amount = demand.map(cents => Money.units(cents).text()) else ""
-      "notice,P,{id.name},{round.stage.name},{round.reason.name},{amount},"
+      "notice,{name},{id.name},{round.stage.name},{round.reason.name},{amount},"
     }
     :act(id, :submit(documents)) =>
-      "submission,P,{id.name},,,,{documents.map(document => document.name).join(";")}"
-    :act(id, :concede(cents)) => "concession,P,{id.name},,,{Money.units(cents)},"
-    :act(id, :withdraw(cents)) => "withdrawal,P,{id.name},,,{Money.units(cents)},"
-    :act(id, :rule(cents)) => "ruling,P,{id.name},,,{Money.units(cents)},"
+      "submission,{name},{id.name},,,,{documents.map(document => document.name).join(";")}"
+    :act(id, :concede(cents)) => "concession,{name},{id.name},,,{Money.units(cents)},"
+    :act(id, :withdraw(cents)) => "withdrawal,{name},{id.name},,,{Money.units(cents)},"
+    :act(id, :rule(cents)) => "ruling,{name},{id.name},,,{Money.units(cents)},"
   }
 }
 
@@ -222,16 +243,16 @@ fn Case.has_turn(self, turn: Turn, today: Int) -> Bool {
 }
 
 // Returns the least and the most refunded cents that a claim takes, or none if it can't take any.
-fn Model.claimed_again(self, claimed: Int) -> (Int, Int)? {
+fn Purchase.claimed_again(self, claimed: Int) -> (Int, Int)? {
   // The refund covers the payment's first cents, and the claim may start there or at the far end.
-  cents = List.filled_by(paid, cent => cent)
+  cents = List.filled_by(@paid, cent => cent)
   at_most = cents.count(cent => cent < @refunded and cent < claimed)
-  at_least = cents.count(cent => cent < @refunded and cent >= paid - claimed)
+  at_least = cents.count(cent => cent < @refunded and cent >= @paid - claimed)
   if at_most > 0 { (at_least, at_most) } else { none }
 }
 
 // Returns each flag that a late notice should have in the report, after the line that's above it.
-fn Model.late_flags(self) -> List<Text> {
+fn Purchase.late_flags(self) -> List<Text> {
   var lines = List<Text>()
   for _, case in @cases {
     for (number, cents) in case.late_notices {
@@ -266,15 +287,8 @@ fn flags_in_disputes(text: Str) -> List<Text> {
   found
 }
 
-fn Model.expect_same(self, policy: Policy, log: Str, refused_lines: [Int]) {
-  statement = log_file.read(log).statement(policy, day(@today))
-  expect statement.refused.map(refusal => refusal.line) == refused_lines
-  if @cases.is_empty() {
-    expect statement.accounts.is_empty()
-    return
-  }
-
-  [account] = statement.accounts else panic("the one payment is disputed")
+fn Purchase.expect_same(self, account: Account, today: Int) {
+  expect account.payment.paid.units == @paid and account.payment.refunded.units == @refunded
   expect account.payment.disputes.size == @cases.size
 
   var claimed = 0
@@ -282,33 +296,57 @@ fn Model.expect_same(self, policy: Policy, log: Str, refused_lines: [Int]) {
     found = account.payment.disputes[id.name]
     portions = [found.split.contested, found.split.won, found.split.conceded, found.split.lost]
     expect portions.map(portion => portion.units) == Fate.all.map(fate => case.count(fate))
-    expect case.has_turn(found.turn, @today)
+    expect case.has_turn(found.turn, today)
     expect found.missing_evidence().size == case.unmet()
     claimed += case.cents.count(cent => cent is not :won)
   }
 
   flag = account.totals.refund_flag.map(range => (range.at_least.units, range.at_most.units))
   expect flag == @claimed_again(claimed)
-  expect account.totals.overclaimed.units == max(claimed - paid, 0)
-  expect flags_in_disputes(report.render(statement)) == @late_flags()
+  expect account.totals.overclaimed.units == max(claimed - @paid, 0)
 }
 
-fn follow(policy: Policy, rulebook: Rulebook, first: Round, steps: [Step]) {
-  var model = Model { rulebook }, refused_lines = List<Int>()
-  var log = header + "{day(1)},payment,P,,,,{Money.units(paid)},\n"
-  for step in [Step.act(:a, :notice(first, 12))] + steps {
-    if row_for(step) is some(row) { log.add("{day(model.today)},{row}\n") }
-    if not model.step(step) { refused_lines.push(log.count("\n")) }
+fn Model.expect_same(self, policy: Policy, log: Str, refused_lines: [Int]) {
+  statement = log_file.read(log).statement(policy, day(@today))
+  expect statement.refused.map(refusal => refusal.line) == refused_lines
+
+  disputed = @purchases.keys().filter(id => not @purchases[id].cases.is_empty())
+  expect statement.accounts.map(account => account.id) == disputed.map(id => Text(id.name))
+  for at, id in disputed { @purchases[id].expect_same(statement.accounts[at], @today) }
+
+  expect flags_in_disputes(report.render(statement))
+    == disputed.flat_map(id => @purchases[id].late_flags())
+}
+
+fn follow(policy: Policy, rulebook: Rulebook, steps: [(PaymentId, Step)]) {
+  var model = Model { rulebook }, refused_lines = List<Int>(), log = Text(header)
+  for (payment, step) in steps {
+    if row_for(payment, step) is some(row) { log.add("{day(model.today)},{row}\n") }
+    if not model.step(payment, step) { refused_lines.push(log.count("\n")) }
     model.expect_same(policy, log, refused_lines)
   }
 }
 
+// Returns steps that pay 20 cents, dispute 12 of them, and then go on with the same payment.
+fn opened(payment: PaymentId, first: Round, rest: [Step] = []) -> List<(PaymentId, Step)> {
+  ([Step.pay(20), :act(:a, :notice(first, 12))] + rest).map(step => (payment, step))
+}
+
 test "the statement matches the model after every step" (first: Round, steps: List<Step>) {
-  follow(sample_policy(), example_rulebook(), first, steps)
+  follow(sample_policy(), example_rulebook(), opened(:p, first, steps))
 }
 
 test "it matches under any policy" (drawn: DrawnPolicy, first: Round, steps: List<Step>) {
-  follow(policy_of(drawn.rulebook()), drawn.rulebook(), first, steps)
+  follow(policy_of(drawn.rulebook()), drawn.rulebook(), opened(:p, first, steps))
+}
+
+test "it matches for several payments whose disputes have the same names" (
+  drawn: DrawnPolicy,
+  first: Round,
+  steps: List<(PaymentId, Step)>,
+) {
+  opening = opened(:q, first) + opened(:p, first)
+  follow(policy_of(drawn.rulebook()), drawn.rulebook(), opening + steps)
 }
 
 // Leaves a dispute over 12 cents open, or ends it. Random steps alone seldom win one in full.
@@ -327,12 +365,12 @@ test "no notice asks for a refunded payment without a warning" (
   history: History,
   steps: List<Step>,
 ) {
-  var today = 1, log = header + "{day(1)},payment,P,,,,{Money.units(paid)},\n"
+  var today = 1, log = Text(header)
   inquiry = Round { reason: :fraud, stage: :inquiry }
-  opening: List<Step> = [:refund(refund), :act(:a, :notice(inquiry, 12))]
+  opening: List<Step> = [:pay(20), :refund(refund), :act(:a, :notice(inquiry, 12))]
   for step in opening + history.steps + steps {
     if step is :wait(days) { today += days }
-    if row_for(step) is some(row) { log.add("{day(today)},{row}\n") }
+    if row_for(:p, step) is some(row) { log.add("{day(today)},{row}\n") }
     if step is not :act(_, :notice(_, _)) { continue }
 
     statement = log_file.read(log).statement(sample_policy(), day(today))
