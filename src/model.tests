@@ -1,6 +1,7 @@
 // Compares the library, from CSV to report, with a model that lives through every day and
 // follows every cent. The model has its own copy of the policy's rules.
 import json { Json }
+import sim
 import ./dispute { Turn }
 import ./log_file
 import ./policy { Policy }
@@ -306,9 +307,25 @@ fn Purchase.expect_same(self, account: Account, today: Int) {
   expect account.totals.overclaimed.units == max(claimed - @paid, 0)
 }
 
-fn Model.expect_same(self, policy: Policy, log: Str, refused_lines: [Int]) {
+data Row { day: Int, text: Text, is_refused: Bool }
+
+// The header is on line 1.
+fn lines_where(rows: [Row], matches: fn(Row) -> Bool) -> List<Int> {
+  List.filled_by(rows.size, at => at + 2).filter(line => matches(rows[line - 2]))
+}
+
+// Takes a step, and returns its row of the log.
+fn Model.log_step(edit self, payment: PaymentId, step: Step) -> Row? {
+  is_refused = not @step(payment, step)
+  Row { day: @today, text: try row_for(payment, step), is_refused }
+}
+
+fn Model.expect_same(self, policy: Policy, rows: [Row]) {
+  log = header + rows.map(row => "{day(row.day)},{row.text}\n").join("")
   statement = log_file.read(log).statement(policy, day(@today))
-  expect statement.refused.map(refusal => refusal.line) == refused_lines
+  expect statement.later_lines.sorted() == lines_where(rows, row => row.day > @today)
+  expect statement.refused.map(refusal => refusal.line)
+    == lines_where(rows, row => row.is_refused and row.day <= @today)
 
   disputed = @purchases.keys().filter(id => not @purchases[id].cases.is_empty())
   expect statement.accounts.map(account => account.id) == disputed.map(id => Text(id.name))
@@ -319,11 +336,10 @@ fn Model.expect_same(self, policy: Policy, log: Str, refused_lines: [Int]) {
 }
 
 fn follow(policy: Policy, rulebook: Rulebook, steps: [(PaymentId, Step)]) {
-  var model = Model { rulebook }, refused_lines = List<Int>(), log = Text(header)
+  var model = Model { rulebook }, rows = List<Row>()
   for (payment, step) in steps {
-    if row_for(payment, step) is some(row) { log.add("{day(model.today)},{row}\n") }
-    if not model.step(payment, step) { refused_lines.push(log.count("\n")) }
-    model.expect_same(policy, log, refused_lines)
+    if model.log_step(payment, step) is some(row) { rows.push(row) }
+    model.expect_same(policy, rows)
   }
 }
 
@@ -347,6 +363,25 @@ test "it matches for several payments whose disputes have the same names" (
 ) {
   opening = opened(:q, first) + opened(:p, first)
   follow(policy_of(drawn.rulebook()), drawn.rulebook(), opening + steps)
+}
+
+test "it matches on any day, however the rows of different days are mixed" (
+  drawn: DrawnPolicy,
+  first: Round,
+  steps: List<(PaymentId, Step)>,
+) {
+  var model = Model { rulebook: drawn.rulebook() }, rows = List<Row>(), evenings = List<Model>()
+  for (payment, step) in opened(:q, first, [:wait(1)]) + opened(:p, first) + steps {
+    if step is :wait(days) and days > 0 { evenings.push(model) }
+    row = model.log_step(payment, step) else continue
+
+    // A row may go anywhere below the last one of its own day.
+    highest = (rows.find_last_where(other => other.day == row.day) else -1) + 1
+    rows.insert(highest + Sim.below(rows.size + 1 - highest), row)
+  }
+
+  policy = policy_of(model.rulebook)
+  for evening in evenings + [model] { evening.expect_same(policy, rows) }
 }
 
 // Leaves a dispute over 12 cents open, or ends it. Random steps alone seldom win one in full.
