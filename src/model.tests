@@ -252,20 +252,19 @@ fn Purchase.claimed_again(self, claimed: Int) -> (Int, Int)? {
   if at_most > 0 { (at_least, at_most) } else { none }
 }
 
+fn Purchase.refund_words(self, claimed: Int) -> Text? {
+  (least, most) = try @claimed_again(claimed)
+  if least == most { return "{Money.units(most)} already refunded is" }
+  if least == 0 { return "up to {Money.units(most)} already refunded may be" }
+  "between {Money.units(least)} and {Money.units(most)} already refunded is"
+}
+
 // Returns each flag that a late notice should have in the report, after the line that's above it.
 fn Purchase.late_flags(self) -> List<Text> {
   var lines = List<Text>()
   for _, case in @cases {
     for (number, cents) in case.late_notices {
-      (least, most) = @claimed_again(cents) else continue
-      range: Text = if least == most {
-        "{Money.units(most)} already refunded is"
-      } else if least == 0 {
-        "up to {Money.units(most)} already refunded may be"
-      } else {
-        "between {Money.units(least)} and {Money.units(most)} already refunded is"
-      }
-
+      range = @refund_words(cents) else continue
       notice = "the notice of {day(number)}"
       lines.push(
         "    Note: {notice} came after the dispute was over. If it stands, log it as a new dispute"
@@ -286,6 +285,47 @@ fn flags_in_disputes(text: Str) -> List<Text> {
   }
 
   found
+}
+
+// Returns how the lines start that tell of this dispute's next move.
+fn Case.next_move(self, today: Int) -> List<Text> {
+  if @count(:open) == 0 { return [] }
+
+  at_stake = Money.units(@count(:open))
+  left: Text = if @days_left == 0 { "today" } else { "in {@days_left.with_noun("day", "days")}" }
+  due = "by {day(today + @days_left)} ({left})"
+  match @party {
+    :network => ["    Next: the network rules on {at_stake}"]
+    :issuer => ["    Next: the issuer replies {due}, or gives up {at_stake}"]
+    :merchant => {
+      var lines: List<Text> = ["    Next: the merchant submits evidence {due}, or loses {at_stake}"]
+      if @unmet() == 0 { lines.push("    Needed: a submission, but no new documents") }
+      lines + List.filled(@unmet(), Text("    Needed: "))
+    }
+  }
+}
+
+// Returns how the lines start that give this payment's portions, its own flags and its next moves.
+fn Purchase.key_lines(self, today: Int) -> List<Text> {
+  cents = @cases.values().flat_map(case => case.cents)
+  [open, won, conceded, lost] = Fate.all.map(fate => Money.units(cents.count(cent => cent == fate)))
+    else panic("there are four fates")
+  var lines: List<Text> = [
+    "  Disputed {Money.units(cents.size)} = won {won} + conceded {conceded}"
+      + " + lost {lost} + contested {open}",
+  ]
+
+  claimed = cents.size - won.units
+  if @refund_words(claimed) is some(range) { lines.push("  FLAG: {range} claimed again") }
+  if claimed > @paid {
+    lines.push("  FLAG: {Money.units(claimed - @paid)} more is claimed")
+  }
+
+  lines + @cases.values().flat_map(case => case.next_move(today))
+}
+
+fn is_key_line(line: Str) -> Bool {
+  ["  Disputed", "  FLAG", "    Next", "    Needed"].any(start => line.starts_with(start))
 }
 
 fn Purchase.expect_same(self, account: Account, today: Int) {
@@ -331,8 +371,13 @@ fn Model.expect_same(self, policy: Policy, rows: [Row]) {
   expect statement.accounts.map(account => account.id) == disputed.map(id => Text(id.name))
   for at, id in disputed { @purchases[id].expect_same(statement.accounts[at], @today) }
 
-  expect flags_in_disputes(report.render(statement))
-    == disputed.flat_map(id => @purchases[id].late_flags())
+  text = report.render(statement)
+  expect flags_in_disputes(text) == disputed.flat_map(id => @purchases[id].late_flags())
+
+  printed = text.lines().filter(line => is_key_line(line))
+  starts = disputed.flat_map(id => @purchases[id].key_lines(@today))
+  expect printed.size == starts.size
+  for at, start in starts { expect printed[at].starts_with(start) }
 }
 
 fn follow(policy: Policy, rulebook: Rulebook, steps: [(PaymentId, Step)]) {
