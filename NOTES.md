@@ -50,6 +50,9 @@
   claim more than was paid, that's flagged too.
 - A row is refused if it refunds more than is left of the payment, decides more than is contested,
   repeats a payment, names something unknown, or fills in a column that its event doesn't use.
+- A quoted cell may have several lines. But if it also has a whole row's commas, with a date and an
+  event among its values, it's taken for rows between stray quotes. They're refused together, naming
+  their first and last lines.
 - Amounts are in one currency, and are plain digits with at most two decimal places.
 - Names are case-sensitive. The log's columns may be in any order and any case, and others are ignored.
 - The report counts the rows that are dated after it, and leaves out payments that nobody disputes.

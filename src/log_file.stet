@@ -74,7 +74,24 @@ fn position_of(column: Column, header: [Text]) -> Size {
   fail BadHeader { column: column.name }
 }
 
+const cell_ends = ascii_set(",\n")
+
+// Two stray quotes make one cell of all that's between them, and the file is still valid CSV.
+fn holds_rows(cell: Str, width: Size) -> Bool {
+  cell.has('\n')
+    and cell.count(",") >= width - 1
+    and cell.split_in(cell_ends).any(piece => Date.read(piece.trim()) is not none)
+    and cell.split_in(cell_ends).any(piece => Kind.from_name(piece.trim()) is not none)
+}
+
 fn read_entry(line: Int, row: Row, width: Size) -> Entry {
+  if row.cells.any(cell => holds_rows(cell, width)) {
+    last = line + row.cells.sum(cell => cell.count("\n"))
+    fail BadRow {
+      message: "a quoted cell takes in the rows down to line {last}, so look for a stray quote",
+    }
+  }
+
   // A comma too many or too few would put values under the wrong names.
   if row.cells.size != width {
     fail BadRow {

@@ -72,3 +72,22 @@ test "a file without its columns, or with an open quote, isn't read" {
   expect read("amount," + header) fails BadHeader { column: "amount" }
   expect read(header + "\"2027") fails csv.ParseError { line: 2, kind: :unclosed_quote }
 }
+
+test "two stray quotes can't hide the rows between them, whichever column they're in" {
+  column = each(0..9)
+  var first = "2027-01-02,submission,P,D,,,,photo,".split(',').map(cell => Text(cell))
+  var last = copy first
+  first[column] = "\"{first[column]}"
+  last[column] = "{last[column]}\""
+
+  rows = [first.join(","), "2027-01-03,notice,P,E,inquiry,fraud,5,,", last.join(",")]
+  log = read(header.replace("\n", ",note\n") + rows.join(each("\n", "\r\n")))
+  message = "a quoted cell takes in the rows down to line 4, so look for a stray quote"
+  expect log == LogFile { unreadable: [Refusal { line: 2, message }] }
+}
+
+test "a note of several lines isn't taken for rows" {
+  note = each("2027-01-02\nrefund", "a, b, c, d, e, f, g, h,\nrefund, by 2027-01-02")
+  log = read("note," + header + "\"{note}\",2027-01-01,payment,P,,,,5,")
+  expect log.entries.size == 1 and log.unreadable.is_empty()
+}
