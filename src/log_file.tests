@@ -91,3 +91,37 @@ test "a note of several lines isn't taken for rows" {
   log = read("note," + header + "\"{note}\",2027-01-01,payment,P,,,,5,")
   expect log.entries.size == 1 and log.unreadable.is_empty()
 }
+
+type Fate = entry | unreadable | blank
+
+table Sample | fate: Fate  | text: Str {
+  plain      | :entry      | ",2027-01-01,refund,P,,,,1,"
+  two_lines  | :entry      | "\"a\nb\",2027-01-01,refund,P,,,,1,"
+  hash_mark  | :entry      | "#,2027-01-01,refund,P,,,,1,"
+  no_date    | :unreadable | ",,refund,P,,,,1,"
+  no_event   | :unreadable | ",2027-01-01,,P,,,,1,"
+  only_note  | :unreadable | "call them,,,,,,,,"
+  short      | :unreadable | "oops"
+  long       | :unreadable | ",,,,,,,,,x"
+  heading    | :unreadable | "note,date,event,payment,dispute,stage,reason,amount,documents"
+  empty      | :blank      | ""
+  commas     | :blank      | " ,, ,"
+}
+
+test "each row that isn't blank is read or set aside, under its own line" (samples: List<Sample>) {
+  var text = "note," + header.trim(), entry_lines = List<Int>(), unreadable_lines = List<Int>()
+  for sample in samples {
+    text.add("\n")
+    line = text.count("\n") + 1
+    text.add(sample.text)
+    match sample.fate {
+      :entry => entry_lines.push(line)
+      :unreadable => unreadable_lines.push(line)
+      :blank => {}
+    }
+  }
+
+  log = read(text)
+  expect log.entries.map(entry => entry.line) == entry_lines
+  expect log.unreadable.map(refusal => refusal.line) == unreadable_lines
+}

@@ -1,5 +1,5 @@
 #!/bin/sh
-# Runs the built program, $PROGRAM, on large logs of four shapes. Set COUNT to try another size.
+# Runs the built program, $PROGRAM, on large logs of five shapes. Set COUNT to try another size.
 set -eu
 
 count=${COUNT:-50000}
@@ -49,3 +49,17 @@ report_on '
   if (i == 0) print "2027-01-06,refund,Q,,,,30,"
   print "2027-01-02,notice,Q,D,chargeback,fraud,,"'
 expect_lines "$count" 'asks for 80.00, so between 10.00 and 30.00 already refunded'
+
+# Many rows that are refused, unreadable or dated later. Each is counted, and each refusal is named.
+code=0
+report_on '
+  print "2027-01-02,refund,Q,,,,1,"
+  print "oops"
+  print "2027-01-07,refund,P,,,,1,"' 2> err || code=$?
+[ "$code" = 1 ]
+tr -d , < out > plain && mv plain out
+expect_lines 1 "^Left out: $((2 * count)) rows refused from line 3"
+expect_lines 1 "^Left out: $count rows dated later from line 5"
+sort -u err > out
+expect_lines "$count" 'no earlier entry records the payment Q'
+expect_lines "$count" 'the row has 1 cell'
