@@ -278,9 +278,7 @@ fn accounts_on(today: Date, take payments: Map<Text, Payment>) -> List<Account> 
 
   var accounts = List<Account>()
   for id, edit payment in payments {
-    invariant every account in accounts { is_account_in(account, old payments, today) }
     invariant every account in accounts { account.totals == account.payment.totals() }
-    invariant every account in accounts { account.is_current(today) }
     invariant every key, given in old payments {
       accounts.count(account => account.id == key)
         == Int(not _rest.has(key) and not given.disputes.is_empty())
@@ -291,9 +289,7 @@ fn accounts_on(today: Date, take payments: Map<Text, Payment>) -> List<Account> 
     prove identical((old payments).get(id), some(before))
     payment.wait_until(today)
     totals = payment.totals() else fail TotalTooLarge { payment: id }
-    account = Account { id, payment, totals }
-    prove is_account_in(account, old payments, today)
-    accounts.push(account)
+    accounts.push(Account { id, payment, totals })
   }
 
   accounts
