@@ -78,6 +78,9 @@ const cell_ends = ascii_set(",\n")
 
 // Two stray quotes make one cell of all that's between them, and the file is still valid CSV.
 fn holds_rows(cell: Str, width: Size) -> Bool {
+  // Nearly every cell is too short for the commas and a date, which saves searching it.
+  if cell.size < width + "2027-01-31".size { return false }
+
   cell.has('\n')
     and cell.count(",") >= width - 1
     and cell.split_in(cell_ends).any(piece => Date.read(piece.trim()) is not none)
