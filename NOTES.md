@@ -16,6 +16,10 @@
 7. No row of the log is dropped in silence.
 8. If a payment has a refund, every accepted notice that comes after its dispute is over is flagged.
 9. A late notice changes no cent that's won, conceded, lost or contested.
+10. An entry changes only its own payment and dispute, and a refused one changes nothing.
+11. Every open deadline in a statement is on or after the statement's date.
+12. A dispute's file holds exactly the documents of its submissions that were accepted on time.
+13. A valid notice or submission that's on time is accepted.
 
 ## Other rules
 - The log can't say which cents a refund covered. If 30.00 of 100.00 was refunded and a dispute claims
@@ -49,7 +53,8 @@
 - A payment may have several disputes, whose names only have to differ within that payment. If they
   claim more than was paid, that's flagged too.
 - A row is refused if it refunds more than is left of the payment, decides more than is contested,
-  repeats a payment, names something unknown, or fills in a column that its event doesn't use.
+  repeats a payment, names something unknown, fills in a column that its event doesn't use, or would
+  set a deadline after the year 9999.
 - A quoted cell may have several lines. But if it also has a whole row's commas, with a date and an
   event among its values, it's taken for rows between stray quotes. They're refused together, naming
   their first and last lines.

@@ -64,16 +64,32 @@ dispute's `remarks` to `account.payment.late_flag`, which returns the notice's `
 `range`, or none if that remark has no flag.
 
 ## What's proved
+The proofs run from a list of entries and a policy to the statement. They cover calls that return.
+
+Money:
 - Won, conceded, lost and contested cents total the disputed amount, in each dispute and each payment.
   A payment's portions are the sums of its disputes'.
 - A missed deadline decides just the open portion, against the party whose turn it was. A move that
   comes after it changes nothing about the money.
 - No move, not even a change of reason, takes back a cent that's been won, conceded or lost.
 - A dispute loses nothing except by a ruling or the merchant's own missed deadline. A concession or a
-  withdrawal that's on time, and within what's contested, decides exactly its amount.
-- The merchant's turn passes to the issuer or the network only on a submission that leaves no evidence
-  missing, and an incomplete one buys no time. The requirements that are listed as missing are exactly
+  withdrawal that's on time, and within what's contested, decides exactly its amount. Such a ruling
+  wins its amount, and loses the rest.
+- A notice that's accepted on time adds just what it asks beyond the disputed amount, and gives up the
+  contested cents beyond what it asks. So no more is left contested than it asked for.
+
+Turns and evidence:
+- A notice that's accepted on time gives the merchant its terms' days from its own date, unless it
+  repeats the stage and the reason during their turn. The issuer's days run from the submission that
+  completes the answer. Nothing else moves a deadline, not even a partial concession or withdrawal.
+- The merchant's turn passes to the issuer or the network only on a submission, and no evidence is
+  missing for as long as either has the turn. The requirements that are listed as missing are exactly
   those that no document on file meets.
+- A dispute's file holds exactly the documents of its submissions that were accepted on time.
+- A dispute refuses a move only if it goes back a stage, decides more than is contested, or would set
+  a deadline after the year 9999.
+
+Flags:
 - A payment has its own refund flag exactly when it has a refund and a dispute that the merchant hasn't
   won in full. However a claim falls across the payment's refunded and unrefunded cents, the flag's
   range covers it.
@@ -81,10 +97,28 @@ dispute's `remarks` to `account.payment.late_flag`, which returns the notice's `
   has a refund. The flag has the notice's date and amount, and the range that the amount would have by
   itself. A blank amount is the last one that the dispute accepted.
 - No move changes or removes a dispute's remarks, and what's been refunded never goes down.
-- A move that a dispute refuses leaves that dispute as it was.
+
+The replay:
+- Entries are taken by date, and those of one day in the order given. Each is applied once, or else
+  its line is listed as refused or as dated later. So every notice's dispute is in the statement, unless
+  its line is listed. Rows that were set aside as unreadable are listed too.
+- An entry reaches its own payment and dispute, and changes no other. A refused one changes nothing.
+- An entry is accepted unless its dispute refuses it, it repeats a payment, it refunds more than is
+  left, or it names an unknown payment, dispute, reason or stage. A first notice needs an amount, and a
+  deadline by the year 9999.
+- Each disputed payment has exactly one account, with its totals on the statement's date. Every open
+  deadline is on or after that date.
+- A replay fails only if one payment's disputes total more cents than can be counted.
 
 ## What's only tested
-Reading the policy and the log, putting the entries in order and giving each to its dispute, the due
-dates after the first, keeping documents on file, and the report's wording, including that it prints
-each flag. Generated logs are compared with a model that follows every day and every cent. Everything
-is held in memory: a log of a million rows takes about a second and 400 MB.
+- Reading the policy. It's proved that a reason and a stage get terms with those names, but not that
+  their days, evidence and order are the file's.
+- Reading the log, including that each row that isn't blank becomes an entry or is set aside.
+- Which remarks are made, apart from a late notice's, the reason that a refusal gives, and the order of
+  the accounts.
+- The report, including that it prints each flag, and the command's exit codes and choice of date.
+- That nothing panics. Any sum or index that the compiler can't prove safe is checked at run time.
+
+Generated logs are compared, from CSV to report, with a model that follows every day and every cent.
+They cover generated policies, all four stages, several payments, rows out of order, and reports on
+earlier days. Everything is held in memory: a log of a million rows takes about a second and 400 MB.
