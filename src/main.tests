@@ -51,6 +51,20 @@ test "a file that can't be used stops the report" with scenarios {
   })
 }
 
+test "a stray quote in the header stops the report" with scenarios {
+  log = """
+    date,event,payment,dispute,stage,reason,amount,documents,"note
+    2027-01-01,payment,P,,,,100,,
+    2027-01-02,notice,P,D,inquiry,fraud,100,,TV 55"
+    """
+  with_tool(() => {
+    write_file("log.csv", log)
+    expect run_command(example) == stops_with(
+      "log: a quoted cell of the header takes in the rows down to line 3, so look for a stray quote"
+    )
+  })
+}
+
 test "a reader that goes away ends the tool with 141" with scenarios {
   with_tool(() => {
     process = start_command(example)
