@@ -1,3 +1,4 @@
+import sim
 import ./samples { day, header }
 
 fn problem(row: Str) -> Text {
@@ -135,4 +136,46 @@ test "each row that isn't blank is read or set aside, under its own line" (sampl
   log = read(text)
   expect log.entries.map(entry => entry.line) == entry_lines
   expect log.unreadable.map(refusal => refusal.line) == unreadable_lines
+}
+
+type Slip = faultless | bad_date | bad_event | cell_too_few | cell_too_many
+type Slips = List<Slip> where 1 <= it.size <= 4
+
+// Returns the cells of a notice, with a note at `note_at`.
+fn Slip.cells(self, note_at: Int) -> List<Text> {
+  var cells = "2027-01-02,notice,P,D,inquiry,fraud,5,".split(',').map(cell => Text(cell))
+  if self is :bad_date { cells[0] = "1/2/2027" }
+  if self is :bad_event { cells[1] = "notcie" }
+  if self is not :cell_too_few { cells.insert(note_at, "call Ann") }
+  if self is :cell_too_many { cells.insert(note_at, "urgent") }
+  cells
+}
+
+fn Refusal.last_line(self) -> Int {
+  rest = @message.cut_text("down to line ").1 else return @line
+  rest.cut(',').0.to_int() else panic("a number follows")
+}
+
+test "wherever two stray quotes fall, each line is read or named" (slips: Slips) {
+  note_at = Sim.below(9)
+  var lines =
+    [header.trim().split(',').map(name => Text(name))] + slips.map(slip => slip.cells(note_at))
+  lines[0].insert(note_at, "note")
+
+  last = 1 + Sim.below(slips.size)
+  first = Sim.below(last)
+  opening = Sim.below(lines[first].size)
+  closing = Sim.below(lines[last].size)
+  lines[first][opening].insert(0, "\"")
+  lines[last][closing].add("\"")
+
+  log = read(lines.map(cells => cells.join(",")).join(each("\n", "\r\n"))) catch _ {
+    expect first == 0  // Only a broken header costs the whole report.
+    return
+  }
+
+  for line in 2..=lines.size {
+    expect log.entries.any(entry => entry.line == line)
+      or log.unreadable.any(refusal => refusal.line <= line <= refusal.last_line())
+  }
 }
