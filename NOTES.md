@@ -55,9 +55,12 @@
 - A row is refused if it refunds more than is left of the payment, decides more than is contested,
   repeats a payment, names something unknown, fills in a column that its event doesn't use, or would
   set a deadline after the year 9999.
-- A quoted cell may have several lines. But if it also has a whole row's commas, with a date and an
-  event among its values, it's taken for rows between stray quotes. They're refused together, naming
-  their first and last lines.
+- A quoted cell may have several lines. But if two of its row's lines each look like a row, they're
+  taken for rows between stray quotes, and refused together. In the header, that stops the report. A
+  line looks like a row if it has four values or more, and two of these: a date, an event, and as many
+  values as the header.
+- A row of several lines that can't be read is named by its first and last lines.
+- A log that isn't valid CSV or UTF-8 stops the report, as a quote inside an unquoted cell does.
 - Amounts are in one currency, and are plain digits with at most two decimal places.
 - Names are case-sensitive. The log's columns may be in any order and any case, and others are ignored.
 - The report counts the rows that are dated after it, and leaves out payments that nobody disputes.

@@ -27,6 +27,18 @@ table Kind   | columns: List<Column> {
   ruling     | [:dispute, :amount]
 }
 
+pub data StrayQuoteInHeader { last_line: Int }
+
+pub StrayQuoteInHeader is Shown {
+  fn text(self) -> Text {
+    describe_stray_quote("a quoted cell of the header", @last_line)
+  }
+}
+
+fn describe_stray_quote(cell: Str, last: Int) -> Text {
+  "{cell} takes in the rows down to line {last}, so look for a stray quote"
+}
+
 data BadRow { message: Text }
 
 // `positions` has each Column's place among the cells.
@@ -35,24 +47,39 @@ type Row { cells: [Text], positions: [Size] }
 // Fails only if the file as a whole can't be read. A row that makes no sense is set aside.
 pub fn read(text: Str) -> LogFile {
   var reader = csv.reader(text, ','), log = LogFile {}
-  header: List<Text> = if reader.next() {
-    reader.row.map(name => name.trim().lower_ascii())
-  } else {
-    []
-  }
-
+  header: List<Text> = if reader.next() { read_header(reader.line, reader.row) } else { [] }
   positions = Column.all.map(column => position_of(column, header))
   while reader.next() {
     if reader.row.all(cell => cell.is_blank()) { continue }
-    entry = read_entry(reader.line, Row { cells: reader.row, positions }, header.size) catch e {
-      log.unreadable.push(Refusal { line: reader.line, message: e.message })
-      continue
-    }
-
-    log.entries.push(entry)
+    log.add(reader.line, Row { cells: reader.row, positions }, header.size)
   }
 
   log
+}
+
+fn read_header(line: Int, cells: [Text]) -> List<Text> {
+  // If a quote is stray, the real header is just the first line.
+  width = cells.join(",").cut('\n').0.split(',').count()
+  if are_several_rows(cells, width) {
+    fail StrayQuoteInHeader { last_line: last_line(line, cells) }
+  }
+
+  cells.map(name => name.trim().lower_ascii())
+}
+
+fn LogFile.add(edit self, line: Int, row: Row, width: Size) {
+  if are_several_rows(row.cells, width) {
+    message = describe_stray_quote("a quoted cell", last_line(line, row.cells))
+    return @unreadable.push(Refusal { line, message })
+  }
+
+  entry = read_entry(line, row, width) catch e {
+    last = last_line(line, row.cells)
+    extent: Text = if last > line { ". A quoted cell runs down to line {last}" } else { "" }
+    return @unreadable.push(Refusal { line, message: e.message + extent })
+  }
+
+  @entries.push(entry)
 }
 
 // Replays the entries. The statement counts the unreadable rows among those that were refused.
@@ -74,27 +101,27 @@ fn position_of(column: Column, header: [Text]) -> Size {
   fail BadHeader { column: column.name }
 }
 
-const cell_ends = ascii_set(",\n")
+fn last_line(first: Int, cells: [Text]) -> Int { first + cells.sum(cell => cell.count("\n")) }
 
-// Two stray quotes make one cell of all that's between them, and the file is still valid CSV.
-fn holds_rows(cell: Str, width: Size) -> Bool {
-  // Nearly every cell is too short for the commas and a date, which saves searching it.
-  if cell.size < width + "2027-01-31".size { return false }
+// Two stray quotes make one cell of all that's between them, and the file is still valid CSV. A
+// note of several lines differs in that at most one of its row's lines looks like a row.
+fn are_several_rows(cells: [Text], width: Int) -> Bool {
+  cells.any(cell => cell.has('\n'))
+    and cells.join(",").lines().count(line => is_like_row(line, width)) > 1
+}
 
-  cell.has('\n')
-    and cell.count(",") >= width - 1
-    and cell.split_in(cell_ends).any(piece => Date.read(piece.trim()) is not none)
-    and cell.split_in(cell_ends).any(piece => Kind.from_name(piece.trim()) is not none)
+// A date, an event, a payment, and a dispute or an amount.
+const fewest_values = 4
+
+// Any two signs will do, so that a row with a mistake of its own still counts.
+fn is_like_row(line: Str, width: Int) -> Bool {
+  values = line.split(',').map(value => value.trim().lower_ascii())
+  has_date = values.any(value => Date.read(value) is not none)
+  has_event = values.any(value => Kind.from_name(value) is not none)
+  values.size >= fewest_values and Int(has_date) + Int(has_event) + Int(values.size == width) >= 2
 }
 
 fn read_entry(line: Int, row: Row, width: Size) -> Entry {
-  if row.cells.any(cell => holds_rows(cell, width)) {
-    last = line + row.cells.sum(cell => cell.count("\n"))
-    fail BadRow {
-      message: "a quoted cell takes in the rows down to line {last}, so look for a stray quote",
-    }
-  }
-
   // A comma too many or too few would put values under the wrong names.
   if row.cells.size != width {
     fail BadRow {

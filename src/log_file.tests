@@ -104,6 +104,24 @@ test "a note of several lines isn't taken for rows" {
   expect log.entries.size == 1 and log.unreadable.is_empty()
 }
 
+test "a note may mention a date and an event, among many commas" {
+  commas = ", and so on".repeat(each(0..4))
+  note = "Called Ann, Bob and Cy, 2027-01-02, no answer{commas}\nOffer a credit, refund{commas}"
+  log = read(header.replace("\n", ",note\n") + "2027-01-01,payment,P,,,,5,,\"{note}\"")
+  expect log.entries.size == 1 and log.unreadable.is_empty()
+}
+
+test "a heading of several lines isn't taken for rows" {
+  var names = header.trim().split(',').map(name => Text(name))
+  names.insert(each(0..=8), "\"Refund\nreason\"")
+  expect read(names.join(",")) == LogFile {}
+}
+
+test "a row of several lines that's set aside names its last" {
+  expect problem("\"a\nb\nc\"")
+    == "the row has 1 cell, and the header has 8. A quoted cell runs down to line 4"
+}
+
 type Fate = entry | unreadable | blank
 
 table Sample | fate: Fate  | text: Str {
