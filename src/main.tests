@@ -262,3 +262,30 @@ test "a late notice keeps its flag once it's logged as a new dispute" with scena
     """
   with_tool(() => { expect run_on(rows) == CommandResult { stdout } })
 }
+
+test "a notice that's on time is flagged for the won cents that it asks for again" with scenarios {
+  rows = """
+    2027-01-01,payment,P,,,,100.00,
+    2027-01-01,refund,P,,,,100.00,
+    2027-01-02,notice,P,D,inquiry,fraud,100.00,
+    2027-01-03,withdrawal,P,D,,,99.00,
+    2027-01-04,notice,P,D,chargeback,fraud,100.00,
+    """
+  stdout = """
+    Disputes on 2027-01-06
+
+    Turn      Due         Payment  Dispute  Stage       Contested
+    merchant  2027-01-24  P        D        chargeback       1.00
+
+    Payment P: paid 100.00, refunded 100.00
+      Disputed 100.00 = won 99.00 + conceded 0.00 + lost 0.00 + contested 1.00
+      FLAG: 1.00 already refunded is claimed again
+      Dispute D: fraud, at chargeback
+        Next: the merchant submits evidence by 2027-01-24 (in 18 days), or loses 1.00
+        Needed: proof of identity (3ds_record)
+        Note: the notice of 2027-01-04 asked for 100.00, which left 1.00 contested
+        FLAG: the notice of 2027-01-04 asks for 100.00, so 100.00 already refunded is claimed again
+
+    """
+  with_tool(() => { expect run_on(rows) == CommandResult { stdout } })
+}
