@@ -71,6 +71,22 @@ pub spec fn has_moved(before: Payment, after: Payment, id: Str, date: Date, move
     and after.refunded == before.refunded
 }
 
+// Says that a flag tells of no less than `demand` must take of the refunds, and no less than it
+// may.
+spec fn Payment.is_warned_by(self, flag: RefundFlag?, demand: Amount) -> Bool {
+  flag is some(range)
+    and range.at_least >= @refunded + min(demand, @paid) - @paid
+    and range.at_most >= min(@refunded, demand)
+}
+
+// Says that `demand` is covered by the payment's own flag, or by one in the dispute `id`.
+spec fn Payment.has_flag_for(self, id: Str, demand: Amount) -> Bool {
+  totals = @totals() else return true  // There's no statement of a total that can't be counted.
+  dispute = @disputes.get(id) else return false
+  @is_warned_by(totals.refund_flag, demand)
+    or (dispute.remarks.last() is some(remark) and @is_warned_by(@late_flag(remark)?.range, demand))
+}
+
 // Applies a move to a dispute. A notice opens the dispute if it's new.
 internal fn Payment.apply(edit self, id: Str, date: Date, move: Move) {
   claim succeeds == (old self).accepts(id, date, move)
@@ -86,6 +102,11 @@ internal fn Payment.apply(edit self, id: Str, date: Date, move: Move) {
       and after.remarks.size == before.remarks.size + 1
       and after.remarks.last() is some(remark)
       and (@late_flag(remark) is not none) == (old @refunded > 0)
+  }
+
+  // Whatever has been decided, a notice is flagged for all the refunded cents that it asks for.
+  claim if succeeds and move is :notice(_, some(demand)) and @refunded > 0 {
+    @has_flag_for(id, demand)
   }
 
   if edit @disputes.get(id) is some(dispute) { return dispute.apply(date, move) }
