@@ -1,10 +1,9 @@
 # Notes
 
 ## Open questions about the spec
-1. **Should a notice that's on time be flagged for the won cents that it asks for again?** Say 100.00
-   was paid and refunded, the issuer withdraws 99.00, and then sends a notice for 100.00. Here the
-   payment's flag names just the 1.00 that's contested. Had the notice been late, its flag would
-   name 100.00.
+1. **Should a notice's flag go once the merchant has won everything?** A notice that's on time and asks
+   again for won cents has a flag of its own. Here that flag stays for good, as a late notice's does,
+   since the log can't say that the issuer gave those cents up a second time.
 
 ## Rules that must always hold
 1. Won, conceded, lost and contested cents always total the disputed amount.
@@ -40,6 +39,9 @@
   dispute, late ones included. Refused rows don't count.
 - A later notice for less than what's contested gives up the difference, which is won. One for more,
   but within the disputed amount, leaves the portions as they are.
+- A notice that's on time asks again for won cents if its amount is more than it leaves conceded, lost
+  and contested. Those cents stay won, and the notice is flagged as a late one is. On time, a blank
+  amount asks for no won cents.
 - A notice may skip stages, and may come during anyone's turn, but can't go back to an earlier stage.
 - A notice that repeats the stage and the reason doesn't move the merchant's deadline. If the merchant
   had already answered, it gives them a new turn.

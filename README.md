@@ -16,8 +16,8 @@ That prints [examples/report.txt](examples/report.txt), which includes:
         Next: the merchant submits evidence by 2027-01-08 (in 2 days), or loses 100.00
         Needed: proof of delivery (tracking or signature)
 
-A notice that comes after its dispute is over revives nothing. If the payment has a refund, that notice
-gets a flag of its own, under its note:
+A notice that comes after its dispute is over revives nothing, and nor does one that asks again for
+cents that were won. If the payment has a refund, such a notice gets a flag of its own, under its note:
 
     FLAG: the notice of 2027-01-02 asks for 100.00, so 100.00 already refunded is claimed again
 
@@ -59,7 +59,7 @@ points, and what the spec leaves open.
 [examples/library.stet](examples/library.stet) is a short program that calls it. `Policy.read` and
 `log_file.read` read the two formats, and `report.render` words a statement.
 
-A payment's own flags are in its account's `totals`. For those of late notices, pass each of a
+A payment's own flags are in its account's `totals`. For those of single notices, pass each of a
 dispute's `remarks` to `account.payment.late_flag`, which returns the notice's `date`, `amount` and
 `range`, or none if that remark has no flag.
 
@@ -96,7 +96,9 @@ Flags:
 - A notice that reaches a dispute that's over changes no cent, and is flagged exactly when the payment
   has a refund. The flag has the notice's date and amount, and the range that the amount would have by
   itself. A blank amount is the last one that the dispute accepted.
-- No move changes or removes a dispute's remarks, and what's been refunded never goes down.
+- When a notice with an amount is accepted, all the refunded cents that it asks for are in a flag, the
+  payment's or its own. That includes cents that had been won.
+ dispute's remarks, and what's been refunded never goes down.
 
 The replay:
 - Entries are taken by date, and those of one day in the order given. Each is applied once, or else
@@ -114,8 +116,8 @@ The replay:
 - Reading the policy. It's proved that a reason and a stage get terms with those names, but not that
   their days, evidence and order are the file's.
 - Reading the log, including that each row that isn't blank becomes an entry or is set aside.
-- Which remarks are made, apart from a late notice's, the reason that a refusal gives, and the order of
-  the accounts.
+- Which remarks are made, apart from those that a flag needs, the reason that a refusal gives, and the
+  order of the accounts.
 - The report, including that it prints each flag, and the command's exit codes and choice of date.
 - That nothing panics. Any sum or index that the compiler can't prove safe is checked at run time.
 

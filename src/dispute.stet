@@ -28,6 +28,8 @@ pub type Remark =
   | reason_changed(date: Date, before: Text, after: Text)
   | reminder(date: Date)
   | demand_changed(date: Date, demand: Amount, contested: Portion)
+  // A notice that was on time asked for cents that had been won, which stay won.
+  | won_asked_again(date: Date, demand: Amount, contested: Portion)
 
 pub type BadMove =
   | more_than_contested(amount: Money, contested: Money)
@@ -212,6 +214,12 @@ internal fn Dispute.apply(edit self, date: Date, move: Move) {
     @remarks == old @remarks + [:too_late(date, :notice(terms, demand else old @last_demand))]
   }
 
+  // So is one that's on time, if it asks for more than the portions show as claimed.
+  claim if succeeds and is_open_on(old @turn, date) and move is :notice(_, some(demand)) {
+    demand <= @split.claimed()
+      or @remarks.last() == :won_asked_again(date, demand, @split.contested)
+  }
+
   claim @last_demand
     == if succeeds and move is :notice(_, some(demand)) { demand } else { old @last_demand }
 
@@ -360,7 +368,11 @@ fn Dispute.receive_notice(edit self, date: Date, take terms: Frozen<Terms>, dema
 
   if demand is some(amount) and amount != @split.contested {
     @split.restate(amount)
-    @remarks.push(:demand_changed(date, amount, @split.contested))
+    if amount > @split.claimed() {
+      @remarks.push(:won_asked_again(date, amount, @split.contested))
+    } else {
+      @remarks.push(:demand_changed(date, amount, @split.contested))
+    }
   }
 }
 

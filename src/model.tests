@@ -92,6 +92,9 @@ type Step = wait(Wait) | pay(Price) | refund(Cents) | act(Id, Action)
 type Fate = open | won | conceded | lost
 type Party = merchant | issuer | network
 
+// A notice that found no cent open, or asked for one that was won. `open` is what it left open.
+data LateNotice { on_day: Int, cents: Int, open: Int }
+
 type Case {
   cents: List<Fate>,
   round: Round,
@@ -101,8 +104,7 @@ type Case {
   documents: List<Document> = [],
   // Every amount that an accepted notice gave.
   amounts: List<Int>,
-  // The day of each notice that found no cent open, and the cents that it asked for.
-  late_notices: List<(Int, Int)> = [],
+  late_notices: List<LateNotice> = [],
 }
 
 fn Case.count(self, fate: Fate) -> Int { @cents.count(cent => cent == fate) }
@@ -129,7 +131,7 @@ fn Case.act(edit self, action: Action, rulebook: Rulebook, today: Int) -> Bool {
   if open == 0 {
     if action is :notice(_, demand) {
       if demand is some(cents) { @amounts.push(cents) }
-      @late_notices.push((today, @amounts[@amounts.size - 1]))
+      @late_notices.push(LateNotice { on_day: today, cents: @amounts[@amounts.size - 1], open })
     }
 
     return true
@@ -160,6 +162,9 @@ fn Case.act(edit self, action: Action, rulebook: Rulebook, today: Int) -> Bool {
         @amounts.push(cents)
         while @count(:open) > cents { @settle(1, :won) }
         while @cents.size < cents { @cents.push(:open) }
+        if cents > @cents.size - @count(:won) {
+          @late_notices.push(LateNotice { on_day: today, cents, open: @count(:open) })
+        }
       }
     }
   }
@@ -263,11 +268,15 @@ fn Purchase.refund_words(self, claimed: Int) -> Text? {
 fn Purchase.late_flags(self) -> List<Text> {
   var lines = List<Text>()
   for _, case in @cases {
-    for (number, cents) in case.late_notices {
+    for LateNotice { on_day, cents, open } in case.late_notices {
       range = @refund_words(cents) else continue
-      notice = "the notice of {day(number)}"
+      notice = "the notice of {day(on_day)}"
       lines.push(
-        "    Note: {notice} came after the dispute was over. If it stands, log it as a new dispute"
+        if open == 0 {
+          "    Note: {notice} came after the dispute was over. If it stands, log it as a new dispute"
+        } else {
+          "    Note: {notice} asked for {Money.units(cents)}, which left {Money.units(open)} contested"
+        }
       )
       lines.push("    FLAG: {notice} asks for {Money.units(cents)}, so {range} claimed again")
     }

@@ -73,7 +73,7 @@ pub spec fn has_moved(before: Payment, after: Payment, id: Str, date: Date, move
 
 // Says that a flag tells of no less than `demand` must take of the refunds, and no less than it
 // may.
-spec fn Payment.is_warned_by(self, flag: RefundFlag?, demand: Amount) -> Bool {
+spec fn Payment.is_warned_by(self, flag: RefundFlag?, demand: Money) -> Bool {
   flag is some(range)
     and range.at_least >= @refunded + min(demand, @paid) - @paid
     and range.at_most >= min(@refunded, demand)
@@ -150,6 +150,10 @@ pub fn Payment.split(self) -> Split? {
       and total.contested == @disputes.values().sum(one => one.split.contested)
   }
 
+  claim if result is some(total) {
+    every _, dispute in @disputes { dispute.split.claimed() <= total.claimed() }
+  }
+
   var total = Split.new(0)
   for _, dispute in @disputes { total = try total.plus(dispute.split) }
   total
@@ -188,6 +192,13 @@ pub fn Payment.totals(self) -> Totals? {
     totals.refund_flag == flag_refund(@paid, @refunded, totals.split.disputed - totals.split.won)
   }
 
+  // It tells of no less than any one dispute claims.
+  claim if @refunded > 0 and result is some(totals) {
+    every _, dispute in @disputes {
+      dispute.split.claimed() == 0 or @is_warned_by(totals.refund_flag, dispute.split.claimed())
+    }
+  }
+
   split = try @split()
   Totals {
     split,
@@ -196,14 +207,16 @@ pub fn Payment.totals(self) -> Totals? {
   }
 }
 
-// A notice that came after its dispute was over, and the refunded money that it alone claims again.
+// A notice that came too late for cents that it asks for, since they'd been won or its dispute was
+// over. The range is the refunded money that it alone claims again.
 pub data LateFlag { date: Date, amount: Amount, range: RefundFlag }
 
-// Returns the flag that goes with a remark of one of this payment's disputes, if there is one. A
-// late notice is in no portion, so the totals can't flag it.
+// Returns the flag that goes with a remark of one of this payment's disputes, if there is one. The
+// portions don't show all that such a notice asks for, so the totals can't flag it.
 pub fn Payment.late_flag(self, remark: Remark) -> LateFlag? {
-  // Any refund flags a late notice, as if its amount were all that was claimed. Nothing else does.
-  claim if @refunded > 0 and remark is :too_late(date, :notice(_, some(amount))) {
+  // Any refund flags such a notice, as if its amount were all that was claimed. Nothing else does.
+  claim if @refunded > 0
+      and remark is :too_late(date, :notice(_, some(amount))) | :won_asked_again(date, amount, _) {
     result is some(flag)
       and flag.date == date
       and flag.amount == amount
@@ -217,8 +230,14 @@ pub fn Payment.late_flag(self, remark: Remark) -> LateFlag? {
     flag.range.at_least == max(@refunded + min(flag.amount, @paid) - @paid, 0)
   }
 
-  :too_late(date, :notice(_, some(amount))) = remark else return none
-  LateFlag { date, amount, range: try flag_refund(@paid, @refunded, amount) }
+  match remark {
+    :too_late(date, :notice(_, some(amount))) | :won_asked_again(date, amount, _) => LateFlag {
+      date,
+      amount,
+      range: try flag_refund(@paid, @refunded, amount),
+    }
+    else => none
+  }
 }
 
 fn flag_refund(paid: Amount, refunded: Portion, claimed: Portion) -> RefundFlag? {

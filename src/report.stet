@@ -145,7 +145,7 @@ fn describe_remark(remark: Remark) -> Text {
     :too_late(date, move) => "the {move.name} of {date} came after the dispute was over"
     :reason_changed(date, before, after) => "the reason changed from {before} to {after} on {date}"
     :reminder(date) => "the notice of {date} was a repeat, and didn't move the deadline"
-    :demand_changed(date, demand, contested) =>
+    :demand_changed(date, demand, contested) | :won_asked_again(date, demand, contested) =>
       "the notice of {date} asked for {demand}, which left {contested} contested"
   }
 }
