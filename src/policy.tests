@@ -37,5 +37,6 @@ test "a policy that couldn't be followed is refused" {
   expect with_change(": 7,", ": -7,") fails json.Error { .. }
   expect with_change(`["case_file"]`, "[]") fails json.Error { .. }
   expect with_change("case_file", each("", "case;file", " case_file")) fails json.Error { .. }
+  expect with_change("case_file", "case_file\u{a0}") fails json.Error { .. }
   expect with_change(`"not_received"`, `"fraud"`) fails json.Error { .. }
 }

@@ -77,3 +77,15 @@ test "a notice that comes too late says how to follow it" {
       + "    Note: the notice of 2027-01-05 came after the dispute was over."
       + " If it stands, log it as a new dispute\n"
 }
+
+test "a space that was pasted around a value changes nothing, whatever its kind" {
+  space = each(" ", "\t", "\u{a0}", "\u{202f}", "\u{3000}")
+  log = each(
+    log_csv.replace("case_file", "case_file{space}"),
+    log_csv.replace(";", ";{space}"),
+    log_csv.replace("D-2,chargeback", "D-2{space},chargeback"),
+    log_csv.replace(",", "{space},{space}"),
+    log_csv.replace("case_file", "case_file;{space};") + "{space}\n",
+  )
+  expect report_on(6, log) == report_txt
+}
