@@ -65,4 +65,6 @@
 - A log that isn't valid CSV or UTF-8 stops the report, as a quote inside an unquoted cell does.
 - Amounts are in one currency, and are plain digits with at most two decimal places.
 - Names are case-sensitive. The log's columns may be in any order and any case, and others are ignored.
+- Spaces of any kind around the log's values and documents are ignored, non-breaking ones included. A
+  policy is refused if a stage, a reason or a document has one around its name.
 - The report counts the rows that are dated after it, and leaves out payments that nobody disputes.
