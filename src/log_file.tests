@@ -92,6 +92,7 @@ test "two stray quotes can't hide a row that has a mistake of its own" {
     "2027-01-02,notice,P,D,inquiry,fraud,100,",
     "2027-01-02,Notice,P,D,inquiry,fraud,100,,",
     "1/2/2027,notice,P,D,inquiry,fraud,100,,",
+    "1/2/2027,Notice,P,D,inquiry,fraud,100,,",
   )
   log = read(header.replace("\n", ",note\n") + "2027-01-01,payment,P,,,,100,,\"\n{hidden}\"")
   message = "a quoted cell takes in the rows down to line 3, so look for a stray quote"
@@ -99,7 +100,11 @@ test "two stray quotes can't hide a row that has a mistake of its own" {
 }
 
 test "a note of several lines isn't taken for rows" {
-  note = each("2027-01-02\nrefund", "a, b, c, d, e, f, g, h,\nrefund, by 2027-01-02")
+  note = each(
+    "2027-01-02\nrefund",
+    "2027-01-02, refund\nsent",
+    "a, b, c, d, e, f, g, h,\nrefund, by 2027-01-02",
+  )
   log = read("note," + header + "\"{note}\",2027-01-01,payment,P,,,,5,")
   expect log.entries.size == 1 and log.unreadable.is_empty()
 }

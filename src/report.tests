@@ -58,6 +58,26 @@ test "the merchant's most urgent turn comes first, and each dispute has its own 
     """
 }
 
+test "the network's turns come after the issuer's, and a conceded dispute has none" {
+  log = header + """
+    2027-01-01,payment,P,,,,60,
+    2027-01-01,notice,P,A,arbitration,fraud,10,
+    2027-01-01,submission,P,A,,,,case_file
+    2027-01-01,notice,P,B,inquiry,fraud,20,
+    2027-01-01,submission,P,B,,,,receipt
+    2027-01-01,notice,P,C,inquiry,fraud,30,
+    2027-01-02,concession,P,C,,,30,
+    """
+  lines = report_on(6, log).lines().map(line => Text(line))
+  expect lines[3..6].map(line => Text(line.cut(' ').0)) == ["issuer", "network", ""]
+  expect lines.last() == "    Over: the merchant conceded on 2027-01-02"
+}
+
+test "the rows that are dated later are counted from the top, whatever their dates" {
+  log = header + "2027-01-09,payment,P,,,,1,\n2027-01-07,payment,Q,,,,1,"
+  expect report_on(6, log).contains("Left out: 2 rows dated later, from line 2\n")
+}
+
 test "a flag says how sure it is" {
   expect describe_flag(RefundFlag { at_least: 0, at_most: 30 })
     == "up to 30.00 already refunded may be claimed again"
