@@ -4,6 +4,21 @@
 1. **Should a notice's flag go once the merchant has won everything?** A notice that's on time and asks
    again for won cents has a flag of its own. Here that flag stays for good, as a late notice's does,
    since the log can't say that the issuer gave those cents up a second time.
+2. **Should a ruling count after a deadline has ended the dispute?** Here it only gets a note. If the
+   issuer misses a deadline and the network then rules for them, 100.00 still shows as won, and no
+   refund is flagged. It could get a flag, or overturn the portions, which would break rule 4.
+3. **Should a row that's logged twice be refused?** Here only a payment is. A refund or a concession
+   counts twice. A notice that's repeated below that day's submission starts a new turn, which the
+   merchant then misses. Refusing exact repeats would also refuse two real, equal refunds on one day.
+4. **Should a dispute be marked when one of its rows is refused?** Here only the top of the report and
+   the errors say so. If a chargeback names a reason that the policy lacks, the issuer seems to miss
+   their deadline, and the dispute shows as won. A refused notice raises no refund flag either.
+5. **Should every cell of several lines be refused?** Here notes may have several, so rule 7 rests on a
+   guess. Two stray quotes can still hide a row with two mistakes, such as a bad date and a missing
+   comma. Refusing all such cells would close that gap.
+6. **Should a document that's nowhere in the policy be pointed out?** Here it's kept on file and meets
+   nothing, so `Receipt`, `receipt, invoice` or a name with a zero-width character can cost a turn.
+   The report does go on listing what's needed until the deadline.
 
 ## Rules that must always hold
 1. Won, conceded, lost and contested cents always total the disputed amount.
@@ -12,7 +27,7 @@
 4. What's decided stays decided, even when the reason changes.
 5. The merchant loses nothing except by a ruling or by missing a deadline of their own.
 6. The merchant is never told that they've answered while evidence is missing.
-7. No row of the log is dropped in silence.
+7. No row of the log is dropped in silence (but see question 5).
 8. If a payment has a refund, every accepted notice that comes after its dispute is over is flagged.
 9. A late notice changes no cent that's won, conceded, lost or contested.
 10. An entry changes only its own payment and dispute, and a refused one changes nothing.

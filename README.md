@@ -91,8 +91,8 @@ Turns and evidence:
 
 Flags:
 - A payment has its own refund flag exactly when it has a refund and a dispute that the merchant hasn't
-  won in full. However a claim falls across the payment's refunded and unrefunded cents, the flag's
-  range covers it.
+  won in full. However the cents that aren't won fall across the payment's refunded and unrefunded
+  ones, the flag's range covers them.
 - A notice that reaches a dispute that's over changes no cent, and is flagged exactly when the payment
   has a refund. The flag has the notice's date and amount, and the range that the amount would have by
   itself. A blank amount is the last one that the dispute accepted.
@@ -115,7 +115,8 @@ The replay:
 ## What's only tested
 - Reading the policy. It's proved that a reason and a stage get terms with those names, but not that
   their days, evidence and order are the file's.
-- Reading the log, including that each row that isn't blank becomes an entry or is set aside.
+- Reading the log, including that each row that isn't blank becomes an entry or is set aside. Finding
+  rows between two stray quotes is a guess, which can miss a row that has two mistakes of its own.
 - Which remarks are made, apart from those that a flag needs, the reason that a refusal gives, and the
   order of the accounts.
 - The report, including that it prints each flag, and the command's exit codes and choice of date.
