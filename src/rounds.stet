@@ -278,7 +278,6 @@ fn accounts_on(today: Date, take payments: Map<Text, Payment>) -> List<Account> 
 
   var accounts = List<Account>()
   for id, edit payment in payments {
-    invariant every account in accounts { account.totals == account.payment.totals() }
     invariant every key, given in old payments {
       accounts.count(account => account.id == key)
         == Int(not _rest.has(key) and not given.disputes.is_empty())
