@@ -98,7 +98,7 @@ Flags:
   itself. A blank amount is the last one that the dispute accepted.
 - When a notice with an amount is accepted, all the refunded cents that it asks for are in a flag, the
   payment's or its own. That includes cents that had been won.
- dispute's remarks, and what's been refunded never goes down.
+- No move changes or removes a dispute's remarks, and what's been refunded never goes down.
 
 The replay:
 - Entries are taken by date, and those of one day in the order given. Each is applied once, or else

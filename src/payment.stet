@@ -71,8 +71,7 @@ pub spec fn has_moved(before: Payment, after: Payment, id: Str, date: Date, move
     and after.refunded == before.refunded
 }
 
-// Says that a flag tells of no less than `demand` must take of the refunds, and no less than it
-// may.
+// Says that neither end of a flag's range understates the refunded cents that `demand` asks for.
 spec fn Payment.is_warned_by(self, flag: RefundFlag?, demand: Money) -> Bool {
   flag is some(range)
     and range.at_least >= @refunded + min(demand, @paid) - @paid
@@ -192,7 +191,7 @@ pub fn Payment.totals(self) -> Totals? {
     totals.refund_flag == flag_refund(@paid, @refunded, totals.split.disputed - totals.split.won)
   }
 
-  // It tells of no less than any one dispute claims.
+  // The flag covers what any one dispute claims.
   claim if @refunded > 0 and result is some(totals) {
     every _, dispute in @disputes {
       dispute.split.claimed() == 0 or @is_warned_by(totals.refund_flag, dispute.split.claimed())
