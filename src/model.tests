@@ -356,7 +356,25 @@ fn Purchase.expect_same(self, account: Account, today: Int) {
   expect account.totals.overclaimed.units == max(claimed - @paid, 0)
 }
 
-data Row { day: Int, text: Text, is_refused: Bool }
+// A slip that makes a row unreadable, whatever its date.
+type Flaw = bad_date | bad_event | cell_too_few | cell_too_many
+
+data Row { day: Int, payment: PaymentId, step: Step, is_refused: Bool, flaw: Flaw? = none }
+
+fn Row.text(self) -> Text {
+  rest = row_for(@payment, @step) else panic("a wait has no row")
+  flaw = @flaw else return "{day(@day)},{rest}"
+  match flaw {
+    :bad_date => "1/2/2027,{rest}"
+    :bad_event => "{day(@day)},un{rest}"
+    :cell_too_few => "{day(@day)},{rest.cut_last(',').0}"
+    :cell_too_many => "{day(@day)},{rest},"
+  }
+}
+
+fn Row.is_refused_on(self, today: Int) -> Bool {
+  @is_refused and (@day <= today or @flaw is not none)
+}
 
 // The header is on line 1.
 fn lines_where(rows: [Row], matches: fn(Row) -> Bool) -> List<Int> {
@@ -366,15 +384,56 @@ fn lines_where(rows: [Row], matches: fn(Row) -> Bool) -> List<Int> {
 // Takes a step, and returns its row of the log.
 fn Model.log_step(edit self, payment: PaymentId, step: Step) -> Row? {
   is_refused = not @step(payment, step)
-  Row { day: @today, text: try row_for(payment, step), is_refused }
+  if step is :wait(_) { none } else { Row { day: @today, payment, step, is_refused } }
+}
+
+// Returns the lines that mark one of a payment's disputes, or with none, the payment itself.
+fn Model.marks(self, rows: [Row], payment: PaymentId, dispute: Id?) -> List<Text> {
+  lines = lines_where(rows, row => {
+    if not row.is_refused_on(@today) or row.payment != payment { return false }
+    if row.flaw is some(:cell_too_few | :cell_too_many) { return false }
+    if row.step is :act(id, _) and @purchases[payment].cases.has(id) { return dispute == id }
+    dispute is none
+  })
+
+  (indent, subject) = if dispute is none { ("  ", "payment") } else { ("    ", "dispute") }
+  lines.map(line => "{indent}CHECK: line {line} was refused, so this {subject} may be wrong")
+}
+
+// Returns a payment's heading and its disputes', each followed by its marks.
+fn Model.outline(self, rows: [Row], payment: PaymentId) -> List<Text> {
+  var lines = [Text("Payment {payment.name}")] + @marks(rows, payment, none)
+  for id, _ in @purchases[payment].cases {
+    lines += [Text("  Dispute {id.name}")] + @marks(rows, payment, id)
+  }
+
+  lines
+}
+
+// Returns a report's headings and marks, and any line that comes between a mark and the next block.
+fn outline_of(text: Str) -> List<Text> {
+  var outline = List<Text>(), is_under_mark = false
+  for line in text.lines() {
+    is_mark = line.contains("was refused")
+    if line.starts_with("Payment ") or line.starts_with("  Dispute ") {
+      outline.push(line.cut(':').0)
+    } else if is_mark or (is_under_mark and not line.is_empty()) {
+      outline.push(line)
+    }
+
+    is_under_mark = is_mark
+  }
+
+  outline
 }
 
 fn Model.expect_same(self, policy: Policy, rows: [Row]) {
-  log = header + rows.map(row => "{day(row.day)},{row.text}\n").join("")
+  log = header + rows.map(row => "{row.text()}\n").join("")
   statement = log_file.read(log).statement(policy, day(@today))
-  expect statement.later_lines.sorted() == lines_where(rows, row => row.day > @today)
+  expect statement.later_lines.sorted()
+    == lines_where(rows, row => row.day > @today and row.flaw is none)
   expect statement.refused.map(refusal => refusal.line)
-    == lines_where(rows, row => row.is_refused and row.day <= @today)
+    == lines_where(rows, row => row.is_refused_on(@today))
 
   disputed = @purchases.keys().filter(id => not @purchases[id].cases.is_empty())
   expect statement.accounts.map(account => account.id) == disputed.map(id => Text(id.name))
@@ -382,6 +441,7 @@ fn Model.expect_same(self, policy: Policy, rows: [Row]) {
 
   text = report.render(statement)
   expect flags_in_disputes(text) == disputed.flat_map(id => @purchases[id].late_flags())
+  expect outline_of(text) == disputed.flat_map(id => @outline(rows, id))
 
   printed = text.lines().filter(line => is_key_line(line))
   starts = disputed.flat_map(id => @purchases[id].key_lines(@today))
@@ -419,10 +479,11 @@ test "it matches for several payments whose disputes have the same names" (
   follow(policy_of(drawn.rulebook()), drawn.rulebook(), opening + steps)
 }
 
-test "it matches on any day, however the rows of different days are mixed" (
+test "it matches on any day, however the rows of different days and unreadable ones are mixed" (
   drawn: DrawnPolicy,
   first: Round,
   steps: List<(PaymentId, Step)>,
+  garbled: List<(Wait, PaymentId, Step, Flaw)>,
 ) {
   var model = Model { rulebook: drawn.rulebook() }, rows = List<Row>(), evenings = List<Model>()
   for (payment, step) in opened(:q, first, [:wait(1)]) + opened(:p, first) + steps {
@@ -432,6 +493,17 @@ test "it matches on any day, however the rows of different days are mixed" (
     // A row may go anywhere below the last one of its own day.
     highest = (rows.find_last_where(other => other.day == row.day) else -1) + 1
     rows.insert(highest + Sim.below(rows.size + 1 - highest), row)
+  }
+
+  for (number, payment, step, flaw) in garbled {
+    if step is :wait(_) { continue }
+    rows.insert(Sim.below(rows.size + 1), Row {
+      day: number,
+      payment,
+      step,
+      is_refused: true,
+      flaw,
+    })
   }
 
   policy = policy_of(model.rulebook)
