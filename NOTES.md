@@ -10,13 +10,10 @@
 3. **Should a row that's logged twice be refused?** Here only a payment is. A refund or a concession
    counts twice. A notice that's repeated below that day's submission starts a new turn, which the
    merchant then misses. Refusing exact repeats would also refuse two real, equal refunds on one day.
-4. **Should a dispute be marked when one of its rows is refused?** Here only the top of the report and
-   the errors say so. If a chargeback names a reason that the policy lacks, the issuer seems to miss
-   their deadline, and the dispute shows as won. A refused notice raises no refund flag either.
-5. **Should every cell of several lines be refused?** Here notes may have several, so rule 7 rests on a
+4. **Should every cell of several lines be refused?** Here notes may have several, so rule 7 rests on a
    guess. Two stray quotes can still hide a row with two mistakes, such as a bad date and a missing
    comma. Refusing all such cells would close that gap.
-6. **Should a document that's nowhere in the policy be pointed out?** Here it's kept on file and meets
+5. **Should a document that's nowhere in the policy be pointed out?** Here it's kept on file and meets
    nothing, so `Receipt`, `receipt, invoice` or a name with a zero-width character can cost a turn.
    The report does go on listing what's needed until the deadline.
 
@@ -27,13 +24,15 @@
 4. What's decided stays decided, even when the reason changes.
 5. The merchant loses nothing except by a ruling or by missing a deadline of their own.
 6. The merchant is never told that they've answered while evidence is missing.
-7. No row of the log is dropped in silence (but see question 5).
+7. No row of the log is dropped in silence (but see question 4).
 8. If a payment has a refund, every accepted notice that comes after its dispute is over is flagged.
 9. A late notice changes no cent that's won, conceded, lost or contested.
-10. An entry changes only its own payment and dispute, and a refused one changes nothing.
+10. An entry changes only its own payment and dispute, and a refused one adds only its mark.
 11. Every open deadline in a statement is on or after the statement's date.
 12. A dispute's file holds exactly the documents of its submissions that were accepted on time.
 13. A valid notice or submission that's on time is accepted.
+14. Every refused row that names a reported payment is marked there exactly once, within the limits in
+    README.md, and no other row is.
 
 ## Other rules
 - The log can't say which cents a refund covered. If 30.00 of 100.00 was refunded and a dispute claims
@@ -72,6 +71,9 @@
 - A row is refused if it refunds more than is left of the payment, decides more than is contested,
   repeats a payment, names something unknown, fills in a column that its event doesn't use, or would
   set a deadline after the year 9999.
+- A refused notice raises no refund flag.
+- A refused row is marked by its cells alone. It may come before its dispute was opened, be a refund
+  whose `dispute` is filled in, or be unreadable and dated after the report.
 - A quoted cell may have several lines. But if two of its row's lines each look like a row, they're
   taken for rows between stray quotes, and refused together. In the header, that stops the report. A
   line looks like a row if it has four values or more, and two of these: a date, an event, and as many

@@ -21,6 +21,16 @@ cents that were won. If the payment has a refund, such a notice gets a flag of i
 
     FLAG: the notice of 2027-01-02 asks for 100.00, so 100.00 already refunded is claimed again
 
+A refused row may have changed the outcome, so it's marked at the end of the dispute that it names.
+If the report has its payment but no such dispute, the mark comes before the payment's first dispute:
+
+    CHECK: line 5 was refused, so this dispute may be wrong
+    CHECK: line 6 was refused, so this payment may be wrong
+
+A row is marked even if its date or another cell is unreadable. But one with the wrong number of cells,
+or refused for a stray quote, marks nothing, and no payment joins the report for a mark's sake. So a
+dispute without a mark may still be missing a row, if the top of the report says that any were refused.
+
 Without `--on`, it reports on today, in your time zone. It exits with 1 if some rows were refused
 (it names each one, and reports on the rest), 2 if it can't use its input, and 3 if output was lost.
 
@@ -62,6 +72,9 @@ points, and what the spec leaves open.
 A payment's own flags are in its account's `totals`. For those of single notices, pass each of a
 dispute's `remarks` to `account.payment.late_flag`, which returns the notice's `date`, `amount` and
 `range`, or none if that remark has no flag.
+
+`statement.marks()` maps each marked `Place`, which is a payment or one of its disputes, to its refused
+lines in order.
 
 ## What's proved
 The proofs run from a list of entries and a policy to the statement. They cover calls that return.
@@ -108,6 +121,9 @@ The replay:
 - An entry is accepted unless its dispute refuses it, it repeats a payment, it refunds more than is
   left, or it names an unknown payment, dispute, reason or stage. A first notice needs an amount, and a
   deadline by the year 9999.
+- Each refusal is marked exactly once if the statement has the payment that it names: on its dispute if
+  the statement has that too, and otherwise on the payment. There are no other marks, and those of one
+  place go by line.
 - Each disputed payment has exactly one account, with its totals on the statement's date. Every open
   deadline is on or after that date.
 - A replay fails only if one payment's disputes total more cents than can be counted.
@@ -119,7 +135,9 @@ The replay:
   rows between two stray quotes is a guess, which can miss a row that has two mistakes of its own.
 - Which remarks are made, apart from those that a flag needs, the reason that a refusal gives, and the
   order of the accounts.
-- The report, including that it prints each flag, and the command's exit codes and choice of date.
+- Which payment and dispute a refused row is taken to name.
+- The report, including that it prints each flag and mark, and the command's exit codes and choice of
+  date.
 - That nothing panics. Any sum or index that the compiler can't prove safe is checked at run time.
 
 Generated logs are compared, from CSV to report, with a model that follows every day and every cent.

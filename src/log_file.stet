@@ -3,7 +3,7 @@ import csv
 import time { Date }
 import unicode
 import ./policy { Policy }
-import ./rounds { Entry, Event, Refusal, Statement }
+import ./rounds { Entry, Event, Place, Refusal, Statement }
 import ./split { Amount, Money, Portion }
 
 // Each row that isn't blank is in one of these lists.
@@ -77,7 +77,7 @@ fn LogFile.add(edit self, line: Int, row: Row, width: Size) {
   entry = read_entry(line, row, width) catch e {
     last = last_line(line, row.cells)
     extent: Text = if last > line { ". A quoted cell runs down to line {last}" } else { "" }
-    return @unreadable.push(Refusal { line, message: e.message + extent })
+    return @unreadable.push(Refusal { line, message: e.message + extent, named: row.place(width) })
   }
 
   @entries.push(entry)
@@ -132,6 +132,13 @@ fn read_entry(line: Int, row: Row, width: Size) -> Entry {
 
   date = Date.read(row.needed(:date)) else fail row.misfit(:date, "a date such as 2027-01-31")
   Entry { line, date, payment: row.needed(:payment), event: row.event() }
+}
+
+// Returns what a row names, even if its other cells are unreadable.
+fn Row.place(self, width: Size) -> Place? {
+  if @cells.size != width or @cell(:payment).is_empty() { return none }
+  dispute: Text? = if @cell(:dispute).is_empty() { none } else { @cell(:dispute) }
+  Place { payment: @cell(:payment), dispute }
 }
 
 fn Row.event(self) -> Event {

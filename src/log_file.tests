@@ -61,6 +61,20 @@ test "a row that makes no sense is set aside, with the reason" {
     == `the amount must be blank in a submission, not "5"`
 }
 
+test "a row that's set aside names what its cells do, unless they may be in the wrong columns" {
+  (row, named): (Str, Place?) = each(
+    ("1/2/2027,submission, P\u{a0}, D ,,,,", some(Place { payment: "P", dispute: "D" })),
+    ("2027-01-01,refund,P,D,,,1,", some(Place { payment: "P", dispute: "D" })),
+    ("2027-01-01,ruling,P,D,,,\"1\n2\",", some(Place { payment: "P", dispute: "D" })),
+    ("2027-01-01,ruling,P, ,,,1,", some(Place { payment: "P" })),
+    ("2027-01-01,ruling,,D,,,1,", none),
+    ("2027-01-01,ruling,P,D,,,1", none),
+    ("2027-01-01,ruling,P,D,,,1,000,", none),
+    ("2027-01-01,submission,P,D,,,,\"photo\n2027-01-02,submission,P,D,,,,receipt\"", none),
+  )
+  expect read(header + row).unreadable.map(refusal => refusal.named) == [named]
+}
+
 test "an amount is never guessed or rounded" {
   amount = each("1.500", "0.001", "1e3", "-1", "$1", ".", "1..", "92233720368547758.08")
   expect problem("2027-01-01,refund,P,,,,{amount},")

@@ -4,7 +4,7 @@ import time { Date }
 import unicode
 import ./dispute { Dispute, Ending, Remark, Turn }
 import ./payment { LateFlag, Payment, RefundFlag }
-import ./rounds { Account, Statement }
+import ./rounds { Account, Place, Statement }
 import ./split { Split }
 
 pub fn render(statement: Statement) -> Text {
@@ -12,7 +12,8 @@ pub fn render(statement: Statement) -> Text {
   add_gap(edit out, "refused", statement.refused.map(refusal => refusal.line))
   add_gap(edit out, "dated later", statement.later_lines)
   out.add("\n" + agenda(statement.accounts))
-  for account in statement.accounts { add_account(edit out, account, statement.date) }
+  marks = statement.marks()
+  for account in statement.accounts { add_account(edit out, account, marks, statement.date) }
   out
 }
 
@@ -55,7 +56,7 @@ fn agenda(accounts: [Account]) -> Text {
   unicode.format_table(lines, [:left, :left, :left, :left, :left, :right])
 }
 
-fn add_account(edit out: Text, account: Account, today: Date) {
+fn add_account(edit out: Text, account: Account, marks: Map<Place, List<Int>>, today: Date) {
   Account { id, payment, totals } = account
   out.add("\n")
   add_line(edit out, "Payment {id}: paid {payment.paid}, refunded {payment.refunded}")
@@ -65,11 +66,21 @@ fn add_account(edit out: Text, account: Account, today: Date) {
     add_line(edit out, "  FLAG: {totals.overclaimed} more is claimed than was paid")
   }
 
+  add_marks(edit out, marks, Place { payment: id })
   for dispute_id, dispute in payment.disputes {
     add_line(edit out, "  Dispute {dispute_id}: {dispute.terms.reason}, at {dispute.terms.stage}")
     if payment.disputes.size > 1 { add_line(edit out, "    {describe_split(dispute.split)}") }
     add_details(edit out, dispute, today)
     for remark in dispute.remarks { add_remark(edit out, payment, remark) }
+    add_marks(edit out, marks, Place { payment: id, dispute: dispute_id })
+  }
+}
+
+fn add_marks(edit out: Text, marks: Map<Place, List<Int>>, place: Place) {
+  lines = marks.get(place) else return
+  (indent, subject) = if place.dispute is none { ("  ", "payment") } else { ("    ", "dispute") }
+  for line in lines {
+    add_line(edit out, "{indent}CHECK: line {line} was refused, so this {subject} may be wrong")
   }
 }
 

@@ -28,7 +28,23 @@ pub data Statement {
 }
 
 pub data Account { id: Text, payment: Payment, totals: Totals }
-pub data Refusal { line: Int, message: Text }
+
+// `named` is what the row names, whether or not that exists. It's none if there's no telling.
+pub data Refusal { line: Int, message: Text, named: Place? = none }
+
+// A payment, or one of its disputes.
+pub data Place { payment: Text, dispute: Text? = none }
+
+fn Entry.place(self) -> Place {
+  match @event {
+    :payment(_) | :refund(_) => Place { payment: @payment }
+    :notice(id, _, _, _)
+      | :submission(id, _)
+      | :concession(id, _)
+      | :withdrawal(id, _)
+      | :ruling(id, _) => Place { payment: @payment, dispute: id }
+  }
+}
 
 spec fn Statement.leaves_out(self, line: Int) -> Bool {
   @later_lines.has(line) or @refused.any(refusal => refusal.line == line)
@@ -36,6 +52,68 @@ spec fn Statement.leaves_out(self, line: Int) -> Bool {
 
 spec fn has_dispute(accounts: [Account], payment: Str, dispute: Str) -> Bool {
   accounts.any(account => account.id == payment and account.payment.disputes.has(dispute))
+}
+
+// Says that a refusal casts doubt on `place`: the dispute that it names, if the statement has that,
+// and otherwise the payment.
+spec fn Statement.is_doubted(self, place: Place, refusal: Refusal) -> Bool {
+  named = refusal.named else return false
+  is_dispute_shown = named.dispute is some(id) and has_dispute(@accounts, named.payment, id)
+  @accounts.any(account => account.id == named.payment)
+    and place.payment == named.payment
+    and place.dispute == if is_dispute_shown { named.dispute } else { none }
+}
+
+spec fn Statement.doubting_lines(self, place: Place, refused: [Refusal]) -> [Int] {
+  refused.filter(refusal => @is_doubted(place, refusal)).map(refusal => refusal.line)
+}
+
+// Returns the payments and disputes that may be wrong, each with the refused lines that name it.
+pub fn Statement.marks(self) -> Map<Place, List<Int>> {
+  // Each refusal is marked once where it casts doubt, and nowhere else.
+  claim every place: Place {
+    is_permutation(result.get(place) else [], @doubting_lines(place, @refused))
+  }
+
+  claim every _, lines in result { lines.is_sorted() }
+
+  shown = places_in(@accounts)
+  var marks = Map<Place, List<Int>>()
+  for done, refusal in @refused {
+    invariant every key: Place {
+      (marks.get(key) else []) == @doubting_lines(key, @refused[..done])
+    }
+
+    named = refusal.named else continue
+    place = if shown.has(named) { named } else { Place { payment: named.payment } }
+    if shown.has(place) { marks.get_or_insert(place, []).push(refusal.line) }
+  }
+
+  for _, edit lines in marks { lines.sort() }
+  marks
+}
+
+spec fn Account.shows(self, place: Place) -> Bool {
+  @id == place.payment and if place.dispute is some(id) { @payment.disputes.has(id) } else { true }
+}
+
+fn places_in(accounts: [Account]) -> Set<Place> {
+  claim every place: Place {
+    result.has(place) == accounts.any(account => account.shows(place))
+  }
+
+  var places = Set<Place>()
+  for done, account in accounts {
+    invariant every place: Place {
+      places.has(place) == accounts[..done].any(one => one.shows(place))
+    }
+
+    places.put(Place { payment: account.id })
+    places.extend(account.payment.disputes.keys()
+      .map(id => Place { payment: account.id, dispute: id }))
+  }
+
+  places
 }
 
 pub data TotalTooLarge { payment: Text }
@@ -65,7 +143,7 @@ pub fn replay(policy: Policy, entries: [Entry], today: Date) -> Statement {
   // Each entry is applied once and in its turn, unless it's listed as later or as refused.
   claim if succeeds {
     result.later_lines == log.filter(entry => entry.date > today).map(entry => entry.line)
-      and result.refused.map(refusal => refusal.line) == invalid_lines(log, policy, today)
+      and are_refusals_of(result.refused, invalid_entries(log, policy, today))
       and are_accounts_of(result.accounts, payments_after(log, policy, today), today)
   }
 
@@ -97,7 +175,7 @@ pub fn replay(policy: Policy, entries: [Entry], today: Date) -> Statement {
   var payments = Map<Text, Payment>(), refused = List<Refusal>(), later_lines = List<Int>()
   for done, at in order {
     invariant identical(payments, payments_after(log[..done], policy, today))
-    invariant refused.map(refusal => refusal.line) == invalid_lines(log[..done], policy, today)
+    invariant are_refusals_of(refused, invalid_entries(log[..done], policy, today))
     invariant later_lines
       == log[..done].filter(entry => entry.date > today).map(entry => entry.line)
     invariant every seen in order[..done] {
@@ -115,7 +193,7 @@ pub fn replay(policy: Policy, entries: [Entry], today: Date) -> Statement {
     }
 
     record(edit payments, policy, entry) catch problem {
-      refused.push(Refusal { line: entry.line, message: "{problem}" })
+      refused.push(Refusal { line: entry.line, message: "{problem}", named: entry.place() })
     }
   }
 
@@ -228,13 +306,18 @@ spec fn payments_after(log: [Entry], policy: Policy, today: Date) -> Map<Text, P
   if entry.date > today { before } else { after_entry(before, policy, entry) else before }
 }
 
-// Returns the lines of the entries up to `today` that make no sense after those before them.
-spec fn invalid_lines(log: [Entry], policy: Policy, today: Date) -> [Int] {
+// Returns the entries up to `today` that make no sense after those before them.
+spec fn invalid_entries(log: [Entry], policy: Policy, today: Date) -> [Entry] {
   entry = log.last() else return []
   earlier = log[..log.size - 1]
   payment = payments_after(earlier, policy, today).get(entry.payment)
   is_invalid = entry.date <= today and not is_valid(entry, policy, payment)
-  invalid_lines(earlier, policy, today) + if is_invalid { [entry.line] } else { [] }
+  invalid_entries(earlier, policy, today) + if is_invalid { [entry] } else { [] }
+}
+
+spec fn are_refusals_of(refused: [Refusal], entries: [Entry]) -> Bool {
+  refused.map(refusal => refusal.line) == entries.map(entry => entry.line)
+    and refused.map(refusal => refusal.named) == entries.map(entry => some(entry.place()))
 }
 
 spec fn Account.is_current(self, today: Date) -> Bool {

@@ -103,3 +103,18 @@ test "a total that can't be counted fails the statement" {
     (1, inquiry("E", 0.01)),
   ]) fails TotalTooLarge { payment: "P" }
 }
+
+test "a caller gets the marks as values, by line and not by date" {
+  statement = replayed(4, [
+    (4, :concession("D", 9.01)),
+    (1, :payment(9.00)),
+    (2, inquiry("D", 9.00)),
+    (3, :submission("E", [])),
+    (1, :submission("D", [])),
+    (2, :refund(9.01)),
+  ])
+  expect statement.marks() == Map.of_pairs([
+    (Place { payment: "P" }, [4, 6]),
+    (Place { payment: "P", dispute: "D" }, [1, 5]),
+  ])
+}

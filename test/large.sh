@@ -1,5 +1,5 @@
 #!/bin/sh
-# Runs the built program, $PROGRAM, on large logs of five shapes. Set COUNT to try another size.
+# Runs the built program, $PROGRAM, on large logs of several shapes. Set COUNT to try another size.
 set -eu
 
 count=${COUNT:-50000}
@@ -63,3 +63,14 @@ expect_lines 1 "^Left out: $count rows dated later from line 5"
 sort -u err > out
 expect_lines "$count" 'no earlier entry records the payment Q'
 expect_lines "$count" 'the row has 1 cell'
+
+# Many payments, each with a refused row for itself and one for its dispute.
+code=0
+report_on '
+  print "2027-01-01,payment,P" i ",,,,100,"
+  print "2027-01-02,notice,P" i ",D,inquiry,fraud,100,"
+  print "2027-01-03,notice,P" i ",D,chargeback,Fraud,100,"
+  print "1/4/2027,refund,P" i ",,,,1,"' 2> err || code=$?
+[ "$code" = 1 ]
+expect_lines "$count" 'so this dispute may be wrong'
+expect_lines "$count" 'so this payment may be wrong'
