@@ -368,3 +368,67 @@ test "each refused row marks its dispute or its payment, by line number" with sc
     expect run_on(rows) == CommandResult { exit_code: 1, stdout, stderr }
   })
 }
+
+test "a notice that's pasted below its answer is refused" with scenarios {
+  rows = """
+    2026-11-01,payment,P,,,,100.00,
+    2026-12-24,notice,P,D,inquiry,fraud,100.00,
+    2026-12-24,submission,P,D,,,,receipt
+    2026-12-24,notice,P,D,inquiry,fraud,100,
+    """
+  stdout = """
+    Disputes on 2027-01-06
+    Left out: 1 row refused, from line 5
+
+    Turn    Due         Payment  Dispute  Stage    Contested
+    issuer  2027-01-07  P        D        inquiry     100.00
+
+    Payment P: paid 100.00, refunded 0.00
+      Disputed 100.00 = won 0.00 + conceded 0.00 + lost 0.00 + contested 100.00
+      Dispute D: fraud, at inquiry
+        Next: the issuer replies by 2027-01-07 (in 1 day), or gives up 100.00
+        On file: receipt
+        CHECK: line 5 was refused, so this dispute may be wrong
+
+    """
+  stderr = "disputes: log: line 5: the notice repeats line 3\n"
+  with_tool(() => {
+    expect run_on(rows) == CommandResult { exit_code: 1, stdout, stderr }
+  })
+}
+
+test "only a notice is refused as a repeat, and only an exact one" with scenarios {
+  rows = """
+    2026-11-01,payment,P,,,,100.00,
+    2026-11-02,refund,P,,,,10.00,
+    2026-11-02,refund,P,,,,10.00,
+    2027-01-02,notice,P,D,inquiry,fraud,100.00,
+    2027-01-02,notice,P,D,inquiry,fraud,,
+    2027-01-03,notice,P,D,inquiry,fraud,100.00,
+    2027-01-04,concession,P,D,,,5.00,
+    2027-01-04,concession,P,D,,,5.00,
+    2027-01-02,notice,P,D,inquiry,fraud,100.00,
+    """
+  stdout = """
+    Disputes on 2027-01-06
+    Left out: 1 row refused, from line 10
+
+    Turn      Due         Payment  Dispute  Stage    Contested
+    merchant  2027-01-09  P        D        inquiry      90.00
+
+    Payment P: paid 100.00, refunded 20.00
+      Disputed 100.00 = won 0.00 + conceded 10.00 + lost 0.00 + contested 90.00
+      FLAG: 20.00 already refunded is claimed again
+      Dispute D: fraud, at inquiry
+        Next: the merchant submits evidence by 2027-01-09 (in 3 days), or loses 90.00
+        Needed: proof of purchase (receipt)
+        Note: the notice of 2027-01-02 was a repeat, and didn't move the deadline
+        Note: the notice of 2027-01-03 was a repeat, and didn't move the deadline
+        CHECK: line 10 was refused, so this dispute may be wrong
+
+    """
+  stderr = "disputes: log: line 10: the notice repeats line 5\n"
+  with_tool(() => {
+    expect run_on(rows) == CommandResult { exit_code: 1, stdout, stderr }
+  })
+}
