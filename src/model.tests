@@ -6,7 +6,7 @@ import ./dispute { Turn }
 import ./log_file
 import ./policy { Policy }
 import ./report
-import ./rounds { Account }
+import ./rounds { Account, Statement }
 import ./samples { day, header, sample_policy }
 import ./split { Money }
 
@@ -172,7 +172,13 @@ fn Case.act(edit self, action: Action, rulebook: Rulebook, today: Int) -> Bool {
   true
 }
 
-type Purchase { paid: Int, refunded: Int = 0, cases: Map<Id, Case> = Map() }
+type Purchase {
+  paid: Int,
+  refunded: Int = 0,
+  cases: Map<Id, Case> = Map(),
+  // Each notice that was accepted, with its day and its dispute.
+  notices: List<(Int, Id, Action)> = [],
+}
 
 // Returns false if the action is refused.
 fn Purchase.act(edit self, id: Id, action: Action, rulebook: Rulebook, today: Int) -> Bool {
@@ -213,7 +219,9 @@ fn Model.step(edit self, payment: PaymentId, step: Step) -> Bool {
     }
     :act(id, action) => {
       edit purchase = @purchases.get(payment) else return false
-      return purchase.act(id, action, @rulebook, @today)
+      if purchase.notices.has((@today, id, action)) { return false }
+      if not purchase.act(id, action, @rulebook, @today) { return false }
+      if action is :notice(_, _) { purchase.notices.push((@today, id, action)) }
     }
   }
 
@@ -427,9 +435,13 @@ fn outline_of(text: Str) -> List<Text> {
   outline
 }
 
-fn Model.expect_same(self, policy: Policy, rows: [Row]) {
+fn statement_of(rows: [Row], policy: Policy, today: Int) -> Statement {
   log = header + rows.map(row => "{row.text()}\n").join("")
-  statement = log_file.read(log).statement(policy, day(@today))
+  log_file.read(log).statement(policy, day(today))
+}
+
+fn Model.expect_same(self, policy: Policy, rows: [Row]) {
+  statement = statement_of(rows, policy, @today)
   expect statement.later_lines.sorted()
     == lines_where(rows, row => row.day > @today and row.flaw is none)
   expect statement.refused.map(refusal => refusal.line)
@@ -510,6 +522,26 @@ test "it matches on any day, however the rows of different days and unreadable o
   for evening in evenings + [model] { evening.expect_same(policy, rows) }
 }
 
+// These allow two of each thing that tells notices apart, so that many differ in one or in none.
+type OpenedPayment = PaymentId where it is not :r
+type EarlyRound = Round where it.stage is :inquiry | :chargeback
+type NearCents = Int where 11 <= it <= 12
+type ShortWait = Int where 0 <= it <= 1
+
+test "it matches when many notices are alike" (
+  history: History,
+  notices: List<(ShortWait, OpenedPayment, Id, EarlyRound, NearCents?)>,
+) {
+  inquiry = Round { reason: :fraud, stage: :inquiry }
+  var steps = opened(:q, inquiry) + opened(:p, inquiry, history.steps)
+  for (days, payment, id, round, demand) in notices {
+    steps.push((payment, :wait(days)))
+    steps.push((payment, :act(id, :notice(round, demand))))
+  }
+
+  follow(sample_policy(), example_rulebook(), steps)
+}
+
 // Leaves a dispute over 12 cents open, or ends it. Random steps alone seldom win one in full.
 table History     | steps: List<Step> {
   open            | []
@@ -537,5 +569,33 @@ test "no notice asks for a refunded payment without a warning" (
     statement = log_file.read(log).statement(sample_policy(), day(today))
     if statement.refused.any(refusal => refusal.line == log.count("\n")) { continue }
     expect report.render(statement).contains("already refunded")
+  }
+}
+
+// This takes only the rows from the model, and compares the library with itself.
+test "a copy of an accepted notice changes no account, anywhere below it" (
+  history: History,
+  steps: List<(PaymentId, Step)>,
+) {
+  var model = Model { rulebook: example_rulebook() }, rows = List<Row>()
+  inquiry = Round { reason: :fraud, stage: :inquiry }
+  for (payment, step) in opened(:q, inquiry) + opened(:p, inquiry, history.steps) + steps {
+    if model.log_step(payment, step) is some(row) { rows.push(row) }
+  }
+
+  policy = sample_policy()
+  before = statement_of(rows, policy, model.today)
+  for at, row in rows {
+    line = at + 2
+    if row.step is not :act(_, :notice(_, _)) { continue }
+    if before.refused.any(refusal => refusal.line == line) { continue }
+
+    var pasted = copy rows
+    below = at + 1 + Sim.below(rows.size - at)
+    pasted.insert(below, row)
+    after = statement_of(pasted, policy, model.today)
+    expect after.accounts == before.accounts
+    expect after.refused.first_where(refusal => refusal.line == below + 2)?.message
+      == "the notice repeats line {line}"
   }
 }
