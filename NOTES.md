@@ -7,13 +7,10 @@
 2. **Should a ruling count after a deadline has ended the dispute?** Here it only gets a note. If the
    issuer misses a deadline and the network then rules for them, 100.00 still shows as won, and no
    refund is flagged. It could get a flag, or overturn the portions, which would break rule 4.
-3. **Should a row that's logged twice be refused?** Here only a payment is. A refund or a concession
-   counts twice. A notice that's repeated below that day's submission starts a new turn, which the
-   merchant then misses. Refusing exact repeats would also refuse two real, equal refunds on one day.
-4. **Should every cell of several lines be refused?** Here notes may have several, so rule 7 rests on a
+3. **Should every cell of several lines be refused?** Here notes may have several, so rule 7 rests on a
    guess. Two stray quotes can still hide a row with two mistakes, such as a bad date and a missing
    comma. Refusing all such cells would close that gap.
-5. **Should a document that's nowhere in the policy be pointed out?** Here it's kept on file and meets
+4. **Should a document that's nowhere in the policy be pointed out?** Here it's kept on file and meets
    nothing, so `Receipt`, `receipt, invoice` or a name with a zero-width character can cost a turn.
    The report does go on listing what's needed until the deadline.
 
@@ -24,15 +21,16 @@
 4. What's decided stays decided, even when the reason changes.
 5. The merchant loses nothing except by a ruling or by missing a deadline of their own.
 6. The merchant is never told that they've answered while evidence is missing.
-7. No row of the log is dropped in silence (but see question 4).
+7. No row of the log is dropped in silence (but see question 3).
 8. If a payment has a refund, every accepted notice that comes after its dispute is over is flagged.
 9. A late notice changes no cent that's won, conceded, lost or contested.
 10. An entry changes only its own payment and dispute, and a refused one adds only its mark.
 11. Every open deadline in a statement is on or after the statement's date.
 12. A dispute's file holds exactly the documents of its submissions that were accepted on time.
-13. A valid notice or submission that's on time is accepted.
+13. A valid notice or submission that's on time is accepted. A copy of an accepted notice isn't valid.
 14. Every refused row that names a reported payment is marked there exactly once, within the limits in
     README.md, and no other row is.
+15. A copy of an accepted notice, anywhere below it in the log, changes no cent, turn or deadline.
 
 ## Other rules
 - The log can't say which cents a refund covered. If 30.00 of 100.00 was refunded and a dispute claims
@@ -57,8 +55,9 @@
   and contested. Those cents stay won, and the notice is flagged as a late one is. On time, a blank
   amount asks for no won cents.
 - A notice may skip stages, and may come during anyone's turn, but can't go back to an earlier stage.
-- A notice that repeats the stage and the reason doesn't move the merchant's deadline. If the merchant
-  had already answered, it gives them a new turn.
+- A notice that repeats the stage and the reason, but isn't an exact copy, doesn't move the merchant's
+  deadline. If the merchant had already answered, it gives them a new turn.
+- A copy of a refused notice is judged afresh. One that's dated after the report counts as dated later.
 - A partial concession or withdrawal doesn't change the turn or its deadline.
 - A ruling may come at any stage, and during anyone's turn.
 - A move that comes after its dispute is over gets a note in the report, and doesn't count as refused.
@@ -69,8 +68,8 @@
 - A payment may have several disputes, whose names only have to differ within that payment. If they
   claim more than was paid, that's flagged too.
 - A row is refused if it refunds more than is left of the payment, decides more than is contested,
-  repeats a payment, names something unknown, fills in a column that its event doesn't use, or would
-  set a deadline after the year 9999.
+  repeats a payment or an accepted notice, names something unknown, fills in a column that its event
+  doesn't use, or would set a deadline after the year 9999.
 - A refused notice raises no refund flag.
 - A refused row is marked by its cells alone. It may come before its dispute was opened, be a refund
   whose `dispute` is filled in, or be unreadable and dated after the report.

@@ -61,6 +61,11 @@ The log is CSV, as in [examples/log.csv](examples/log.csv). Every row has a `dat
 | `withdrawal` | `dispute`, `amount` | The issuer gives up this much, so it's won. |
 | `ruling` | `dispute`, `amount` | The merchant wins this much of what's open, maybe 0, and loses the rest. |
 
+A notice is refused if its date, payment, dispute, stage, reason and amount all equal those of one that
+was accepted, even a late one. Amounts are compared in cents, and a blank equals only a blank. A second
+`payment` of one name is refused too, but no other row is refused for being a repeat. So **a refund, a
+concession or a withdrawal that's pasted twice counts twice.**
+
 Rows are applied by date, and those of one day from top to bottom. [NOTES.md](NOTES.md) has the finer
 points, and what the spec leaves open.
 
@@ -118,9 +123,11 @@ The replay:
   its line is listed as refused or as dated later. So every notice's dispute is in the statement, unless
   its line is listed. Rows that were set aside as unreadable are listed too.
 - An entry reaches its own payment and dispute, and changes no other. A refused one changes nothing.
-- An entry is accepted unless its dispute refuses it, it repeats a payment, it refunds more than is
-  left, or it names an unknown payment, dispute, reason or stage. A first notice needs an amount, and a
-  deadline by the year 9999.
+- An entry is accepted unless its dispute refuses it, it repeats a payment or an accepted notice, it
+  refunds more than is left, or it names an unknown payment, dispute, reason or stage. A first notice
+  needs an amount, and a deadline by the year 9999.
+- Every copy below an accepted notice is refused, and so changes no cent, turn or deadline. Two notices
+  count as copies exactly when nothing but their lines differs.
 - Each refusal is marked exactly once if the statement has the payment that it names: on its dispute if
   the statement has that too, and otherwise on the payment. There are no other marks, and those of one
   place go by line.

@@ -135,6 +135,30 @@ BadPayment is Shown {
   }
 }
 
+// All that tells one notice from another.
+data Notice { date: Date, payment: Str, dispute: Str, stage: Str, reason: Str, demand: Amount? }
+
+fn Entry.notice(self) -> Notice? {
+  :notice(dispute, stage, reason, demand) = @event else return none
+  Notice { date: @date, payment: @payment, dispute, stage, reason, demand }
+}
+
+// Two notices count as one only if nothing but their lines differs.
+pub proof fn only_copies_match(first: Entry, second: Entry) {
+  require first.event is :notice(_, _, _, _)
+
+  claim (first.notice() == second.notice()) == (first == Entry { ..second, line: first.line })
+}
+
+data RepeatedNotice { line: Int }
+
+RepeatedNotice is Shown {
+  fn text(self) -> Text { "the notice repeats line {@line}" }
+}
+
+// What the accepted entries have left. `notices` has the line of each notice among them.
+data Ledger { payments: Map<Text, Payment> = Map(), notices: Map<Notice, Int> = Map() }
+
 // Applies the entries by date, and those of one day in the order given. One bad entry doesn't stop
 // the rest, since it would hide every other dispute's deadline, so look at the result's `refused`.
 pub fn replay(policy: Policy, entries: [Entry], today: Date) -> Statement {
@@ -144,7 +168,7 @@ pub fn replay(policy: Policy, entries: [Entry], today: Date) -> Statement {
   claim if succeeds {
     result.later_lines == log.filter(entry => entry.date > today).map(entry => entry.line)
       and are_refusals_of(result.refused, invalid_entries(log, policy, today))
-      and are_accounts_of(result.accounts, payments_after(log, policy, today), today)
+      and are_accounts_of(result.accounts, ledger_after(log, policy, today).payments, today)
   }
 
   // The merchant hears of every notice, however the log is ordered.
@@ -156,9 +180,21 @@ pub fn replay(policy: Policy, entries: [Entry], today: Date) -> Statement {
     }
   }
 
+  // No notice counts twice. Below one that's accepted, every copy is refused.
+  claim if succeeds {
+    every place, entry in log {
+      every original in log[..place] {
+        if entry.notice() is some(notice) and original.notice() == notice {
+          result.leaves_out(original.line)
+            or result.refused.any(refusal => refusal.line == entry.line)
+        }
+      }
+    }
+  }
+
   // No bad entry costs the merchant the statement. Only a total that can't be counted does.
   claim if fails {
-    any _, payment in payments_after(log, policy, today) { payment.is_too_large() }
+    any _, payment in ledger_after(log, policy, today).payments { payment.is_too_large() }
   }
 
   // Nobody is told to move by a day that has passed.
@@ -172,9 +208,9 @@ pub fn replay(policy: Policy, entries: [Entry], today: Date) -> Statement {
   }
 
   order = date_order(entries)
-  var payments = Map<Text, Payment>(), refused = List<Refusal>(), later_lines = List<Int>()
+  var ledger = Ledger {}, refused = List<Refusal>(), later_lines = List<Int>()
   for done, at in order {
-    invariant identical(payments, payments_after(log[..done], policy, today))
+    invariant identical(ledger, ledger_after(log[..done], policy, today))
     invariant are_refusals_of(refused, invalid_entries(log[..done], policy, today))
     invariant later_lines
       == log[..done].filter(entry => entry.date > today).map(entry => entry.line)
@@ -182,7 +218,26 @@ pub fn replay(policy: Policy, entries: [Entry], today: Date) -> Statement {
       if entries[seen].event is :notice(id, _, _, _) {
         later_lines.has(entries[seen].line)
           or refused.any(refusal => refusal.line == entries[seen].line)
-          or (payments.get(entries[seen].payment) is some(payment) and payment.disputes.has(id))
+          or (ledger.payments.get(entries[seen].payment) is some(payment)
+            and payment.disputes.has(id))
+      }
+    }
+
+    invariant every seen in log[..done] {
+      if seen.notice() is some(notice) {
+        later_lines.has(seen.line)
+          or refused.any(refusal => refusal.line == seen.line)
+          or (seen.date <= today and ledger.notices.has(notice))
+      }
+    }
+
+    invariant every place, seen in log[..done] {
+      every original in log[..place] {
+        if seen.notice() is some(notice) and original.notice() == notice {
+          later_lines.has(original.line)
+            or refused.any(refusal => refusal.line == original.line)
+            or refused.any(refusal => refusal.line == seen.line)
+        }
       }
     }
 
@@ -192,12 +247,13 @@ pub fn replay(policy: Policy, entries: [Entry], today: Date) -> Statement {
       continue
     }
 
-    record(edit payments, policy, entry) catch problem {
+    ledger.record(policy, entry) catch problem {
       refused.push(Refusal { line: entry.line, message: "{problem}", named: entry.place() })
     }
   }
 
   prove every at in 0..entries.size { order.has(at) }
+  Ledger { payments, .. } = take ledger  // This frees the notices before the accounts grow.
   spec recorded = payments
   accounts = accounts_on(today, payments)
   proof has_each_dispute(accounts, recorded, today)
@@ -260,58 +316,81 @@ spec fn is_recorded(entry: Entry, policy: Policy, before: Payment?, after: Payme
   has_moved(payment, after, id, entry.date, move)
 }
 
-fn record(edit payments: Map<Text, Payment>, policy: Policy, entry: Entry) {
-  spec before = (old payments).get(entry.payment)
+spec fn Ledger.accepts(self, policy: Policy, entry: Entry) -> Bool {
+  is_repeat = entry.notice() is some(notice) and @notices.has(notice)
+  not is_repeat and is_valid(entry, policy, @payments.get(entry.payment))
+}
 
-  claim succeeds == is_valid(entry, policy, before)
+fn Ledger.record(edit self, policy: Policy, entry: Entry) {
+  from entry
+
+  spec before = (old @payments).get(entry.payment)
+
+  claim succeeds == (old self).accepts(policy, entry)
   claim if succeeds {
-    payments.get(entry.payment) is some(after) and is_recorded(entry, policy, before, after)
+    @payments.get(entry.payment) is some(after) and is_recorded(entry, policy, before, after)
   } else {
-    identical(payments, old payments)
+    identical(self, old self)
   }
 
   claim every other: Text {
-    other == entry.payment or identical(payments.get(other), (old payments).get(other))
+    other == entry.payment or identical(@payments.get(other), (old @payments).get(other))
   }
 
-  if entry.event is :payment(amount) and not payments.has(entry.payment) {
-    payments[entry.payment] = Payment.new(amount)
+  // A notice is remembered once it's accepted, and no other is added or forgotten.
+  claim every notice: Notice {
+    @notices.get(notice)
+      == if succeeds and entry.notice() == notice {
+        some(entry.line)
+      } else {
+        (old @notices).get(notice)
+      }
+  }
+
+  if entry.event is :payment(amount) and not @payments.has(entry.payment) {
+    @payments[entry.payment] = Payment.new(amount)
     return
   }
 
-  edit payment = payments.get(entry.payment) else fail BadPayment.unknown(entry.payment)
+  // A copy of a notice could start a turn that the merchant doesn't know of.
+  given = entry.notice()
+  if given is some(notice) and @notices.get(notice) is some(line) { fail RepeatedNotice { line } }
+
+  edit payment = @payments.get(entry.payment) else fail BadPayment.unknown(entry.payment)
   match entry.event {
     :payment(_) => fail BadPayment.repeated(entry.payment)
     :refund(amount) => payment.refund(amount)
     :notice(id, stage, reason, demand) =>
       payment.apply(id, entry.date, :notice(policy.terms(reason, stage), demand))
-    :submission(id, documents) => payment.apply(id, entry.date, :submission(documents))
+    :submission(id, documents) => payment.apply(id, entry.date, :submission(copy documents))
     :concession(id, amount) => payment.apply(id, entry.date, :concession(amount))
     :withdrawal(id, amount) => payment.apply(id, entry.date, :withdrawal(amount))
     :ruling(id, awarded) => payment.apply(id, entry.date, :ruling(awarded))
   }
+
+  if given is some(notice) { @notices.put(notice, entry.line) }
 }
 
 // Returns what `record` would leave, or none if it refuses. It's for claims, which can't edit.
-fn after_entry(payments: Map<Text, Payment>, policy: Policy, entry: Entry) -> Map<Text, Payment>? {
-  var recorded = copy payments
-  record(edit recorded, policy, entry) catch _ { return none }
+fn Ledger.after_entry(self, policy: Policy, entry: Entry) -> Ledger? {
+  var recorded = copy self
+  recorded.record(policy, entry) catch _ { return none }
   recorded
 }
 
 // Returns what the entries up to `today` leave, if they're recorded one after another.
-spec fn payments_after(log: [Entry], policy: Policy, today: Date) -> Map<Text, Payment> {
-  entry = log.last() else return Map()
-  before = payments_after(log[..log.size - 1], policy, today)
-  if entry.date > today { before } else { after_entry(before, policy, entry) else before }
+spec fn ledger_after(log: [Entry], policy: Policy, today: Date) -> Ledger {
+  entry = log.last() else return Ledger {}
+  before = ledger_after(log[..log.size - 1], policy, today)
+  if entry.date > today { before } else { before.after_entry(policy, entry) else before }
 }
 
 // Returns the entries up to `today` that make no sense after those before them.
 spec fn invalid_entries(log: [Entry], policy: Policy, today: Date) -> [Entry] {
   entry = log.last() else return []
   earlier = log[..log.size - 1]
-  payment = payments_after(earlier, policy, today).get(entry.payment)
-  is_invalid = entry.date <= today and not is_valid(entry, policy, payment)
+  before = ledger_after(earlier, policy, today)
+  is_invalid = entry.date <= today and not before.accepts(policy, entry)
   invalid_entries(earlier, policy, today) + if is_invalid { [entry] } else { [] }
 }
 

@@ -53,6 +53,28 @@ test "a bad entry is refused, and the rest still count" {
   ]
 }
 
+test "a notice is a repeat only of one that was accepted, even if that was late" {
+  statement = replayed(30, [
+    (1, inquiry("D", 9.00)),
+    (1, :payment(9.00)),
+    (1, inquiry("D", 9.00)),
+    (1, :notice("D", "chargeback", "fraud", none)),
+    (1, inquiry("D", 9.00)),
+    (30, inquiry("D", 9.00)),
+    (30, inquiry("D", 9.00)),
+    (30, inquiry("D", 9.00)),
+    (31, inquiry("D", 9.00)),
+    (31, inquiry("D", 9.00)),
+  ])
+  expect statement.later_lines == [9, 10]
+  expect statement.refused.map(refusal => "{refusal.line}: {refusal.message}") == [
+    "1: no earlier entry records the payment P",
+    "5: the notice repeats line 3",
+    "7: the notice repeats line 6",
+    "8: the notice repeats line 6",
+  ]
+}
+
 // Returns the flags on the late notices of the dispute D.
 fn Statement.late_flags(self) -> List<LateFlag> {
   account = @accounts[0]

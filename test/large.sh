@@ -5,14 +5,15 @@ set -eu
 count=${COUNT:-50000}
 cp "$(dirname "$0")/../examples/policy.json" .
 
-# Makes a log from an awk statement that prints the rows for each i, and reports on it.
+# Makes a log from an awk statement that prints the rows for each i, and reports on it. A second
+# argument sets the report's date.
 report_on() {
   awk -v count="$count" 'BEGIN {
     print "date,event,payment,dispute,stage,reason,amount,documents"
     print "2027-01-01,payment,P,,,,1000000000,"
     for (i = 0; i < count; i++) { '"$1"' }
   }' > log.csv
-  timeout 120 "$PROGRAM" policy.json log.csv --on 2027-01-06 > out
+  timeout 120 "$PROGRAM" policy.json log.csv --on "${2:-2027-01-06}" > out
 }
 
 expect_lines() {
@@ -38,17 +39,27 @@ expect_lines 1 "^  Disputed $count.00 = .* contested $count.00"
 
 # One dispute with many notices and documents.
 report_on '
-  print "2027-01-02,notice,P,D,inquiry,fraud,1,"
+  print "2027-01-02,notice,P,D,inquiry,fraud," i + 1 ","
   print "2027-01-02,submission,P,D,,,,photo" i'
 expect_lines "$((count - 1))" 'was a repeat'
 expect_lines 1 'Needed: proof of purchase'
 
-# One dispute with many late notices, whose blank amounts all go back to the first notice.
+# One dispute with many late notices, whose blank amounts all go back to the first notice. Each
+# has a day of its own, or it would be a copy.
 report_on '
   if (i == 0) print "2026-12-01,payment,Q,,,,100,\n2026-12-02,notice,Q,D,inquiry,fraud,80,"
   if (i == 0) print "2027-01-06,refund,Q,,,,30,"
-  print "2027-01-02,notice,Q,D,chargeback,fraud,,"'
+  printf "%d-%02d-%02d,notice,Q,D,chargeback,fraud,,\n", 2027 + i / 336, i / 28 % 12 + 1, i % 28 + 1
+  ' 9999-12-31
 expect_lines "$count" 'asks for 80.00, so between 10.00 and 30.00 already refunded'
+
+# One notice with many copies.
+code=0
+report_on 'print "2027-01-02,notice,P,D,inquiry,fraud,1,"' 2> err || code=$?
+[ "$code" = 1 ]
+expect_lines "$((count - 1))" 'so this dispute may be wrong'
+sort -u err > out
+expect_lines "$((count - 1))" 'the notice repeats line 3$'
 
 # Many rows that are refused, unreadable or dated later. Each is counted, and each refusal is named.
 code=0
