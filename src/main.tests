@@ -432,3 +432,83 @@ test "only a notice is refused as a repeat, and only an exact one" with scenario
     expect run_on(rows) == CommandResult { exit_code: 1, stdout, stderr }
   })
 }
+
+test "a ruling against a merchant who won by default is flagged" with scenarios {
+  rows = """
+    2026-11-01,payment,P,,,,100.00,
+    2026-11-02,refund,P,,,,30.00,
+    2026-11-10,notice,P,D,inquiry,fraud,100.00,
+    2026-11-12,submission,P,D,,,,receipt
+    2026-12-20,ruling,P,D,,,0.00,
+    """
+  stdout = """
+    Disputes on 2027-01-06
+
+    Nothing is contested.
+
+    Payment P: paid 100.00, refunded 30.00
+      Disputed 100.00 = won 100.00 + conceded 0.00 + lost 0.00 + contested 0.00
+      Dispute D: fraud, at inquiry
+        Over: the issuer missed the deadline of 2026-11-26
+        On file: receipt
+        Note: the ruling of 2026-12-20 came after the dispute was over
+        FLAG: the ruling of 2026-12-20 gives the merchant 0.00, but the missed deadline gave them 100.00
+        FLAG: the ruling of 2026-12-20 takes 100.00, so 30.00 already refunded is claimed again
+
+    """
+  with_tool(() => { expect run_on(rows) == CommandResult { stdout } })
+}
+
+test "a late ruling is compared with what the missed deadline alone gave" with scenarios {
+  rows = """
+    2026-11-01,payment,P,,,,100.00,
+    2026-11-10,notice,P,D,inquiry,fraud,100.00,
+    2026-11-11,withdrawal,P,D,,,25.00,
+    2026-12-20,ruling,P,D,,,0.00,
+    2026-12-21,ruling,P,D,,,60.00,
+    2026-12-22,refund,P,,,,10.00,
+    2026-11-02,payment,Q,,,,100.00,
+    2026-11-10,notice,Q,D,inquiry,fraud,100.00,
+    2026-11-11,withdrawal,Q,D,,,20.00,
+    2026-11-12,submission,Q,D,,,,receipt
+    2026-12-20,ruling,Q,D,,,80.00,
+    2026-12-21,ruling,Q,D,,,50.00,
+    2026-12-22,refund,Q,,,,40.00,
+    2026-11-03,payment,R,,,,100.00,
+    2026-11-10,notice,R,D,inquiry,fraud,100.00,
+    2026-11-11,concession,R,D,,,100.00,
+    2026-12-20,ruling,R,D,,,70.00,
+    """
+  stdout = """
+    Disputes on 2027-01-06
+
+    Nothing is contested.
+
+    Payment P: paid 100.00, refunded 10.00
+      Disputed 100.00 = won 25.00 + conceded 0.00 + lost 75.00 + contested 0.00
+      FLAG: up to 10.00 already refunded may be claimed again
+      Dispute D: fraud, at inquiry
+        Over: the merchant missed the deadline of 2026-11-17
+        Note: the ruling of 2026-12-20 came after the dispute was over
+        Note: the ruling of 2026-12-21 came after the dispute was over
+        FLAG: the ruling of 2026-12-21 gives the merchant 60.00, but the missed deadline gave them 0.00
+
+    Payment Q: paid 100.00, refunded 40.00
+      Disputed 100.00 = won 100.00 + conceded 0.00 + lost 0.00 + contested 0.00
+      Dispute D: fraud, at inquiry
+        Over: the issuer missed the deadline of 2026-11-26
+        On file: receipt
+        Note: the ruling of 2026-12-20 came after the dispute was over
+        Note: the ruling of 2026-12-21 came after the dispute was over
+        FLAG: the ruling of 2026-12-21 gives the merchant 50.00, but the missed deadline gave them 80.00
+        FLAG: the ruling of 2026-12-21 takes 30.00, so up to 30.00 already refunded may be claimed again
+
+    Payment R: paid 100.00, refunded 0.00
+      Disputed 100.00 = won 0.00 + conceded 100.00 + lost 0.00 + contested 0.00
+      Dispute D: fraud, at inquiry
+        Over: the merchant conceded on 2026-11-11
+        Note: the ruling of 2026-12-20 came after the dispute was over
+
+    """
+  with_tool(() => { expect run_on(rows) == CommandResult { stdout } })
+}
