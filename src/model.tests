@@ -75,6 +75,7 @@ fn policy_of(rulebook: Rulebook) -> Policy {
 }
 
 type Cents = Int where 1 <= it <= 12
+type Award = Int where 0 <= it <= 13
 type Wait = Int where 0 <= it <= 16
 type Price = Int where 1 <= it <= 24
 type PaymentId = p | q | r
@@ -85,15 +86,17 @@ type Action =
   | submit(List<Document>)
   | concede(Cents)
   | withdraw(Cents)
-  | rule(Cents)
+  | rule(Award)
 
 type Step = wait(Wait) | pay(Price) | refund(Cents) | act(Id, Action)
 
 type Fate = open | won | conceded | lost
 type Party = merchant | issuer | network
 
-// A notice that found no cent open, or asked for one that was won. `open` is what it left open.
-data LateNotice { on_day: Int, cents: Int, open: Int }
+type Late =
+  // A notice that found no cent open, or asked for one that was won. `open` is what it left open.
+  | notice(on_day: Int, cents: Int, open: Int)
+  | ruling(on_day: Int, cents: Int)
 
 type Case {
   cents: List<Fate>,
@@ -104,7 +107,9 @@ type Case {
   documents: List<Document> = [],
   // Every amount that an accepted notice gave.
   amounts: List<Int>,
-  late_notices: List<LateNotice> = [],
+  late: List<Late> = [],
+  // The cents that the merchant won as a missed deadline ended the case, if one did.
+  by_deadline: Int? = none,
 }
 
 fn Case.count(self, fate: Fate) -> Int { @cents.count(cent => cent == fate) }
@@ -121,8 +126,10 @@ fn Case.unmet(self) -> Int {
 
 fn Case.pass_midnight(edit self) {
   @days_left -= 1
-  if @days_left >= 0 or @party is :network { return }
+  if @days_left >= 0 or @party is :network or @count(:open) == 0 { return }
+  won_before = @count(:won)
   @settle(@count(:open), if @party is :merchant { :lost } else { :won })
+  @by_deadline = @count(:won) - won_before
 }
 
 // Returns false if the action is refused.
@@ -131,14 +138,16 @@ fn Case.act(edit self, action: Action, rulebook: Rulebook, today: Int) -> Bool {
   if open == 0 {
     if action is :notice(_, demand) {
       if demand is some(cents) { @amounts.push(cents) }
-      @late_notices.push(LateNotice { on_day: today, cents: @amounts[@amounts.size - 1], open })
+      @late.push(:notice(today, @amounts[@amounts.size - 1], open))
     }
 
+    if action is :rule(cents) { @late.push(:ruling(today, cents)) }
     return true
   }
 
   match action {
-    :concede(cents) | :withdraw(cents) | :rule(cents) if cents > open => return false
+    :concede(cents) | :withdraw(cents) if cents > open => return false
+    :rule(cents) if cents > open => return false
     :concede(cents) => @settle(cents, :conceded)
     :withdraw(cents) => @settle(cents, :won)
     :rule(cents) => {
@@ -162,9 +171,7 @@ fn Case.act(edit self, action: Action, rulebook: Rulebook, today: Int) -> Bool {
         @amounts.push(cents)
         while @count(:open) > cents { @settle(1, :won) }
         while @cents.size < cents { @cents.push(:open) }
-        if cents > @cents.size - @count(:won) {
-          @late_notices.push(LateNotice { on_day: today, cents, open: @count(:open) })
-        }
+        if cents > @cents.size - @count(:won) { @late.push(:notice(today, cents, @count(:open))) }
       }
     }
   }
@@ -272,33 +279,58 @@ fn Purchase.refund_words(self, claimed: Int) -> Text? {
   "between {Money.units(least)} and {Money.units(most)} already refunded is"
 }
 
-// Returns each flag that a late notice should have in the report, after the line that's above it.
-fn Purchase.late_flags(self) -> List<Text> {
-  var lines = List<Text>()
-  for _, case in @cases {
-    for LateNotice { on_day, cents, open } in case.late_notices {
-      range = @refund_words(cents) else continue
-      notice = "the notice of {day(on_day)}"
-      lines.push(
-        if open == 0 {
-          "    Note: {notice} came after the dispute was over. If it stands, log it as a new dispute"
-        } else {
-          "    Note: {notice} asked for {Money.units(cents)}, which left {Money.units(open)} contested"
-        }
-      )
-      lines.push("    FLAG: {notice} asks for {Money.units(cents)}, so {range} claimed again")
-    }
+// Returns a late notice's note and its flag, or nothing if it has no flag.
+fn Purchase.notice_lines(self, on_day: Int, cents: Int, open: Int) -> List<Text> {
+  range = @refund_words(cents) else return []
+  notice = "the notice of {day(on_day)}"
+  note: Text = if open == 0 {
+    "came after the dispute was over. If it stands, log it as a new dispute"
+  } else {
+    "asked for {Money.units(cents)}, which left {Money.units(open)} contested"
+  }
+
+  [
+    "    Note: {notice} {note}",
+    "    FLAG: {notice} asks for {Money.units(cents)}, so {range} claimed again",
+  ]
+}
+
+// Returns a late ruling's note and its flags, or nothing if it has no flag.
+fn Purchase.ruling_lines(self, on_day: Int, cents: Int, by_deadline: Int?) -> List<Text> {
+  given = by_deadline else return []
+  if cents == given { return [] }
+
+  ruling = "the ruling of {day(on_day)}"
+  var lines: List<Text> = [
+    "    Note: {ruling} came after the dispute was over",
+    "    FLAG: {ruling} gives the merchant {Money.units(cents)},"
+      + " but the missed deadline gave them {Money.units(given)}",
+  ]
+
+  if cents < given and @refund_words(given - cents) is some(range) {
+    lines.push("    FLAG: {ruling} takes {Money.units(given - cents)}, so {range} claimed again")
   }
 
   lines
 }
 
-// Returns each flag that's inside one of a report's disputes, after the line that's above it.
+// Returns the flags that late notices and rulings should have in the report, under their notes.
+fn Purchase.late_flags(self) -> List<Text> {
+  @cases.values().flat_map(case => case.late.flat_map(late => match late {
+    :notice(on_day, cents, open) => @notice_lines(on_day, cents, open)
+    :ruling(on_day, cents) => @ruling_lines(on_day, cents, case.by_deadline)
+  }))
+}
+
+// Returns each run of flags that's inside one of a report's disputes, after the line that's above
+// it.
 fn flags_in_disputes(text: Str) -> List<Text> {
   lines = text.lines()
   var found = List<Text>()
   for at, line in lines {
-    if line.starts_with("    FLAG") { found += [Text(lines[at - 1]), Text(line)] }
+    if not line.starts_with("    FLAG") { continue }
+    if not lines[at - 1].starts_with("    FLAG") { found.push(lines[at - 1]) }
+    found.push(line)
   }
 
   found
@@ -598,4 +630,46 @@ test "a copy of an accepted notice changes no account, anywhere below it" (
     expect after.refused.first_where(refusal => refusal.line == below + 2)?.message
       == "the notice repeats line {line}"
   }
+}
+
+test "it matches when rulings come after any ending" (
+  withdrawn: Cents?,
+  history: History,
+  rulings: List<(Award, Cents?)>,
+) {
+  var steps = copy history.steps
+  if withdrawn is some(cents) { steps.insert(0, :act(:a, :withdraw(cents))) }
+  for (award, refund) in rulings {
+    steps.push(:act(:a, :rule(award)))
+    if refund is some(cents) { steps.push(:refund(cents)) }
+  }
+
+  inquiry = Round { reason: :fraud, stage: :inquiry }
+  follow(sample_policy(), example_rulebook(), opened(:p, inquiry, steps))
+}
+
+// This doesn't use the model. It asks what the same ruling would have done before the deadline.
+test "a late ruling changes no cent, and is flagged unless it would have changed none on time" (
+  withdrawn: Cents,
+  conceded: Cents,
+  is_answered: Bool,
+  award: Award,
+) {
+  log = header + """
+    {day(1)},payment,P,,,,0.25,
+    {day(1)},notice,P,D,inquiry,fraud,0.25,
+    {day(1)},withdrawal,P,D,,,{Money.units(withdrawn)},
+    {day(1)},concession,P,D,,,{Money.units(conceded)},
+    {day(1)},submission,P,D,,,,{if is_answered { "receipt" } else { "" }}
+
+    """
+  ruling = "ruling,P,D,,,{Money.units(award)},"
+  [unruled, on_time, late] = ["", "{day(2)},{ruling}", "{day(30)},{ruling}"].map(
+    row => log_file.read(log + row).statement(sample_policy(), day(30))
+  ) else panic("there are three logs")
+
+  expect late.accounts[0].totals == unruled.accounts[0].totals
+  agrees =
+    on_time.refused == unruled.refused and on_time.accounts[0].totals == unruled.accounts[0].totals
+  expect report.render(late).contains("FLAG: the ruling") == not agrees
 }
