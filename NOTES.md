@@ -4,13 +4,10 @@
 1. **Should a notice's flag go once the merchant has won everything?** A notice that's on time and asks
    again for won cents has a flag of its own. Here that flag stays for good, as a late notice's does,
    since the log can't say that the issuer gave those cents up a second time.
-2. **Should a ruling count after a deadline has ended the dispute?** Here it only gets a note. If the
-   issuer misses a deadline and the network then rules for them, 100.00 still shows as won, and no
-   refund is flagged. It could get a flag, or overturn the portions, which would break rule 4.
-3. **Should every cell of several lines be refused?** Here notes may have several, so rule 7 rests on a
+2. **Should every cell of several lines be refused?** Here notes may have several, so rule 7 rests on a
    guess. Two stray quotes can still hide a row with two mistakes, such as a bad date and a missing
    comma. Refusing all such cells would close that gap.
-4. **Should a document that's nowhere in the policy be pointed out?** Here it's kept on file and meets
+3. **Should a document that's nowhere in the policy be pointed out?** Here it's kept on file and meets
    nothing, so `Receipt`, `receipt, invoice` or a name with a zero-width character can cost a turn.
    The report does go on listing what's needed until the deadline.
 
@@ -21,7 +18,7 @@
 4. What's decided stays decided, even when the reason changes.
 5. The merchant loses nothing except by a ruling or by missing a deadline of their own.
 6. The merchant is never told that they've answered while evidence is missing.
-7. No row of the log is dropped in silence (but see question 3).
+7. No row of the log is dropped in silence (but see question 2).
 8. If a payment has a refund, every accepted notice that comes after its dispute is over is flagged.
 9. A late notice changes no cent that's won, conceded, lost or contested.
 10. An entry changes only its own payment and dispute, and a refused one adds only its mark.
@@ -31,6 +28,7 @@
 14. Every refused row that names a reported payment is marked there exactly once, within the limits in
     README.md, and no other row is.
 15. A copy of an accepted notice, anywhere below it in the log, changes no cent, turn or deadline.
+16. A late ruling changes no cent, and is always flagged if it disagrees with the missed deadline.
 
 ## Other rules
 - The log can't say which cents a refund covered. If 30.00 of 100.00 was refunded and a dispute claims
@@ -60,6 +58,8 @@
 - A copy of a refused notice is judged afresh. One that's dated after the report counts as dated later.
 - A partial concession or withdrawal doesn't change the turn or its deadline.
 - A ruling may come at any stage, and during anyone's turn.
+- Each late ruling is compared with the missed deadline, and never with an earlier ruling. One for more
+  than was open is flagged, and not refused. None counts toward the payment's own flags.
 - A move that comes after its dispute is over gets a note in the report, and doesn't count as refused.
 - A document that no requirement accepts is kept on file, since another reason may accept it.
 - Conceded and lost cents still count as claimed, so a refund is flagged even after the dispute is over.

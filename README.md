@@ -21,6 +21,14 @@ cents that were won. If the payment has a refund, such a notice gets a flag of i
 
     FLAG: the notice of 2027-01-02 asks for 100.00, so 100.00 already refunded is claimed again
 
+A ruling that comes after a missed deadline changes no cent either. It's flagged if its amount differs
+from what that deadline alone gave the merchant: all that was open if the issuer missed it, and else
+0.00. If it gives less, and the payment has a refund by the report's date, the difference is flagged as
+a late notice for that much would be. A ruling after any other ending gets only a note.
+
+    FLAG: the ruling of 2026-12-20 gives the merchant 0.00, but the missed deadline gave them 100.00
+    FLAG: the ruling of 2026-12-20 takes 100.00, so 30.00 already refunded is claimed again
+
 A refused row may have changed the outcome, so it's marked at the end of the dispute that it names.
 If the report has its payment but no such dispute, the mark comes before the payment's first dispute:
 
@@ -76,7 +84,9 @@ points, and what the spec leaves open.
 
 A payment's own flags are in its account's `totals`. For those of single notices, pass each of a
 dispute's `remarks` to `account.payment.late_flag`, which returns the notice's `date`, `amount` and
-`range`, or none if that remark has no flag.
+`range`, or none if that remark has no flag. `account.payment.ruling_flag(dispute, remark)` does the
+same for a late ruling, with its `date`, what it `awarded`, what the merchant won `by_deadline`, and
+any `range`.
 
 `statement.marks()` maps each marked `Place`, which is a payment or one of its disputes, to its refused
 lines in order.
@@ -116,6 +126,9 @@ Flags:
   itself. A blank amount is the last one that the dispute accepted.
 - When a notice with an amount is accepted, all the refunded cents that it asks for are in a flag, the
   payment's or its own. That includes cents that had been won.
+- A ruling that reaches a dispute that's over changes no cent. It's flagged exactly when a missed
+  deadline ended the dispute, and gave the merchant a different amount. That flag has a refund's range
+  exactly when the ruling gives less and the payment has a refund, and it's the difference's range.
 - No move changes or removes a dispute's remarks, and what's been refunded never goes down.
 
 The replay:

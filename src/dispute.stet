@@ -10,7 +10,7 @@ pub type Turn = merchant(due: Date) | issuer(due: Date) | network | over(Ending)
 // What decided the last contested cent.
 pub type Ending =
   | merchant_missed(due: Date)
-  | issuer_missed(due: Date)
+  | issuer_missed(due: Date, won: Portion)  // `won` is what was still open.
   | conceded(Date)
   | withdrawn(Date)
   | ruled(Date)
@@ -116,7 +116,7 @@ pub spec fn has_waited(before: Dispute, after: Dispute, date: Date) -> Bool {
     ) and after.turn == :over(:merchant_missed(due))
     :issuer(due) if due < date => is_decided(
       before.split, after.split, :won, before.split.contested,
-    ) and after.turn == :over(:issuer_missed(due))
+    ) and after.turn == :over(:issuer_missed(due, before.split.contested))
     else => after.split == before.split and after.turn == before.turn
   }
 }
@@ -191,7 +191,7 @@ internal fn Dispute.wait_until(edit self, date: Date) {
 
   match @turn {
     :merchant(due) => if date > due { @end(:lost, :merchant_missed(due)) }
-    :issuer(due) => if date > due { @end(:won, :issuer_missed(due)) }
+    :issuer(due) => if date > due { @end(:won, :issuer_missed(due, @split.contested)) }
     :network | :over(_) => {}
   }
 }
@@ -218,6 +218,10 @@ internal fn Dispute.apply(edit self, date: Date, move: Move) {
   claim if succeeds and is_open_on(old @turn, date) and move is :notice(_, some(demand)) {
     demand <= @split.claimed()
       or @remarks.last() == :won_asked_again(date, demand, @split.contested)
+  }
+
+  claim if not is_open_on(old @turn, date) and move is :ruling(_) {
+    @remarks == old @remarks + [:too_late(date, move)]
   }
 
   claim @last_demand

@@ -33,7 +33,7 @@ test "the issuer's days run from the submission that completes the evidence" {
   expect dispute.turn == :issuer(day(51))
 
   dispute.wait_until(day(52))
-  expect dispute.turn == :over(:issuer_missed(day(51)))
+  expect dispute.turn == :over(:issuer_missed(day(51), 100.00))
   expect dispute.portions() == "100.00 0.00 0.00 0.00"
 }
 

@@ -103,6 +103,18 @@ internal fn Payment.apply(edit self, id: Str, date: Date, move: Move) {
       and (@late_flag(remark) is not none) == (old @refunded > 0)
   }
 
+  // A ruling that finds a deadline missed changes no cent, and is flagged unless it gives the
+  // merchant just what they gained by that deadline.
+  claim if move is :ruling(awarded)
+      and (old @disputes).get(id) is some(before)
+      and not is_current_on(before.turn, date) {
+    succeeds
+      and @disputes.get(id) is some(after)
+      and has_waited(before, after, date)
+      and after.remarks.last() is some(remark)
+      and (@ruling_flag(after, remark) is none) == (awarded == after.split.won - before.split.won)
+  }
+
   // Whatever has been decided, a notice is flagged for all the refunded cents that it asks for.
   claim if succeeds and move is :notice(_, some(demand)) and @refunded > 0 {
     @has_flag_for(id, demand)
@@ -237,6 +249,52 @@ pub fn Payment.late_flag(self, remark: Remark) -> LateFlag? {
     }
     else => none
   }
+}
+
+// A ruling that came after a missed deadline, and gives the merchant more or less than that did.
+pub data RulingFlag {
+  date: Date,
+  awarded: Portion,
+  by_deadline: Portion,
+  // If it gives less, this is the refunded money that the difference claims again.
+  range: RefundFlag?,
+}
+
+// Returns the flag that goes with a remark of `dispute`, which is one of this payment's, if that's
+// a ruling with a flag. The portions show only what the deadline decided.
+pub fn Payment.ruling_flag(self, dispute: Dispute, remark: Remark) -> RulingFlag? {
+  claim (result is not none)
+    == (remark is :too_late(_, :ruling(awarded)) and match dispute.turn {
+      :over(:issuer_missed(_, won)) => awarded != won
+      :over(:merchant_missed(_)) => awarded > 0
+      else => false
+    })
+
+  claim if result is some(flag) {
+    remark == :too_late(flag.date, :ruling(flag.awarded))
+      and flag.by_deadline == if dispute.turn is :over(:issuer_missed(_, won)) { won } else { 0 }
+  }
+
+  // What it takes is flagged as a late notice for that much would be.
+  claim if result is some(flag) {
+    if @refunded > 0 and flag.awarded < flag.by_deadline {
+      flag.range == flag_refund(@paid, @refunded, flag.by_deadline - flag.awarded)
+        and @is_warned_by(flag.range, flag.by_deadline - flag.awarded)
+    } else {
+      flag.range is none
+    }
+  }
+
+  :too_late(date, :ruling(awarded)) = remark else return none
+  by_deadline: Portion = match dispute.turn {
+    :over(:issuer_missed(_, won)) => won
+    :over(:merchant_missed(_)) => 0
+    else => return none
+  }
+
+  if awarded == by_deadline { return none }
+  range = flag_refund(@paid, @refunded, max(by_deadline - awarded, 0))
+  RulingFlag { date, awarded, by_deadline, range }
 }
 
 fn flag_refund(paid: Amount, refunded: Portion, claimed: Portion) -> RefundFlag? {

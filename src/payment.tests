@@ -81,3 +81,23 @@ test "disputes count together, against the refund and against the payment" {
   expect payment.flag() == RefundFlag { at_least: 30.00, at_most: 30.00 }
   expect payment.totals()?.overclaimed == 20.00
 }
+
+test "a caller gets a late ruling's flag as values, even if it gives more than was open" {
+  var payment = Payment.new(100.00)
+  payment.apply("a", day(1), inquiry(100.00))
+  payment.apply("a", day(2), :withdrawal(10.00))
+  payment.apply("a", day(2), :submission(["receipt"]))
+  for awarded in [Money(10), Money(90), Money(120)] {
+    payment.apply("a", day(17), :ruling(awarded))
+  }
+
+  payment.refund(30.00)
+
+  dispute = payment.disputes["a"]
+  range = RefundFlag { at_least: 10.00, at_most: 30.00 }
+  expect dispute.remarks.map(remark => payment.ruling_flag(dispute, remark)) == [
+    RulingFlag { date: day(17), awarded: 10.00, by_deadline: 90.00, range },
+    none,
+    RulingFlag { date: day(17), awarded: 120.00, by_deadline: 90.00, range: none },
+  ]
+}

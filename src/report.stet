@@ -3,7 +3,7 @@ import printf
 import time { Date }
 import unicode
 import ./dispute { Dispute, Ending, Remark, Turn }
-import ./payment { LateFlag, Payment, RefundFlag }
+import ./payment { LateFlag, Payment, RefundFlag, RulingFlag }
 import ./rounds { Account, Place, Statement }
 import ./split { Split }
 
@@ -71,7 +71,7 @@ fn add_account(edit out: Text, account: Account, marks: Map<Place, List<Int>>, t
     add_line(edit out, "  Dispute {dispute_id}: {dispute.terms.reason}, at {dispute.terms.stage}")
     if payment.disputes.size > 1 { add_line(edit out, "    {describe_split(dispute.split)}") }
     add_details(edit out, dispute, today)
-    for remark in dispute.remarks { add_remark(edit out, payment, remark) }
+    for remark in dispute.remarks { add_remark(edit out, payment, dispute, remark) }
     add_marks(edit out, marks, Place { payment: id, dispute: dispute_id })
   }
 }
@@ -102,10 +102,27 @@ fn add_details(edit out: Text, dispute: Dispute, today: Date) {
   }
 }
 
-fn add_remark(edit out: Text, payment: Payment, remark: Remark) {
+fn add_remark(edit out: Text, payment: Payment, dispute: Dispute, remark: Remark) {
   add_line(edit out, "    Note: {describe_remark(remark)}")
-  LateFlag { date, amount, range } = payment.late_flag(remark) else return
+  if payment.late_flag(remark) is some(flag) { add_late_flag(edit out, flag) }
+  if payment.ruling_flag(dispute, remark) is some(flag) { add_ruling_flag(edit out, flag) }
+}
+
+fn add_late_flag(edit out: Text, flag: LateFlag) {
+  LateFlag { date, amount, range } = flag
   add_line(edit out, "    FLAG: the notice of {date} asks for {amount}, so {describe_flag(range)}")
+}
+
+fn add_ruling_flag(edit out: Text, flag: RulingFlag) {
+  RulingFlag { date, awarded, by_deadline, .. } = flag
+  start = "    FLAG: the ruling of {date}"
+  add_line(
+    edit out,
+    "{start} gives the merchant {awarded}, but the missed deadline gave them {by_deadline}",
+  )
+
+  range = flag.range else return
+  add_line(edit out, "{start} takes {by_deadline - awarded}, so {describe_flag(range)}")
 }
 
 fn describe_split(split: Split) -> Text {
@@ -142,7 +159,7 @@ fn countdown(due: Date, today: Date) -> Text {
 fn describe_ending(ending: Ending) -> Text {
   match ending {
     :merchant_missed(due) => "the merchant missed the deadline of {due}"
-    :issuer_missed(due) => "the issuer missed the deadline of {due}"
+    :issuer_missed(due, _) => "the issuer missed the deadline of {due}"
     :conceded(date) => "the merchant conceded on {date}"
     :withdrawn(date) => "the issuer withdrew on {date}"
     :ruled(date) => "there was a ruling on {date}"

@@ -53,6 +53,14 @@ report_on '
   ' 9999-12-31
 expect_lines "$count" 'asks for 80.00, so between 10.00 and 30.00 already refunded'
 
+# One dispute with many rulings after the issuer's deadline.
+report_on '
+  if (i == 0) print "2026-12-01,payment,Q,,,,100,\n2026-12-02,notice,Q,D,inquiry,fraud,100,"
+  if (i == 0) print "2026-12-03,submission,Q,D,,,,receipt\n2027-01-06,refund,Q,,,,30,"
+  print "2027-01-02,ruling,Q,D,,,20,"'
+expect_lines "$count" 'gives the merchant 20.00, but the missed deadline gave them 100.00'
+expect_lines "$count" 'takes 80.00, so between 10.00 and 30.00 already refunded'
+
 # One notice with many copies.
 code=0
 report_on 'print "2027-01-02,notice,P,D,inquiry,fraud,1,"' 2> err || code=$?
