@@ -84,8 +84,8 @@ const two_stage_policy = """
   }}}
   """
 
-fn run_on(rows: Str) -> CommandResult {
-  write_file("policy.json", two_stage_policy)
+fn run_on(rows: Str, policy: Str = two_stage_policy) -> CommandResult {
+  write_file("policy.json", policy)
   write_file("log.csv", header + rows)
   run_command(example)
 }
@@ -511,4 +511,33 @@ test "a late ruling is compared with what the missed deadline alone gave" with s
 
     """
   with_tool(() => { expect run_on(rows) == CommandResult { stdout } })
+}
+
+test "each document on file that nothing in the policy accepts is pointed out" with scenarios {
+  other_reason = `"not_received": {"chargeback": {"merchant_days": 15, "issuer_days": 30,`
+    + ` "evidence": {"proof of delivery": ["tracking"]}}}`
+  policy = two_stage_policy.replace(`"fraud"`, other_reason + `, "fraud"`)
+  rows = """
+    2026-11-01,payment,P,,,,100.00,
+    2026-12-20,notice,P,D,inquiry,fraud,100.00,
+    2026-12-21,submission,P,D,,,,photo;tracking;Receipt
+    2026-12-22,submission,P,D,,,,3ds_record;Receipt
+    2026-12-28,submission,P,D,,,,reciept
+    """
+  stdout = """
+    Disputes on 2027-01-06
+
+    Nothing is contested.
+
+    Payment P: paid 100.00, refunded 0.00
+      Disputed 100.00 = won 0.00 + conceded 0.00 + lost 100.00 + contested 0.00
+      Dispute D: fraud, at inquiry
+        Over: the merchant missed the deadline of 2026-12-27
+        On file: photo, tracking, Receipt, 3ds_record
+        CHECK: nothing in the policy accepts "photo"
+        CHECK: nothing in the policy accepts "Receipt"
+        Note: the submission of 2026-12-28 came after the dispute was over
+
+    """
+  with_tool(() => { expect run_on(rows, policy) == CommandResult { stdout } })
 }
