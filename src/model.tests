@@ -14,7 +14,7 @@ type Reason = fraud | not_received
 type Stage = inquiry | chargeback | rebuttal | arbitration
 data Round { reason: Reason, stage: Stage }
 
-type Document = receipt | address_match | tracking | signature | rebuttal_letter | case_file
+type Document = receipt | address_match | tracking | signature | rebuttal_letter | case_file | photo
 type Choices = List<Document> where 1 <= it.size <= 3
 type Needs = List<Choices> where it.size <= 2
 type Days = Int where 0 <= it <= 30
@@ -322,14 +322,26 @@ fn Purchase.late_flags(self) -> List<Text> {
   }))
 }
 
-// Returns each run of flags that's inside one of a report's disputes, after the line that's above
-// it.
-fn flags_in_disputes(text: Str) -> List<Text> {
+// Returns a dispute's file and a line for each useless document in it, or nothing if it has none.
+fn Case.document_lines(self, rulebook: Rulebook) -> List<Text> {
+  var on_file = List<Document>()
+  for document in @documents { on_file.push_unique(document) }
+  useless = on_file.filter(document => {
+    rulebook.all((_, rules) => rules.needs.all(choices => not choices.has(document)))
+  })
+
+  if useless.is_empty() { return [] }
+  [Text("    On file: {on_file.map(document => document.name).join(", ")}")]
+    + useless.map(document => "    CHECK: nothing in the policy accepts \"{document.name}\"")
+}
+
+// Returns each run of a report's lines that begin with `start`, after the line that's above it.
+fn runs_of(start: Str, text: Str) -> List<Text> {
   lines = text.lines()
   var found = List<Text>()
   for at, line in lines {
-    if not line.starts_with("    FLAG") { continue }
-    if not lines[at - 1].starts_with("    FLAG") { found.push(lines[at - 1]) }
+    if not line.starts_with(start) { continue }
+    if not lines[at - 1].starts_with(start) { found.push(lines[at - 1]) }
     found.push(line)
   }
 
@@ -484,8 +496,12 @@ fn Model.expect_same(self, policy: Policy, rows: [Row]) {
   for at, id in disputed { @purchases[id].expect_same(statement.accounts[at], @today) }
 
   text = report.render(statement)
-  expect flags_in_disputes(text) == disputed.flat_map(id => @purchases[id].late_flags())
+  expect runs_of("    FLAG", text) == disputed.flat_map(id => @purchases[id].late_flags())
   expect outline_of(text) == disputed.flat_map(id => @outline(rows, id))
+
+  cases = disputed.flat_map(id => @purchases[id].cases.values())
+  expect runs_of("    CHECK: nothing", text)
+    == cases.flat_map(case => case.document_lines(@rulebook))
 
   printed = text.lines().filter(line => is_key_line(line))
   starts = disputed.flat_map(id => @purchases[id].key_lines(@today))
