@@ -7,9 +7,6 @@
 2. **Should every cell of several lines be refused?** Here notes may have several, so rule 7 rests on a
    guess. Two stray quotes can still hide a row with two mistakes, such as a bad date and a missing
    comma. Refusing all such cells would close that gap.
-3. **Should a document that's nowhere in the policy be pointed out?** Here it's kept on file and meets
-   nothing, so `Receipt`, `receipt, invoice` or a name with a zero-width character can cost a turn.
-   The report does go on listing what's needed until the deadline.
 
 ## Rules that must always hold
 1. Won, conceded, lost and contested cents always total the disputed amount.
@@ -61,7 +58,8 @@
 - Each late ruling is compared with the missed deadline, and never with an earlier ruling. One for more
   than was open is flagged, and not refused. None counts toward the payment's own flags.
 - A move that comes after its dispute is over gets a note in the report, and doesn't count as refused.
-- A document that no requirement accepts is kept on file, since another reason may accept it.
+- A document that meets nothing is kept on file. It's pointed out only if no reason or stage at all
+  accepts it. A late submission's documents aren't on file, so they aren't pointed out.
 - Conceded and lost cents still count as claimed, so a refund is flagged even after the dispute is over.
   Won cents and late notices don't count toward the payment's own flags. Don't log the money that a
   concession returns as a refund too.

@@ -29,6 +29,11 @@ a late notice for that much would be. A ruling after any other ending gets only 
     FLAG: the ruling of 2026-12-20 gives the merchant 0.00, but the missed deadline gave them 100.00
     FLAG: the ruling of 2026-12-20 takes 100.00, so 30.00 already refunded is claimed again
 
+A document that no requirement of any reason or stage accepts stays on file, and is pointed out under
+"On file", even once the dispute is over. Neither this nor a flag changes the exit code.
+
+    CHECK: nothing in the policy accepts "Receipt"
+
 A refused row may have changed the outcome, so it's marked at the end of the dispute that it names.
 If the report has its payment but no such dispute, the mark comes before the payment's first dispute:
 
@@ -89,7 +94,7 @@ same for a late ruling, with its `date`, what it `awarded`, what the merchant wo
 any `range`.
 
 `statement.marks()` maps each marked `Place`, which is a payment or one of its disputes, to its refused
-lines in order.
+lines in order. `statement.unknown_documents(dispute)` lists those on file that nothing accepts.
 
 ## What's proved
 The proofs run from a list of entries and a policy to the statement. They cover calls that return.
@@ -114,6 +119,7 @@ Turns and evidence:
   missing for as long as either has the turn. The requirements that are listed as missing are exactly
   those that no document on file meets.
 - A dispute's file holds exactly the documents of its submissions that were accepted on time.
+- A document is listed as unknown exactly when it's on file, and nothing in the policy accepts it.
 - A dispute refuses a move only if it goes back a stage, decides more than is contested, or would set
   a deadline after the year 9999.
 
@@ -154,7 +160,7 @@ The replay:
 - Reading the log, including that each row that isn't blank becomes an entry or is set aside. Finding
   rows between two stray quotes is a guess, which can miss a row that has two mistakes of its own.
 - Which remarks are made, apart from those that a flag needs, the reason that a refusal gives, and the
-  order of the accounts.
+  order of the accounts and of the unknown documents.
 - Which payment and dispute a refused row is taken to name.
 - The report, including that it prints each flag and mark, and the command's exit codes and choice of
   date.

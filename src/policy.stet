@@ -99,6 +99,22 @@ pub fn Policy.terms(self, reason: Str, stage: Str) -> Frozen<Terms> {
   stages.get(stage) else fail NoTerms.unknown_stage(reason, stage)
 }
 
+// Says that some requirement of some reason and stage accepts a document.
+pub spec fn Policy.accepts(self, document: Str) -> Bool {
+  any _, stages in @reasons {
+    any _, terms in stages {
+      terms.evidence.any(needed => needed.acceptable.has(document))
+    }
+  }
+}
+
+pub fn Policy.documents(self) -> Set<Text> {
+  claim every document: Text { result.has(document) == @accepts(document) }
+
+  all_terms = @reasons.values().flat_map(stages => stages.values())
+  Set.of(all_terms.flat_map(terms => terms.evidence).flat_map(needed => needed.acceptable))
+}
+
 // Returns the requirements that none of the documents meets, in the policy's order.
 pub fn Terms.missing(self, documents: Set<Text>) -> List<Requirement> {
   claim every needed in @evidence {

@@ -13,7 +13,7 @@ pub fn render(statement: Statement) -> Text {
   add_gap(edit out, "dated later", statement.later_lines)
   out.add("\n" + agenda(statement.accounts))
   marks = statement.marks()
-  for account in statement.accounts { add_account(edit out, account, marks, statement.date) }
+  for account in statement.accounts { add_account(edit out, statement, account, marks) }
   out
 }
 
@@ -56,7 +56,12 @@ fn agenda(accounts: [Account]) -> Text {
   unicode.format_table(lines, [:left, :left, :left, :left, :left, :right])
 }
 
-fn add_account(edit out: Text, account: Account, marks: Map<Place, List<Int>>, today: Date) {
+fn add_account(
+  edit out: Text,
+  statement: Statement,
+  account: Account,
+  marks: Map<Place, List<Int>>,
+) {
   Account { id, payment, totals } = account
   out.add("\n")
   add_line(edit out, "Payment {id}: paid {payment.paid}, refunded {payment.refunded}")
@@ -70,7 +75,7 @@ fn add_account(edit out: Text, account: Account, marks: Map<Place, List<Int>>, t
   for dispute_id, dispute in payment.disputes {
     add_line(edit out, "  Dispute {dispute_id}: {dispute.terms.reason}, at {dispute.terms.stage}")
     if payment.disputes.size > 1 { add_line(edit out, "    {describe_split(dispute.split)}") }
-    add_details(edit out, dispute, today)
+    add_details(edit out, statement, dispute)
     for remark in dispute.remarks { add_remark(edit out, payment, dispute, remark) }
     add_marks(edit out, marks, Place { payment: id, dispute: dispute_id })
   }
@@ -84,8 +89,8 @@ fn add_marks(edit out: Text, marks: Map<Place, List<Int>>, place: Place) {
   }
 }
 
-fn add_details(edit out: Text, dispute: Dispute, today: Date) {
-  add_line(edit out, "    {describe_turn(dispute, today)}")
+fn add_details(edit out: Text, statement: Statement, dispute: Dispute) {
+  add_line(edit out, "    {describe_turn(dispute, statement.date)}")
   if dispute.turn is :merchant(_) {
     missing = dispute.missing_evidence()
     if missing.is_empty() {
@@ -99,6 +104,10 @@ fn add_details(edit out: Text, dispute: Dispute, today: Date) {
 
   if not dispute.documents.is_empty() {
     add_line(edit out, "    On file: {dispute.documents.keys().join(", ")}")
+  }
+
+  for document in statement.unknown_documents(dispute) {
+    add_line(edit out, "    CHECK: nothing in the policy accepts \"{document}\"")
   }
 }
 

@@ -1,6 +1,6 @@
 // The library's entry point. It replays a log under a policy, and says where each payment stands.
 import time { Date }
-import ./dispute { Move, is_current_on }
+import ./dispute { Dispute, Move, is_current_on }
 import ./payment { Payment, PaymentError, Totals, has_aged, has_moved }
 import ./policy { NoTerms, Policy }
 import ./split { Amount, Portion }
@@ -25,6 +25,8 @@ pub data Statement {
   refused: List<Refusal>,
   // The lines of the entries that are dated after the statement.
   later_lines: List<Int>,
+  // Every document that the policy accepts, for any reason and at any stage.
+  known_documents: Set<Text>,
 }
 
 pub data Account { id: Text, payment: Payment, totals: Totals }
@@ -114,6 +116,15 @@ fn places_in(accounts: [Account]) -> Set<Place> {
   }
 
   places
+}
+
+// Returns the documents in a dispute's file that can never meet anything, in the file's order.
+pub fn Statement.unknown_documents(self, dispute: Dispute) -> List<Text> {
+  claim every document: Text {
+    result.has(document) == (dispute.documents.has(document) and not @known_documents.has(document))
+  }
+
+  dispute.documents.filter(document => not @known_documents.has(document)).into_list()
 }
 
 pub data TotalTooLarge { payment: Text }
@@ -207,6 +218,12 @@ pub fn replay(policy: Policy, entries: [Entry], today: Date) -> Statement {
     every account in result.accounts { account.totals == account.payment.totals() }
   }
 
+  claim if succeeds {
+    every document: Text {
+      result.known_documents.has(document) == policy.accepts(document)
+    }
+  }
+
   order = date_order(entries)
   var ledger = Ledger {}, refused = List<Refusal>(), later_lines = List<Int>()
   for done, at in order {
@@ -257,7 +274,7 @@ pub fn replay(policy: Policy, entries: [Entry], today: Date) -> Statement {
   spec recorded = payments
   accounts = accounts_on(today, payments)
   proof has_each_dispute(accounts, recorded, today)
-  Statement { date: today, accounts, refused, later_lines }
+  Statement { date: today, accounts, refused, later_lines, known_documents: policy.documents() }
 }
 
 // Returns the entries' positions in the order that they apply, which saves a copy of the whole log.

@@ -140,3 +140,14 @@ test "a caller gets the marks as values, by line and not by date" {
     (Place { payment: "P", dispute: "D" }, [1, 5]),
   ])
 }
+
+test "a caller gets the documents that no reason or stage accepts, in the file's order" {
+  statement = replayed(1, [
+    (1, :payment(9.00)),
+    (1, inquiry("D", 9.00)),
+    (1, :submission("D", ["receipt, invoice", "tracking", "Receipt", "case_file"])),
+    (1, :submission("D", ["receipt\u{200b}", "Receipt", "proof of purchase"])),
+  ])
+  expect statement.unknown_documents(statement.accounts[0].payment.disputes["D"])
+    == ["receipt, invoice", "Receipt", "receipt\u{200b}", "proof of purchase"]
+}

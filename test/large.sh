@@ -43,6 +43,7 @@ report_on '
   print "2027-01-02,submission,P,D,,,,photo" i'
 expect_lines "$((count - 1))" 'was a repeat'
 expect_lines 1 'Needed: proof of purchase'
+expect_lines "$count" 'nothing in the policy accepts "photo'
 
 # One dispute with many late notices, whose blank amounts all go back to the first notice. Each
 # has a day of its own, or it would be a copy.
