@@ -1,12 +1,7 @@
 # Notes
 
 ## Open questions about the spec
-1. **Should a notice's flag go once the merchant has won everything?** A notice that's on time and asks
-   again for won cents has a flag of its own. Here that flag stays for good, as a late notice's does,
-   since the log can't say that the issuer gave those cents up a second time.
-2. **Should every cell of several lines be refused?** Here notes may have several, so rule 7 rests on a
-   guess. Two stray quotes can still hide a row with two mistakes, such as a bad date and a missing
-   comma. Refusing all such cells would close that gap.
+There are none.
 
 ## Rules that must always hold
 1. Won, conceded, lost and contested cents always total the disputed amount.
@@ -15,7 +10,8 @@
 4. What's decided stays decided, even when the reason changes.
 5. The merchant loses nothing except by a ruling or by missing a deadline of their own.
 6. The merchant is never told that they've answered while evidence is missing.
-7. No row of the log is dropped in silence (but see question 2).
+7. No row of the log is dropped in silence, except that two stray quotes can hide one that has two
+   mistakes of its own.
 8. If a payment has a refund, every accepted notice that comes after its dispute is over is flagged.
 9. A late notice changes no cent that's won, conceded, lost or contested.
 10. An entry changes only its own payment and dispute, and a refused one adds only its mark.
@@ -49,6 +45,7 @@
 - A notice that's on time asks again for won cents if its amount is more than it leaves conceded, lost
   and contested. Those cents stay won, and the notice is flagged as a late one is. On time, a blank
   amount asks for no won cents.
+- A notice's own flag stays for good, even once the merchant has won everything.
 - A notice may skip stages, and may come during anyone's turn, but can't go back to an earlier stage.
 - A notice that repeats the stage and the reason, but isn't an exact copy, doesn't move the merchant's
   deadline. If the merchant had already answered, it gives them a new turn.
@@ -57,7 +54,8 @@
 - A ruling may come at any stage, and during anyone's turn.
 - Each late ruling is compared with the missed deadline, and never with an earlier ruling. One for more
   than was open is flagged, and not refused. None counts toward the payment's own flags.
-- A move that comes after its dispute is over gets a note in the report, and doesn't count as refused.
+- A move that comes after its dispute is over gets a note in the report, and doesn't count as refused,
+  unless it's a copy of an accepted notice.
 - A document that meets nothing is kept on file. It's pointed out only if no reason or stage at all
   accepts it. A late submission's documents aren't on file, so they aren't pointed out.
 - Conceded and lost cents still count as claimed, so a refund is flagged even after the dispute is over.
@@ -68,6 +66,8 @@
 - A row is refused if it refunds more than is left of the payment, decides more than is contested,
   repeats a payment or an accepted notice, names something unknown, fills in a column that its event
   doesn't use, or would set a deadline after the year 9999.
+- Only a payment or a notice is refused for being a repeat. Equal refunds, concessions and withdrawals
+  each count.
 - A refused notice raises no refund flag.
 - A refused row is marked by its cells alone. It may come before its dispute was opened, be a refund
   whose `dispute` is filled in, or be unreadable and dated after the report.
