@@ -80,7 +80,7 @@ was accepted, even a late one. Amounts are compared in cents, and a blank equals
 concession or a withdrawal that's pasted twice counts twice.**
 
 Rows are applied by date, and those of one day from top to bottom. [NOTES.md](NOTES.md) has the finer
-points, and what the spec leaves open.
+points.
 
 ## The library
 `rounds.replay(policy, entries, today)` returns a `Statement`, and uses no files or clock.
@@ -94,7 +94,8 @@ same for a late ruling, with its `date`, what it `awarded`, what the merchant wo
 any `range`.
 
 `statement.marks()` maps each marked `Place`, which is a payment or one of its disputes, to its refused
-lines in order. `statement.unknown_documents(dispute)` lists those on file that nothing accepts.
+lines in order. `statement.unknown_documents(dispute)` lists the documents on file that nothing
+accepts.
 
 ## What's proved
 The proofs run from a list of entries and a policy to the statement. They cover calls that return.
@@ -141,7 +142,7 @@ The replay:
 - Entries are taken by date, and those of one day in the order given. Each is applied once, or else
   its line is listed as refused or as dated later. So every notice's dispute is in the statement, unless
   its line is listed. Rows that were set aside as unreadable are listed too.
-- An entry reaches its own payment and dispute, and changes no other. A refused one changes nothing.
+- An entry reaches its own payment and dispute, and changes no other. A refused one changes neither.
 - An entry is accepted unless its dispute refuses it, it repeats a payment or an accepted notice, it
   refunds more than is left, or it names an unknown payment, dispute, reason or stage. A first notice
   needs an amount, and a deadline by the year 9999.
@@ -167,5 +168,6 @@ The replay:
 - That nothing panics. Any sum or index that the compiler can't prove safe is checked at run time.
 
 Generated logs are compared, from CSV to report, with a model that follows every day and every cent.
-They cover generated policies, all four stages, several payments, rows out of order, and reports on
-earlier days. Everything is held in memory: a log of a million rows takes about a second and 400 MB.
+They cover generated policies, all four stages, several payments, rows that are out of order, unreadable
+or repeated, and reports on earlier days. Everything is held in memory: a log of a million rows takes
+about a second and 400 MB.
