@@ -79,6 +79,7 @@ pub fn Statement.marks(self) -> Map<Place, List<Int>> {
 
   claim every _, lines in result { lines.is_sorted() }
 
+  if @refused.is_empty() { return Map() }  // This saves listing every dispute.
   shown = places_in(@accounts)
   var marks = Map<Place, List<Int>>()
   for done, refusal in @refused {
