@@ -7,12 +7,14 @@ There are none.
 1. Won, conceded, lost and contested cents always total the disputed amount.
 2. A missed deadline decides only the portion still open, against the party whose turn it was.
 3. Money already refunded is flagged whenever a dispute claims it again.
-4. What's decided stays decided, even when the reason changes.
+4. What's decided stays decided, even when the reason changes, unless a notice or an appeal reopens
+   it within a window.
 5. The merchant loses nothing except by a ruling or by missing a deadline of their own.
 6. The merchant is never told that they've answered while evidence is missing.
 7. No row of the log is dropped in silence, except that two stray quotes can hide one that has two
    mistakes of its own.
-8. If a payment has a refund, every accepted notice that comes after its dispute is over is flagged.
+8. If a payment has a refund, every accepted notice that's late is flagged. A notice is late if it
+   comes after its dispute is over, and doesn't reopen it.
 9. A late notice changes no cent that's won, conceded, lost or contested.
 10. An entry changes only its own payment and dispute, and a refused one adds only its mark.
 11. Every open deadline in a statement is on or after the statement's date.
@@ -21,7 +23,12 @@ There are none.
 14. Every refused row that names a reported payment is marked there exactly once, within the limits in
     README.md, and no other row is.
 15. A copy of an accepted notice, anywhere below it in the log, changes no cent, turn or deadline.
-16. A late ruling changes no cent, and is always flagged if it disagrees with the missed deadline.
+16. A late ruling changes no cent, and is always flagged if it disagrees with the missed deadline
+    that it followed, even once the dispute is reopened.
+17. A dispute that's shown as over, with no "Not final" line, is final: no row dated after that report
+    changes a cent of it.
+18. A reopening contests again exactly its window's cents, and never a conceded one.
+19. Without `reopen_days`, `appeal_days` and appeals, no dispute has a window or is reopened.
 
 ## Other rules
 - The log can't say which cents a refund covered. If 30.00 of 100.00 was refunded and a dispute claims
@@ -34,7 +41,18 @@ There are none.
   to answer each new notice with a submission.
 - A later notice may claim more. The disputed amount grows to match, and only the increase is added to
   what's contested.
-- A notice can't revive a dispute that's over, even if it was the issuer's deadline that ended it. This
+- When a dispute ends, `reopen_days` and `appeal_days` of the terms then in force each open a window,
+  over cents that this ending decided. Cents that an earlier withdrawal or a lowered demand won are in
+  no window, and nor are those of an earlier ending.
+- A missed deadline's windows run from the due date, so one of 0 days is never open. After a ruling or
+  a withdrawal, one of 0 days is open for the rest of that day's rows.
+- A notice within its window, for a later stage of any reason, reopens the dispute, and is then on time
+  in every rule. If it's refused, it reopens nothing, and the windows stay open.
+- An appeal is judged by the reason that the dispute has then. It's never late: it either reopens the
+  dispute, or is refused and leaves the windows open.
+- Using either window closes both. A late move closes neither, not even a concession or a withdrawal,
+  and stays late once the dispute is reopened.
+- No other notice revives a dispute that's over, even if it was the issuer's deadline that ended it. This
   late notice gets a note, and a flag of its own if the payment has any refund by the report's date,
   before or after the notice. Nothing logged later removes the flag, not even a new dispute.
 - A late notice's flag has the range and the wording that the payment's would have if the notice's
@@ -52,10 +70,11 @@ There are none.
 - A copy of a refused notice is judged afresh. One that's dated after the report counts as dated later.
 - A partial concession or withdrawal doesn't change the turn or its deadline.
 - A ruling may come at any stage, and during anyone's turn.
-- Each late ruling is compared with the missed deadline, and never with an earlier ruling. One for more
-  than was open is flagged, and not refused. None counts toward the payment's own flags.
-- A move that comes after its dispute is over gets a note in the report, and doesn't count as refused,
-  unless it's a copy of an accepted notice.
+- Each late ruling is compared with the missed deadline that it followed, and never with an earlier
+  ruling. One for more than was open is flagged, and not refused. None counts toward the payment's own
+  flags.
+- A late move gets a note in the report, and doesn't count as refused, unless it's a copy of an accepted
+  notice.
 - A document that meets nothing is kept on file. It's pointed out only if no reason or stage at all
   accepts it. A late submission's documents aren't on file, so they aren't pointed out.
 - Conceded and lost cents still count as claimed, so a refund is flagged even after the dispute is over.
