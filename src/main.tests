@@ -1,6 +1,6 @@
 // These tests run the real main on a simulated machine.
 import server/scenarios { CommandResult, run_command, start_command, write_file }
-import ./samples { header, log_csv, policy_json, report_txt }
+import ./samples { header, log_csv, policy_json, report_txt, windows_json }
 
 const example = "policy.json log.csv --on 2027-01-06"
 
@@ -540,4 +540,14 @@ test "each document on file that nothing in the policy accepts is pointed out" w
 
     """
   with_tool(() => { expect run_on(rows, policy) == CommandResult { stdout } })
+}
+
+test "a window at a reason's last stage stops the report" with scenarios {
+  policy = windows_json.replace(`["tracking"]}`, `["tracking"]}, "appeal_days": 10`)
+  with_tool(() => {
+    expect run_on("2026-11-01,payment,P,,,,100.00,", policy) == stops_with(
+      "policy: not_received has no stage after chargeback,"
+        + " so that can't have reopen_days or appeal_days"
+    )
+  })
 }

@@ -21,6 +21,9 @@ pub data Terms {
   merchant_days: Days,
   // This is none if the card network rules once the merchant has answered.
   issuer_days: Days?,
+  // How long after the dispute ends a notice may reopen it, or the merchant may appeal, if at all.
+  reopen_days: Days?,
+  appeal_days: Days?,
   evidence: List<Requirement>,
 }
 
@@ -33,13 +36,18 @@ spec fn are_under_own_names(reasons: Map<Text, Map<Text, Frozen<Terms>>>) -> Boo
   }
 }
 
-pub type PolicyError = repeated_stage(Text) | unlisted_stage(reason: Text, stage: Text)
+pub type PolicyError =
+  | repeated_stage(Text)
+  | unlisted_stage(reason: Text, stage: Text)
+  | window_at_last_stage(reason: Text, stage: Text)
 
 pub PolicyError is Shown {
   fn text(self) -> Text {
     match self {
       :repeated_stage(stage) => "the stage {stage} is listed twice"
       :unlisted_stage(reason, stage) => "{reason} has the stage {stage}, which isn't in \"stages\""
+      :window_at_last_stage(reason, stage) =>
+        "{reason} has no stage after {stage}, so that can't have reopen_days or appeal_days"
     }
   }
 }
@@ -56,7 +64,15 @@ pub NoTerms is Shown {
 }
 
 data PolicyFile { stages: List<Name>, reasons: Map<Name, Map<Name, StageFile>> }
-data StageFile { merchant_days: Days, issuer_days: Days?, evidence: Map<Text, Documents> }
+
+data StageFile {
+  merchant_days: Days,
+  issuer_days: Days?,
+  reopen_days: Days?,
+  appeal_days: Days?,
+  evidence: Map<Text, Documents>,
+}
+
 type Documents = List<Name> where it.size > 0, "must list at least one document"
 
 PolicyFile is Json
@@ -81,10 +97,17 @@ pub fn Policy.read(source: [u8]) -> Policy {
         position,
         merchant_days: given.merchant_days,
         issuer_days: given.issuer_days,
+        reopen_days: given.reopen_days,
+        appeal_days: given.appeal_days,
         evidence: given.evidence.map((name, documents) => {
           Requirement { name, acceptable: documents.map(document => Text(document)) }
         }),
       })
+    }
+
+    if by_stage.values().max_by(terms => terms.position) is some(last)
+        and (last.reopen_days is not none or last.appeal_days is not none) {
+      fail PolicyError.window_at_last_stage(reason, last.stage)
     }
   }
 

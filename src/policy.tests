@@ -1,4 +1,4 @@
-import ./samples { policy_json, sample_policy }
+import ./samples { policy_json, sample_policy, windows_policy }
 
 fn with_change(before: Str, after: Str) -> Policy {
   Policy.read(policy_json.replace(before, after))
@@ -39,4 +39,27 @@ test "a policy that couldn't be followed is refused" {
   expect with_change("case_file", each("", "case;file", " case_file")) fails json.Error { .. }
   expect with_change("case_file", "case_file\u{a0}") fails json.Error { .. }
   expect with_change(`"not_received"`, `"fraud"`) fails json.Error { .. }
+}
+
+test "a stage may give days to reopen and to appeal" {
+  inquiry = windows_policy().terms("fraud", "inquiry")
+  expect inquiry.reopen_days == 60 and inquiry.appeal_days is none
+  chargeback = windows_policy().terms("fraud", "chargeback")
+  expect chargeback.reopen_days == 15 and chargeback.appeal_days == 10
+}
+
+test "a window's days are a whole number from 0" {
+  field = each("reopen_days", "appeal_days")
+  _ = with_change(": 7,", ": 7, \"{field}\": 0,")
+  expect with_change(": 7,", ": 7, \"{field}\": {each("-1", "1.5")},") fails json.Error { .. }
+}
+
+test "a reason's last stage has no window, in whatever order its stages are written" {
+  plain = `{"merchant_days": 1, "evidence": {}}`
+  windowed = plain.replace("1,", "1, \"{each("reopen_days", "appeal_days")}\": 0,")
+  start = `{"stages": ["a", "b", "c"], "reasons": {"none": {}, "r": {`
+  _ = Policy.read(start + "\"b\": {plain}, \"a\": {windowed}" + "}}}")
+  expect Policy.read(
+    start + "\"b\": {windowed}, \"a\": {plain}" + "}}}"
+  ) fails :window_at_last_stage("r", "b")
 }
