@@ -89,7 +89,7 @@ points.
 
 A payment's own flags are in its account's `totals`. For those of single notices, pass each of a
 dispute's `remarks` to `account.payment.late_flag`, which returns the notice's `date`, `amount` and
-`range`, or none if that remark has no flag. `account.payment.ruling_flag(dispute, remark)` does the
+`range`, or none if that remark has no flag. `account.payment.ruling_flag(remark)` does the
 same for a late ruling, with its `date`, what it `awarded`, what the merchant won `by_deadline`, and
 any `range`.
 

@@ -7,13 +7,13 @@ import ./split { Amount, Money, Outcome, Portion, Split, is_decided }
 // A party may still move on the day that it's due.
 pub type Turn = merchant(due: Date) | issuer(due: Date) | network | over(Ending)
 
-// What decided the last contested cent.
+// What decided the last contested cent, with the cents that it alone won or lost.
 pub type Ending =
-  | merchant_missed(due: Date)
-  | issuer_missed(due: Date, won: Portion)  // `won` is what was still open.
+  | merchant_missed(due: Date, lost: Portion)
+  | issuer_missed(due: Date, won: Portion)
   | conceded(Date)
-  | withdrawn(Date)
-  | ruled(Date)
+  | withdrawn(date: Date, won: Portion)
+  | ruled(date: Date, won: Portion, lost: Portion)
 
 pub type Move =
   | notice(terms: Frozen<Terms>, demand: Amount?)
@@ -24,7 +24,7 @@ pub type Move =
 
 // Something that happened which the split and the turn don't show.
 pub type Remark =
-  | too_late(date: Date, move: Move)  // A notice's blank amount is filled in.
+  | too_late(date: Date, move: Move, after: Ending)  // A notice's blank amount is filled in.
   | reason_changed(date: Date, before: Text, after: Text)
   | reminder(date: Date)
   | demand_changed(date: Date, demand: Amount, contested: Portion)
@@ -113,7 +113,7 @@ pub spec fn has_waited(before: Dispute, after: Dispute, date: Date) -> Bool {
   match before.turn {
     :merchant(due) if due < date => is_decided(
       before.split, after.split, :lost, before.split.contested,
-    ) and after.turn == :over(:merchant_missed(due))
+    ) and after.turn == :over(:merchant_missed(due, before.split.contested))
     :issuer(due) if due < date => is_decided(
       before.split, after.split, :won, before.split.contested,
     ) and after.turn == :over(:issuer_missed(due, before.split.contested))
@@ -190,7 +190,7 @@ internal fn Dispute.wait_until(edit self, date: Date) {
   claim is_current_on(@turn, date)
 
   match @turn {
-    :merchant(due) => if date > due { @end(:lost, :merchant_missed(due)) }
+    :merchant(due) => if date > due { @end(:lost, :merchant_missed(due, @split.contested)) }
     :issuer(due) => if date > due { @end(:won, :issuer_missed(due, @split.contested)) }
     :network | :over(_) => {}
   }
@@ -211,7 +211,9 @@ internal fn Dispute.apply(edit self, date: Date, move: Move) {
 
   // A late notice is put on record with its amount, and a blank one stands for the last one given.
   claim if not is_open_on(old @turn, date) and move is :notice(terms, demand) {
-    @remarks == old @remarks + [:too_late(date, :notice(terms, demand else old @last_demand))]
+    @turn is :over(ending)
+      and @remarks
+        == old @remarks + [:too_late(date, :notice(terms, demand else old @last_demand), ending)]
   }
 
   // So is one that's on time, if it asks for more than the portions show as claimed.
@@ -220,8 +222,9 @@ internal fn Dispute.apply(edit self, date: Date, move: Move) {
       or @remarks.last() == :won_asked_again(date, demand, @split.contested)
   }
 
+  // A late ruling is put on record with the ending that it followed.
   claim if not is_open_on(old @turn, date) and move is :ruling(_) {
-    @remarks == old @remarks + [:too_late(date, move)]
+    @turn is :over(ending) and @remarks == old @remarks + [:too_late(date, move, ending)]
   }
 
   claim @last_demand
@@ -300,8 +303,9 @@ internal fn Dispute.apply(edit self, date: Date, move: Move) {
       :submission(_) if old @turn is :merchant(_) and has_all_evidence(self) =>
         follows_answer(@turn, @terms, date)
       :concession(amount) if amount == old @split.contested => @turn == :over(:conceded(date))
-      :withdrawal(amount) if amount == old @split.contested => @turn == :over(:withdrawn(date))
-      :ruling(_) => @turn == :over(:ruled(date))
+      :withdrawal(amount) if amount == old @split.contested =>
+        @turn == :over(:withdrawn(date, amount))
+      :ruling(awarded) => @turn == :over(:ruled(date, awarded, old @split.contested - awarded))
       else => @turn == old @turn
     }
   }
@@ -314,17 +318,14 @@ internal fn Dispute.apply(edit self, date: Date, move: Move) {
   claim @terms.position >= old @terms.position
 
   @wait_until(date)
-  if @turn is :over(_) { return @remark_late(date, move) }
+  if @turn is :over(ending) { return @remark_late(date, move, ending) }
 
   match move {
     :notice(terms, demand) => @receive_notice(date, terms, demand)
     :submission(documents) => @submit(date, documents)
     :concession(amount) => @decide(:conceded, amount, :conceded(date))
-    :withdrawal(amount) => @decide(:won, amount, :withdrawn(date))
-    :ruling(awarded) => {
-      @decide(:won, awarded, :ruled(date))
-      @end(:lost, :ruled(date))
-    }
+    :withdrawal(amount) => @decide(:won, amount, :withdrawn(date, amount))
+    :ruling(awarded) => @rule(date, awarded)
   }
 }
 
@@ -335,12 +336,12 @@ internal fn Dispute.after_move(self, date: Date, move: Move) -> Dispute {
   moved
 }
 
-fn Dispute.remark_late(edit self, date: Date, move: Move) {
+fn Dispute.remark_late(edit self, date: Date, move: Move, ending: Ending) {
   if move is :notice(terms, demand) {
     @last_demand = demand else @last_demand
-    @remarks.push(:too_late(date, :notice(terms, @last_demand)))
+    @remarks.push(:too_late(date, :notice(terms, @last_demand), ending))
   } else {
-    @remarks.push(:too_late(date, move))
+    @remarks.push(:too_late(date, move, ending))
   }
 }
 
@@ -349,6 +350,13 @@ fn Dispute.decide(edit self, outcome: Outcome, amount: Portion, ending: Ending) 
   if amount > @split.contested { fail BadMove.more_than_contested(amount, @split.contested) }
   @split.decide(outcome, amount)
   if @split.contested == 0 { @turn = :over(ending) }
+}
+
+fn Dispute.rule(edit self, date: Date, awarded: Portion) {
+  if awarded > @split.contested { fail BadMove.more_than_contested(awarded, @split.contested) }
+  @turn = :over(:ruled(date, awarded, @split.contested - awarded))
+  @split.decide(:won, awarded)
+  @split.decide_rest(:lost)
 }
 
 fn Dispute.receive_notice(edit self, date: Date, take terms: Frozen<Terms>, demand: Amount?) {

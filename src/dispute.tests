@@ -18,7 +18,7 @@ test "the merchant has until the end of the due date" {
   expect dispute.turn == :merchant(day(8))
 
   dispute.wait_until(day(9))
-  expect dispute.turn == :over(:merchant_missed(day(8)))
+  expect dispute.turn == :over(:merchant_missed(day(8), 100.00))
   expect dispute.portions() == "0.00 0.00 100.00 0.00"
 }
 
@@ -41,7 +41,8 @@ test "a late submission is remarked on, and saves nothing" {
   var dispute = opened("inquiry")
   dispute.apply(day(9), :submission(["receipt"]))
   expect dispute.portions() == "0.00 0.00 100.00 0.00"
-  expect dispute.remarks == [:too_late(day(9), :submission(["receipt"]))]
+  expect dispute.remarks
+    == [:too_late(day(9), :submission(["receipt"]), :merchant_missed(day(8), 100.00))]
 }
 
 test "the network has no deadline" {
@@ -88,6 +89,7 @@ test "a missed deadline decides only what's still open" {
   var ignored = copy dispute
   ignored.wait_until(day(9))
   expect ignored.portions() == "30.00 20.00 50.00 0.00"
+  expect ignored.turn == :over(:merchant_missed(day(8), 50.00))
 
   dispute.apply(day(4), :submission(["receipt"]))
   dispute.wait_until(day(19))
@@ -112,7 +114,7 @@ test "a ruling divides what's still open" {
   dispute.apply(day(2), :submission(["case_file"]))
   dispute.apply(day(90), :ruling(60.00))
   expect dispute.portions() == "60.00 10.00 30.00 0.00"
-  expect dispute.turn == :over(:ruled(day(90)))
+  expect dispute.turn == :over(:ruled(day(90), 60.00, 30.00))
 }
 
 fn notice(reason: Str, stage: Str, demand: Amount? = none) -> Move {
@@ -172,5 +174,5 @@ test "a notice can't go back a stage, or undo the issuer's missed deadline" {
   dispute.apply(day(2), :submission(["receipt", "3ds_record"]))
   dispute.apply(day(33), notice("not_received", "rebuttal", 100.00))
   expect dispute.portions() == "100.00 0.00 0.00 0.00"
-  expect dispute.remarks is [:too_late(_, :notice(_, _))]
+  expect dispute.remarks is [:too_late(_, :notice(_, _), _)]
 }

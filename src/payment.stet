@@ -112,7 +112,7 @@ internal fn Payment.apply(edit self, id: Str, date: Date, move: Move) {
       and @disputes.get(id) is some(after)
       and has_waited(before, after, date)
       and after.remarks.last() is some(remark)
-      and (@ruling_flag(after, remark) is none) == (awarded == after.split.won - before.split.won)
+      and (@ruling_flag(remark) is none) == (awarded == after.split.won - before.split.won)
   }
 
   // Whatever has been decided, a notice is flagged for all the refunded cents that it asks for.
@@ -227,7 +227,8 @@ pub data LateFlag { date: Date, amount: Amount, range: RefundFlag }
 pub fn Payment.late_flag(self, remark: Remark) -> LateFlag? {
   // Any refund flags such a notice, as if its amount were all that was claimed. Nothing else does.
   claim if @refunded > 0
-      and remark is :too_late(date, :notice(_, some(amount))) | :won_asked_again(date, amount, _) {
+      and remark is :too_late(date, :notice(_, some(amount)), _)
+        | :won_asked_again(date, amount, _) {
     result is some(flag)
       and flag.date == date
       and flag.amount == amount
@@ -242,7 +243,7 @@ pub fn Payment.late_flag(self, remark: Remark) -> LateFlag? {
   }
 
   match remark {
-    :too_late(date, :notice(_, some(amount))) | :won_asked_again(date, amount, _) => LateFlag {
+    :too_late(date, :notice(_, some(amount)), _) | :won_asked_again(date, amount, _) => LateFlag {
       date,
       amount,
       range: try flag_refund(@paid, @refunded, amount),
@@ -260,19 +261,20 @@ pub data RulingFlag {
   range: RefundFlag?,
 }
 
-// Returns the flag that goes with a remark of `dispute`, which is one of this payment's, if that's
-// a ruling with a flag. The portions show only what the deadline decided.
-pub fn Payment.ruling_flag(self, dispute: Dispute, remark: Remark) -> RulingFlag? {
+// Returns the flag that goes with a remark of one of this payment's disputes, if that's a ruling
+// with a flag. The portions don't show what a late ruling gives.
+pub fn Payment.ruling_flag(self, remark: Remark) -> RulingFlag? {
   claim (result is not none)
-    == (remark is :too_late(_, :ruling(awarded)) and match dispute.turn {
-      :over(:issuer_missed(_, won)) => awarded != won
-      :over(:merchant_missed(_)) => awarded > 0
+    == (remark is :too_late(_, :ruling(awarded), ending) and match ending {
+      :issuer_missed(_, won) => awarded != won
+      :merchant_missed(_, _) => awarded > 0
       else => false
     })
 
   claim if result is some(flag) {
-    remark == :too_late(flag.date, :ruling(flag.awarded))
-      and flag.by_deadline == if dispute.turn is :over(:issuer_missed(_, won)) { won } else { 0 }
+    remark is :too_late(_, _, ending)
+      and remark == :too_late(flag.date, :ruling(flag.awarded), ending)
+      and flag.by_deadline == if ending is :issuer_missed(_, won) { won } else { 0 }
   }
 
   // What it takes is flagged as a late notice for that much would be.
@@ -285,10 +287,10 @@ pub fn Payment.ruling_flag(self, dispute: Dispute, remark: Remark) -> RulingFlag
     }
   }
 
-  :too_late(date, :ruling(awarded)) = remark else return none
-  by_deadline: Portion = match dispute.turn {
-    :over(:issuer_missed(_, won)) => won
-    :over(:merchant_missed(_)) => 0
+  :too_late(date, :ruling(awarded), ending) = remark else return none
+  by_deadline: Portion = match ending {
+    :issuer_missed(_, won) => won
+    :merchant_missed(_, _) => 0
     else => return none
   }
 

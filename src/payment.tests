@@ -95,7 +95,7 @@ test "a caller gets a late ruling's flag as values, even if it gives more than w
 
   dispute = payment.disputes["a"]
   range = RefundFlag { at_least: 10.00, at_most: 30.00 }
-  expect dispute.remarks.map(remark => payment.ruling_flag(dispute, remark)) == [
+  expect dispute.remarks.map(remark => payment.ruling_flag(remark)) == [
     RulingFlag { date: day(17), awarded: 10.00, by_deadline: 90.00, range },
     none,
     RulingFlag { date: day(17), awarded: 120.00, by_deadline: 90.00, range: none },

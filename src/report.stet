@@ -76,7 +76,7 @@ fn add_account(
     add_line(edit out, "  Dispute {dispute_id}: {dispute.terms.reason}, at {dispute.terms.stage}")
     if payment.disputes.size > 1 { add_line(edit out, "    {describe_split(dispute.split)}") }
     add_details(edit out, statement, dispute)
-    for remark in dispute.remarks { add_remark(edit out, payment, dispute, remark) }
+    for remark in dispute.remarks { add_remark(edit out, payment, remark) }
     add_marks(edit out, marks, Place { payment: id, dispute: dispute_id })
   }
 }
@@ -111,10 +111,10 @@ fn add_details(edit out: Text, statement: Statement, dispute: Dispute) {
   }
 }
 
-fn add_remark(edit out: Text, payment: Payment, dispute: Dispute, remark: Remark) {
+fn add_remark(edit out: Text, payment: Payment, remark: Remark) {
   add_line(edit out, "    Note: {describe_remark(remark)}")
   if payment.late_flag(remark) is some(flag) { add_late_flag(edit out, flag) }
-  if payment.ruling_flag(dispute, remark) is some(flag) { add_ruling_flag(edit out, flag) }
+  if payment.ruling_flag(remark) is some(flag) { add_ruling_flag(edit out, flag) }
 }
 
 fn add_late_flag(edit out: Text, flag: LateFlag) {
@@ -167,19 +167,19 @@ fn countdown(due: Date, today: Date) -> Text {
 
 fn describe_ending(ending: Ending) -> Text {
   match ending {
-    :merchant_missed(due) => "the merchant missed the deadline of {due}"
+    :merchant_missed(due, _) => "the merchant missed the deadline of {due}"
     :issuer_missed(due, _) => "the issuer missed the deadline of {due}"
     :conceded(date) => "the merchant conceded on {date}"
-    :withdrawn(date) => "the issuer withdrew on {date}"
-    :ruled(date) => "there was a ruling on {date}"
+    :withdrawn(date, _) => "the issuer withdrew on {date}"
+    :ruled(date, _, _) => "there was a ruling on {date}"
   }
 }
 
 fn describe_remark(remark: Remark) -> Text {
   match remark {
-    :too_late(date, :notice(_, _)) =>
+    :too_late(date, :notice(_, _), _) =>
       "the notice of {date} came after the dispute was over. If it stands, log it as a new dispute"
-    :too_late(date, move) => "the {move.name} of {date} came after the dispute was over"
+    :too_late(date, move, _) => "the {move.name} of {date} came after the dispute was over"
     :reason_changed(date, before, after) => "the reason changed from {before} to {after} on {date}"
     :reminder(date) => "the notice of {date} was a repeat, and didn't move the deadline"
     :demand_changed(date, demand, contested) | :won_asked_again(date, demand, contested) =>
