@@ -3,6 +3,7 @@
 import time { Date }
 import ./policy { Days, Requirement, Terms }
 import ./split { Amount, Money, Outcome, Portion, Split, is_decided }
+import ./window { Recourse, Window }
 
 // A party may still move on the day that it's due.
 pub type Turn = merchant(due: Date) | issuer(due: Date) | network | over(Ending)
@@ -106,6 +107,27 @@ pub fn Dispute.missing_evidence(self) -> List<Requirement> {
   }
 
   @terms.missing(@documents)
+}
+
+// Returns how the dispute has ended by `date`, if nobody has moved.
+fn Dispute.ending_by(self, date: Date) -> Ending? {
+  match @turn {
+    :merchant(due) if date > due => :merchant_missed(due, @split.contested)
+    :issuer(due) if date > due => :issuer_missed(due, @split.contested)
+    :over(ending) => ending
+    else => none
+  }
+}
+
+// Returns one party's window, if it's open on `date`, which mustn't be before the last move.
+pub fn Dispute.window(self, recourse: Recourse, date: Date) -> Window? {
+  window = try Window.after(try @ending_by(date), @terms, recourse)
+  if date <= window.until { window } else { none }
+}
+
+// Returns the windows that are open on `date`, with the appeal's first.
+pub fn Dispute.windows(self, date: Date) -> List<Window> {
+  Recourse.all.filter_map(recourse => @window(recourse, date))
 }
 
 // Says what has become of a dispute by `date`, if nobody has moved.

@@ -551,3 +551,63 @@ test "a window at a reason's last stage stops the report" with scenarios {
     )
   })
 }
+
+test "each open window has a line under its ending, and a row in the second table" with scenarios {
+  rows = """
+    2026-11-01,payment,O,,,,50.00,
+    2026-12-15,notice,O,D,chargeback,fraud,50.00,
+    2026-11-02,payment,P,,,,100.00,
+    2026-12-10,notice,P,D,chargeback,fraud,100.00,
+    2026-12-12,submission,P,D,,,,receipt;3ds_record
+    2026-12-27,ruling,P,D,,,60.00,
+    2026-11-03,payment,Q,,,,100.00,
+    2026-12-10,notice,Q,D,chargeback,fraud,100.00,
+    2026-12-26,ruling,Q,D,,,0.00,
+    2026-11-04,payment,N,,,,100.00,
+    2026-12-10,notice,N,D,chargeback,fraud,100.00,
+    2026-12-11,withdrawal,N,D,,,30.00,
+    2026-12-27,withdrawal,N,D,,,70.00,
+    """
+  stdout = """
+    Disputes on 2027-01-06
+
+    Nothing is contested.
+
+    Not final  Until       Payment  Dispute  Stage       Amount
+    appeal     2027-01-06  P        D        chargeback   40.00
+    appeal     2027-01-14  O        D        chargeback   50.00
+    reopen     2027-01-11  P        D        chargeback   60.00
+    reopen     2027-01-11  N        D        chargeback   70.00
+    reopen     2027-01-19  O        D        chargeback   50.00
+
+    Payment O: paid 50.00, refunded 0.00
+      Disputed 50.00 = won 0.00 + conceded 0.00 + lost 50.00 + contested 0.00
+      Dispute D: fraud, at chargeback
+        Over: the merchant missed the deadline of 2027-01-04
+        Not final: the merchant may appeal 50.00 by 2027-01-14 (in 8 days)
+        Not final: the issuer may reopen 50.00 by 2027-01-19 (in 13 days)
+
+    Payment P: paid 100.00, refunded 0.00
+      Disputed 100.00 = won 60.00 + conceded 0.00 + lost 40.00 + contested 0.00
+      Dispute D: fraud, at chargeback
+        Over: there was a ruling on 2026-12-27
+        Not final: the merchant may appeal 40.00 by 2027-01-06 (today)
+        Not final: the issuer may reopen 60.00 by 2027-01-11 (in 5 days)
+        On file: receipt, 3ds_record
+
+    Payment Q: paid 100.00, refunded 0.00
+      Disputed 100.00 = won 0.00 + conceded 0.00 + lost 100.00 + contested 0.00
+      Dispute D: fraud, at chargeback
+        Over: there was a ruling on 2026-12-26
+
+    Payment N: paid 100.00, refunded 0.00
+      Disputed 100.00 = won 100.00 + conceded 0.00 + lost 0.00 + contested 0.00
+      Dispute D: fraud, at chargeback
+        Over: the issuer withdrew on 2026-12-27
+        Not final: the issuer may reopen 70.00 by 2027-01-11 (in 5 days)
+
+    """
+  with_tool(() => {
+    expect run_on(rows, windows_json) == CommandResult { stdout }
+  })
+}

@@ -20,7 +20,14 @@ type Needs = List<Choices> where it.size <= 2
 type Days = Int where 0 <= it <= 30
 
 // A turn with no issuer's days ends in a ruling.
-data Rules { days: Days, issuer_days: Days?, needs: Needs }
+data Rules {
+  days: Days,
+  issuer_days: Days?,
+  needs: Needs,
+  reopen_days: Days? = none,
+  appeal_days: Days? = none,
+}
+
 type Rulebook = Map<Round, Rules>
 
 fn example_rulebook() -> Rulebook {
@@ -45,9 +52,16 @@ data DrawnPolicy { rules: [[Rules; 4]; 2], gap: Round? }
 fn DrawnPolicy.rulebook(self) -> Rulebook {
   var rulebook: Rulebook = Map()
   for reason in Reason.all {
-    for stage in Stage.all {
-      round = Round { reason, stage }
-      if round != @gap { rulebook[round] = @rules[Int(reason)][Int(stage)] }
+    stages = Stage.all.filter(stage => Round { reason, stage } != @gap)
+    for stage in stages {
+      var rules = @rules[Int(reason)][Int(stage)]
+
+      // A policy is refused if a reason's last stage has a window.
+      if stage == stages.last() {
+        rules = Rules { ..rules, reopen_days: none, appeal_days: none }
+      }
+
+      rulebook[Round { reason, stage }] = rules
     }
   }
 
@@ -55,7 +69,14 @@ fn DrawnPolicy.rulebook(self) -> Rulebook {
 }
 
 data PolicyJson { stages: List<Stage>, reasons: Map<Text, Map<Text, StageJson>> = Map() }
-data StageJson { merchant_days: Int, issuer_days: Int?, evidence: Map<Text, Choices> }
+
+data StageJson {
+  merchant_days: Int,
+  issuer_days: Int?,
+  reopen_days: Int?,
+  appeal_days: Int?,
+  evidence: Map<Text, Choices>,
+}
 
 PolicyJson is Json
 
@@ -64,11 +85,17 @@ fn policy_of(rulebook: Rulebook) -> Policy {
 
   // A reason's stages are written backward, since only the list of stages gives their order.
   for round in rulebook.keys().reversed() {
-    Rules { days, issuer_days, needs } = rulebook[round]
+    Rules { days, issuer_days, needs, reopen_days, appeal_days } = rulebook[round]
     var evidence = Map<Text, Choices>()
     for number, choices in needs { evidence["need {number}"] = choices }
     edit stages = file.reasons.get_or_insert(round.reason.name, Map())
-    stages[round.stage.name] = StageJson { merchant_days: days, issuer_days, evidence }
+    stages[round.stage.name] = StageJson {
+      merchant_days: days,
+      issuer_days,
+      reopen_days,
+      appeal_days,
+      evidence,
+    }
   }
 
   Policy.read(json.encode(file))
@@ -98,6 +125,11 @@ type Late =
   | notice(on_day: Int, cents: Int, open: Int)
   | ruling(on_day: Int, cents: Int)
 
+type Way = appeal | reopen
+
+// A window. `cents` has the positions of the cents that it covers.
+data Chance { cents: List<Int>, days_left: Int }
+
 type Case {
   cents: List<Fate>,
   round: Round,
@@ -110,13 +142,35 @@ type Case {
   late: List<Late> = [],
   // The cents that the merchant won as a missed deadline ended the case, if one did.
   by_deadline: Int? = none,
+  // The words for how the case last ended, and the windows that are still open.
+  ending: Text = "",
+  chances: Map<Way, Chance> = Map(),
 }
 
 fn Case.count(self, fate: Fate) -> Int { @cents.count(cent => cent == fate) }
 
-fn Case.settle(edit self, how_many: Int, fate: Fate) {
+// Returns the positions of the cents that it settles.
+fn Case.settle(edit self, how_many: Int, fate: Fate) -> List<Int> {
+  var settled = List<Int>()
   for _ in 0..how_many {
-    @cents[@cents.find(:open) else panic("enough are open")] = fate
+    at = @cents.find(:open) else panic("enough are open")
+    @cents[at] = fate
+    settled.push(at)
+  }
+
+  settled
+}
+
+// Ends the case if no cent is open, and gives each party a chance at some of the cents.
+fn Case.end(edit self, words: Str, to_appeal: [Int] = [], to_reopen: [Int] = []) {
+  if @count(:open) > 0 { return }
+  @ending = words
+  if @rules.appeal_days is some(days_left) and not to_appeal.is_empty() {
+    @chances[:appeal] = Chance { cents: copy to_appeal, days_left }
+  }
+
+  if @rules.reopen_days is some(days_left) and not to_reopen.is_empty() {
+    @chances[:reopen] = Chance { cents: copy to_reopen, days_left }
   }
 }
 
@@ -124,12 +178,19 @@ fn Case.unmet(self) -> Int {
   @rules.needs.count(choices => choices.all(choice => not @documents.has(choice)))
 }
 
-fn Case.pass_midnight(edit self) {
+fn Case.pass_midnight(edit self, yesterday: Int) {
   @days_left -= 1
-  if @days_left >= 0 or @party is :network or @count(:open) == 0 { return }
+  if @days_left < 0 and @party is not :network and @count(:open) > 0 { @miss(yesterday) }
+  for _, edit chance in @chances { chance.days_left -= 1 }
+  @chances.retain((_, chance) => chance.days_left >= 0)
+}
+
+fn Case.miss(edit self, due: Int) {
   won_before = @count(:won)
-  @settle(@count(:open), if @party is :merchant { :lost } else { :won })
+  cents = @settle(@count(:open), if @party is :merchant { :lost } else { :won })
   @by_deadline = @count(:won) - won_before
+  words = "the {@party.name} missed the deadline of {day(due)}"
+  if @party is :merchant { @end(words, cents, cents) } else { @end(words, to_reopen: cents) }
 }
 
 // Returns false if the action is refused.
@@ -148,11 +209,18 @@ fn Case.act(edit self, action: Action, rulebook: Rulebook, today: Int) -> Bool {
   match action {
     :concede(cents) | :withdraw(cents) if cents > open => return false
     :rule(cents) if cents > open => return false
-    :concede(cents) => @settle(cents, :conceded)
-    :withdraw(cents) => @settle(cents, :won)
+    :concede(cents) => {
+      _ = @settle(cents, :conceded)
+      @end("the merchant conceded on {day(today)}")
+    }
+    :withdraw(cents) => {
+      won = @settle(cents, :won)
+      @end("the issuer withdrew on {day(today)}", to_reopen: won)
+    }
     :rule(cents) => {
-      @settle(cents, :won)
-      @settle(open - cents, :lost)
+      won = @settle(cents, :won)
+      lost = @settle(open - cents, :lost)
+      @end("there was a ruling on {day(today)}", to_appeal: lost, to_reopen: won)
     }
     :submit(documents) => {
       @documents.extend(documents)
@@ -169,7 +237,7 @@ fn Case.act(edit self, action: Action, rulebook: Rulebook, today: Int) -> Bool {
       @party = :merchant
       if demand is some(cents) {
         @amounts.push(cents)
-        while @count(:open) > cents { @settle(1, :won) }
+        while @count(:open) > cents { _ = @settle(1, :won) }
         while @cents.size < cents { @cents.push(:open) }
         if cents > @cents.size - @count(:won) { @late.push(:notice(today, cents, @count(:open))) }
       }
@@ -212,7 +280,7 @@ fn Model.step(edit self, payment: PaymentId, step: Step) -> Bool {
     :wait(days) => for _ in 0..days {
       @today += 1
       for _, edit purchase in @purchases {
-        for _, edit case in purchase.cases { case.pass_midnight() }
+        for _, edit case in purchase.cases { case.pass_midnight(@today - 1) }
       }
     }
     :pay(paid) => {
@@ -348,13 +416,27 @@ fn runs_of(start: Str, text: Str) -> List<Text> {
   found
 }
 
+fn by_words(today: Int, days_left: Int) -> Text {
+  left: Text = if days_left == 0 { "today" } else { "in {days_left.with_noun("day", "days")}" }
+  "by {day(today + days_left)} ({left})"
+}
+
+// Returns a dispute's ending and a line for each open window, or nothing if it has none.
+fn Case.window_lines(self, today: Int) -> List<Text> {
+  if @chances.is_empty() { return [] }
+  [Text("    Over: {@ending}")] + Way.all.filter_map(way => {
+    chance = try @chances.get(way)
+    words = if way is :appeal { "the merchant may appeal" } else { "the issuer may reopen" }
+    "    Not final: {words} {Money.units(chance.cents.size)} {by_words(today, chance.days_left)}"
+  })
+}
+
 // Returns how the lines start that tell of this dispute's next move.
 fn Case.next_move(self, today: Int) -> List<Text> {
   if @count(:open) == 0 { return [] }
 
   at_stake = Money.units(@count(:open))
-  left: Text = if @days_left == 0 { "today" } else { "in {@days_left.with_noun("day", "days")}" }
-  due = "by {day(today + @days_left)} ({left})"
+  due = by_words(today, @days_left)
   match @party {
     :network => ["    Next: the network rules on {at_stake}"]
     :issuer => ["    Next: the issuer replies {due}, or gives up {at_stake}"]
@@ -479,6 +561,32 @@ fn outline_of(text: Str) -> List<Text> {
   outline
 }
 
+// Returns the rows of the table of windows, with one space between cells.
+fn Model.window_rows(self) -> List<Text> {
+  var rows = List<Text>()
+  for way in Way.all {
+    for days_left in 0..=30 {
+      for payment, purchase in @purchases {
+        for id, case in purchase.cases {
+          chance = case.chances.get(way) else continue
+          if chance.days_left != days_left { continue }
+          rows.push(
+            "{way.name} {day(@today + days_left)} {payment.name} {id.name} {case.round.stage.name}"
+              + " {Money.units(chance.cents.size)}"
+          )
+        }
+      }
+    }
+  }
+
+  rows
+}
+
+fn window_rows_of(text: Str) -> List<Text> {
+  rows = text.lines().filter(line => line.starts_with("appeal") or line.starts_with("reopen"))
+  rows.map(row => row.words().list().join(" "))
+}
+
 fn statement_of(rows: [Row], policy: Policy, today: Int) -> Statement {
   log = header + rows.map(row => "{row.text()}\n").join("")
   log_file.read(log).statement(policy, day(today))
@@ -502,6 +610,9 @@ fn Model.expect_same(self, policy: Policy, rows: [Row]) {
   cases = disputed.flat_map(id => @purchases[id].cases.values())
   expect runs_of("    CHECK: nothing", text)
     == cases.flat_map(case => case.document_lines(@rulebook))
+
+  expect runs_of("    Not final", text) == cases.flat_map(case => case.window_lines(@today))
+  expect window_rows_of(text) == @window_rows()
 
   printed = text.lines().filter(line => is_key_line(line))
   starts = disputed.flat_map(id => @purchases[id].key_lines(@today))

@@ -6,12 +6,14 @@ import ./dispute { Dispute, Ending, Remark, Turn }
 import ./payment { LateFlag, Payment, RefundFlag, RulingFlag }
 import ./rounds { Account, Place, Statement }
 import ./split { Split }
+import ./window { Window }
 
 pub fn render(statement: Statement) -> Text {
   var out = "Disputes on {statement.date}\n"
   add_gap(edit out, "refused", statement.refused.map(refusal => refusal.line))
   add_gap(edit out, "dated later", statement.later_lines)
   out.add("\n" + agenda(statement.accounts))
+  if window_table(statement) is some(windows) { out.add("\n" + windows) }
   marks = statement.marks()
   for account in statement.accounts { add_account(edit out, statement, account, marks) }
   out
@@ -25,9 +27,12 @@ fn add_gap(edit out: Text, why: Str, lines: [Int]) {
   add_line(edit out, "Left out: {lines.size.with_noun("row", "rows")} {why}, from line {first}")
 }
 
+// A row's urgency, as a rank and a day number, and its cells.
+type TableRow = ((Int, Int), List<Text>)
+
 // Lists the open disputes, with the merchant's turns first and the earliest deadline at the top.
 fn agenda(accounts: [Account]) -> Text {
-  var rows = List<((Int, Int), List<Text>)>()
+  var rows = List<TableRow>()
   for account in accounts {
     for id, dispute in account.payment.disputes {
       (rank, due): (Int, Date?) = match dispute.turn {
@@ -50,8 +55,37 @@ fn agenda(accounts: [Account]) -> Text {
   }
 
   if rows.is_empty() { return "Nothing is contested.\n" }
+  lay_out(["Turn", "Due", "Payment", "Dispute", "Stage", "Contested"], rows)
+}
+
+// Lists the open windows, with the appeals first and the earliest last day at the top.
+fn window_table(statement: Statement) -> Text? {
+  var rows = List<TableRow>()
+  for account in statement.accounts {
+    for id, dispute in account.payment.disputes {
+      for window in dispute.windows(statement.date) {
+        Window { recourse, until, amount, .. } = window
+        cells: List<Text> = [
+          recourse.name,
+          "{until}",
+          account.id,
+          id,
+          dispute.terms.stage,
+          "{amount}",
+        ]
+        rows.push(((Int(recourse), until.day_number()), cells))
+      }
+    }
+  }
+
+  if rows.is_empty() { return none }
+  lay_out(["Not final", "Until", "Payment", "Dispute", "Stage", "Amount"], rows)
+}
+
+// Rows that are equally urgent stay in the order given.
+fn lay_out(take heading: List<Text>, take rows: List<TableRow>) -> Text {
   rows.sort_by(((urgency, _)) => urgency)
-  var lines: List<List<Text>> = [["Turn", "Due", "Payment", "Dispute", "Stage", "Contested"]]
+  var lines: List<List<Text>> = [heading]
   for (_, cells) in take rows { lines.push(cells) }
   unicode.format_table(lines, [:left, :left, :left, :left, :left, :right])
 }
@@ -91,6 +125,10 @@ fn add_marks(edit out: Text, marks: Map<Place, List<Int>>, place: Place) {
 
 fn add_details(edit out: Text, statement: Statement, dispute: Dispute) {
   add_line(edit out, "    {describe_turn(dispute, statement.date)}")
+  for window in dispute.windows(statement.date) {
+    add_line(edit out, "    Not final: {describe_window(window, statement.date)}")
+  }
+
   if dispute.turn is :merchant(_) {
     missing = dispute.missing_evidence()
     if missing.is_empty() {
@@ -158,6 +196,11 @@ fn describe_turn(dispute: Dispute, today: Date) -> Text {
     :network => "Next: the network rules on {at_stake}"
     :over(ending) => "Over: {describe_ending(ending)}"
   }
+}
+
+fn describe_window(window: Window, today: Date) -> Text {
+  party = if window.recourse is :appeal { "merchant" } else { "issuer" }
+  "the {party} may {window.recourse.name} {window.amount} by {countdown(window.until, today)}"
 }
 
 fn countdown(due: Date, today: Date) -> Text {
