@@ -16,6 +16,14 @@ pub type Ending =
   | withdrawn(date: Date, won: Portion)
   | ruled(date: Date, won: Portion, lost: Portion)
 
+pub spec fn Ending.won(self) -> Money {
+  if self is :issuer_missed(_, won) | :withdrawn(_, won) | :ruled(_, won, _) { won } else { 0 }
+}
+
+pub spec fn Ending.lost(self) -> Money {
+  if self is :merchant_missed(_, lost) | :ruled(_, _, lost) { lost } else { 0 }
+}
+
 pub type Move =
   | notice(terms: Frozen<Terms>, demand: Amount?)
   | submission(documents: List<Text>)
@@ -26,6 +34,7 @@ pub type Move =
 // Something that happened which the split and the turn don't show.
 pub type Remark =
   | too_late(date: Date, move: Move, after: Ending)  // A notice's blank amount is filled in.
+  | reopened(date: Date, window: Window)
   | reason_changed(date: Date, before: Text, after: Text)
   | reminder(date: Date)
   | demand_changed(date: Date, demand: Amount, contested: Portion)
@@ -59,11 +68,13 @@ pub type Dispute {
 }
   // It's somebody's turn for exactly as long as a cent is contested.
   claim (@turn is :over(_)) == (@split.contested == 0)
-  // What's decided stays decided.
-  claim every method {
-    @split.won >= old @split.won
-      and @split.conceded >= old @split.conceded
-      and @split.lost >= old @split.lost
+  // What its ending decided is still there to be reopened.
+  claim if @turn is :over(ending) { ending.won() <= @split.won and ending.lost() <= @split.lost }
+  // What's conceded stays conceded.
+  claim every method { @split.conceded >= old @split.conceded }
+  // What's won or lost stays so. `apply` claims the same of all but the cents that it reopens.
+  claim every method except [apply, reopen] {
+    @split.won >= old @split.won and @split.lost >= old @split.lost
   }
   // The merchant never counts as having answered while evidence is missing.
   claim if @turn is :issuer(_) | :network { has_all_evidence(self) }
@@ -160,6 +171,31 @@ pub spec fn is_open_on(turn: Turn, date: Date) -> Bool {
   }
 }
 
+// Returns what's been won by `date`, if nobody has moved.
+pub spec fn Dispute.won_by(self, date: Date) -> Money {
+  @split.won + if @turn is :issuer(due) and due < date { @split.contested } else { 0 }
+}
+
+pub spec fn Dispute.lost_by(self, date: Date) -> Money {
+  @split.lost + if @turn is :merchant(due) and due < date { @split.contested } else { 0 }
+}
+
+// Returns the window through which a move would reopen a dispute.
+pub spec fn window_for(dispute: Dispute, date: Date, move: Move) -> Window? {
+  match move {
+    :notice(terms, _) if terms.position > dispute.terms.position => dispute.window(:reopen, date)
+    else => none
+  }
+}
+
+spec fn cents_in(window: Window?, outcome: Outcome) -> Money {
+  if window is some(open) and open.outcome == outcome { open.amount } else { 0 }
+}
+
+pub spec fn is_on_time(dispute: Dispute, date: Date, move: Move) -> Bool {
+  is_open_on(dispute.turn, date) or window_for(dispute, date, move) is not none
+}
+
 // Says that nobody is still waited for whose deadline was before `date`.
 pub spec fn is_current_on(turn: Turn, date: Date) -> Bool {
   if turn is :merchant(due) | :issuer(due) { date <= due } else { true }
@@ -195,7 +231,7 @@ spec fn would_answer(dispute: Dispute, sent: [Text]) -> Bool {
 
 // Lists the only grounds on which a dispute refuses a move.
 pub spec fn is_refused(dispute: Dispute, date: Date, move: Move) -> Bool {
-  is_open_on(dispute.turn, date) and match move {
+  is_on_time(dispute, date, move) and match move {
     :notice(terms, _) => terms.position < dispute.terms.position
       or not (is_reminder(dispute, terms) or fits_calendar(date, terms.merchant_days))
     :submission(sent) => would_answer(dispute, sent)
@@ -225,27 +261,43 @@ fn Dispute.end(edit self, outcome: Outcome, ending: Ending) {
 
 // Applies a move. The caller gives the moves in the order of their dates.
 internal fn Dispute.apply(edit self, date: Date, move: Move) {
+  spec window = window_for(old self, date, move)
+  spec on_time = is_on_time(old self, date, move)
+
+  // These are the portions that a move finds if it's on time, once any window's cents are reopened.
+  spec open = window?.amount else old @split.contested
+  spec won = (old self).won_by(date) - cents_in(window, :won)
+  spec lost = (old self).lost_by(date) - cents_in(window, :lost)
+
   claim fails == is_refused(old self, date, move)
   claim if fails { identical(self, old self) }
 
   // A move that's late has no more effect on the money than no move at all.
-  claim if not is_open_on(old @turn, date) { succeeds and has_waited(old self, self, date) }
+  claim if not on_time { succeeds and has_waited(old self, self, date) }
+
+  // What's decided stays decided, apart from the cents of the window that the move uses.
+  claim if succeeds { @split.won >= won and @split.lost >= lost }
+
+  // A reopening is put on record before the move's other remarks.
+  claim if succeeds and window is some(used) {
+    @remarks.get(old @remarks.size) == :reopened(date, used)
+  }
 
   // A late notice is put on record with its amount, and a blank one stands for the last one given.
-  claim if not is_open_on(old @turn, date) and move is :notice(terms, demand) {
+  claim if not on_time and move is :notice(terms, demand) {
     @turn is :over(ending)
       and @remarks
         == old @remarks + [:too_late(date, :notice(terms, demand else old @last_demand), ending)]
   }
 
   // So is one that's on time, if it asks for more than the portions show as claimed.
-  claim if succeeds and is_open_on(old @turn, date) and move is :notice(_, some(demand)) {
+  claim if succeeds and on_time and move is :notice(_, some(demand)) {
     demand <= @split.claimed()
       or @remarks.last() == :won_asked_again(date, demand, @split.contested)
   }
 
   // A late ruling is put on record with the ending that it followed.
-  claim if not is_open_on(old @turn, date) and move is :ruling(_) {
+  claim if not on_time and move is :ruling(_) {
     @turn is :over(ending) and @remarks == old @remarks + [:too_late(date, move, ending)]
   }
 
@@ -253,26 +305,32 @@ internal fn Dispute.apply(edit self, date: Date, move: Move) {
     == if succeeds and move is :notice(_, some(demand)) { demand } else { old @last_demand }
 
   // Nothing is lost except by a ruling or the merchant's own deadline, or conceded by anyone else.
-  claim if @split.lost != old @split.lost {
+  claim if @split.lost > old @split.lost {
     move is :ruling(_) or (old @turn is :merchant(due) and due < date)
   }
 
   claim if @split.conceded != old @split.conceded { move is :concession(_) }
 
   // A notice that's accepted puts its terms in force, and always calls for the merchant's answer.
-  claim if succeeds and is_open_on(old @turn, date) and move is :notice(terms, _) {
+  claim if succeeds and on_time and move is :notice(terms, _) {
     @terms == terms and @turn is :merchant(due) and date <= due
   }
 
   // A move that's on time decides exactly the cents that it names.
-  claim if is_open_on(old @turn, date) {
+  claim if on_time {
     match move {
-      :notice(_, none) | :submission(_) => @split == old @split
+      :submission(_) => @split == old @split
+      :notice(_, none) => if succeeds {
+        @split.won == won
+          and @split.lost == lost
+          and @split.contested == open
+          and @split.disputed == old @split.disputed
+      }
       :notice(_, some(demand)) => if succeeds {
-        @split.won == old @split.won + max(old @split.contested - demand, 0)
+        @split.won == won + max(open - demand, 0)
+          and @split.lost == lost
           and @split.disputed == max(old @split.disputed, demand)
-          and @split.contested
-            == min(old @split.contested, demand) + max(demand - old @split.disputed, 0)
+          and @split.contested == min(open, demand) + max(demand - old @split.disputed, 0)
       }
       :concession(amount) => if amount > old @split.contested {
         fails
@@ -299,7 +357,7 @@ internal fn Dispute.apply(edit self, date: Date, move: Move) {
   claim if succeeds and move is :notice(_, some(demand)) { @split.contested <= demand }
 
   // The file gains the documents of a submission that's on time, and nothing else.
-  claim if succeeds and is_open_on(old @turn, date) and move is :submission(sent) {
+  claim if succeeds and on_time and move is :submission(sent) {
     every document: Text {
       @documents.has(document) == ((old @documents).has(document) or sent.has(document))
     }
@@ -318,7 +376,7 @@ internal fn Dispute.apply(edit self, date: Date, move: Move) {
   }
 
   // A turn's days run from the move that starts it. No other move changes a deadline.
-  claim if succeeds and is_open_on(old @turn, date) {
+  claim if succeeds and on_time {
     match move {
       :notice(terms, _) if not is_reminder(old self, terms) =>
         @turn is :merchant(due) and due == date.plus_days(terms.merchant_days)
@@ -336,8 +394,15 @@ internal fn Dispute.apply(edit self, date: Date, move: Move) {
   claim is_current_on(@turn, date)
 
   // Only a notice that's on time changes the terms, and never to those of an earlier stage.
-  claim @terms == old @terms or (move is :notice(_, _) and is_open_on(old @turn, date))
+  claim @terms == old @terms or (move is :notice(_, _) and on_time)
   claim @terms.position >= old @terms.position
+
+  // A move that reopens the dispute goes on as one that's on time.
+  if move is :notice(terms, _)
+      and terms.position > @terms.position
+      and @window(:reopen, date) is some(usable) {
+    @reopen(date, usable, terms.merchant_days)
+  }
 
   @wait_until(date)
   if @turn is :over(ending) { return @remark_late(date, move, ending) }
@@ -356,6 +421,17 @@ internal fn Dispute.after_move(self, date: Date, move: Move) -> Dispute {
   var moved = copy self
   moved.apply(date, move)
   moved
+}
+
+// Makes a window's cents contested again, and gives the merchant `days` to answer.
+fn Dispute.reopen(edit self, date: Date, window: Window, days: Days) {
+  proved require @window(window.recourse, date) == window
+
+  due = deadline(date, days)  // This comes first, so that a refusal changes nothing.
+  @wait_until(date)
+  @split.reopen(window.outcome, window.amount)
+  @turn = :merchant(due)
+  @remarks.push(:reopened(date, window))
 }
 
 fn Dispute.remark_late(edit self, date: Date, move: Move, ending: Ending) {

@@ -1,4 +1,4 @@
-import ./samples { day, sample_policy }
+import ./samples { day, sample_policy, windows_policy }
 
 // Opens a dispute over 100.00 on day 1.
 fn opened(stage: Str) -> Dispute {
@@ -175,4 +175,33 @@ test "a notice can't go back a stage, or undo the issuer's missed deadline" {
   dispute.apply(day(33), notice("not_received", "rebuttal", 100.00))
   expect dispute.portions() == "100.00 0.00 0.00 0.00"
   expect dispute.remarks is [:too_late(_, :notice(_, _), _)]
+}
+
+fn fraud(stage: Str) -> Frozen<Terms> { windows_policy().terms("fraud", stage) }
+
+test "a caller gets the windows and the reopenings as values" {
+  var dispute = Dispute.open(day(1), fraud("chargeback"), 100.00)
+  dispute.apply(day(2), :ruling(60.00))
+  ending = Ending.ruled(day(2), 60.00, 40.00)
+  appeal = Window { recourse: :appeal, until: day(12), amount: 40.00, outcome: :lost, ending }
+  reopen = Window { recourse: :reopen, until: day(17), amount: 60.00, outcome: :won, ending }
+  expect dispute.windows(day(12)) == [appeal, reopen]
+  expect dispute.windows(day(13)) == [reopen]
+  expect dispute.windows(day(18)).is_empty()
+
+  dispute.apply(day(3), :notice(fraud("arbitration"), none))
+  expect dispute.remarks == [:reopened(day(3), reopen)]
+  expect dispute.portions() == "0.00 0.00 40.00 60.00"
+  expect dispute.windows(day(3)).is_empty()
+}
+
+test "a reopening whose deadline doesn't fit in the calendar is refused, and changes nothing" {
+  var dispute = Dispute.open(Date { year: 9999, month: 12, day: 1 }, fraud("chargeback"), 1.00)
+  before = copy dispute
+  move = Move.notice(fraud("arbitration"), 2.00)
+  expect dispute.apply(Date { year: 9999, month: 12, day: 27 }, move) fails :deadline_out_of_range
+  expect dispute == before
+
+  dispute.apply(Date { year: 9999, month: 12, day: 26 }, move)
+  expect dispute.turn == :merchant(Date { year: 9999, month: 12, day: 31 })
 }

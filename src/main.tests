@@ -611,3 +611,145 @@ test "each open window has a line under its ending, and a row in the second tabl
     expect run_on(rows, windows_json) == CommandResult { stdout }
   })
 }
+
+test "a chargeback reopens a lapsed inquiry, and a late submission stays late" with scenarios {
+  rows = """
+    2026-11-01,payment,P,,,,100.00,
+    2026-12-01,notice,P,D,inquiry,fraud,100.00,
+    2026-12-02,submission,P,D,,,,3ds_record
+    2026-12-10,submission,P,D,,,,receipt
+    2026-12-28,notice,P,D,chargeback,fraud,100.00,
+    """
+  stdout = """
+    Disputes on 2027-01-06
+
+    Turn      Due         Payment  Dispute  Stage       Contested
+    merchant  2027-01-17  P        D        chargeback     100.00
+
+    Payment P: paid 100.00, refunded 0.00
+      Disputed 100.00 = won 0.00 + conceded 0.00 + lost 0.00 + contested 100.00
+      Dispute D: fraud, at chargeback
+        Next: the merchant submits evidence by 2027-01-17 (in 11 days), or loses 100.00
+        Needed: proof of purchase (receipt)
+        On file: 3ds_record
+        Note: the submission of 2026-12-10 came after the dispute was over
+        Note: the notice of 2026-12-28 reopened 100.00, lost when the merchant missed the deadline of 2026-12-08
+
+    """
+  with_tool(() => {
+    expect run_on(rows, windows_json) == CommandResult { stdout }
+  })
+}
+
+test "a reopening notice is on time in every rule, and a late ruling keeps its flags"
+    with scenarios {
+  rows = """
+    2026-11-01,payment,P,,,,100.00,
+    2026-11-02,refund,P,,,,30.00,
+    2026-11-10,notice,P,D,inquiry,fraud,100.00,
+    2026-11-11,withdrawal,P,D,,,20.00,
+    2026-11-11,concession,P,D,,,10.00,
+    2026-11-12,submission,P,D,,,,receipt
+    2026-12-01,ruling,P,D,,,50.00,
+    2026-12-28,notice,P,D,chargeback,not_received,100.00,
+    """
+  stdout = """
+    Disputes on 2027-01-06
+
+    Turn      Due         Payment  Dispute  Stage       Contested
+    merchant  2027-01-12  P        D        chargeback      70.00
+
+    Payment P: paid 100.00, refunded 30.00
+      Disputed 100.00 = won 20.00 + conceded 10.00 + lost 0.00 + contested 70.00
+      FLAG: between 10.00 and 30.00 already refunded is claimed again
+      Dispute D: not_received, at chargeback
+        Next: the merchant submits evidence by 2027-01-12 (in 6 days), or loses 70.00
+        Needed: proof of delivery (tracking)
+        On file: receipt
+        Note: the ruling of 2026-12-01 came after the dispute was over
+        FLAG: the ruling of 2026-12-01 gives the merchant 50.00, but the missed deadline gave them 70.00
+        FLAG: the ruling of 2026-12-01 takes 20.00, so up to 20.00 already refunded may be claimed again
+        Note: the notice of 2026-12-28 reopened 70.00, won when the issuer missed the deadline of 2026-11-26
+        Note: the reason changed from fraud to not_received on 2026-12-28
+        Note: the notice of 2026-12-28 asked for 100.00, which left 70.00 contested
+        FLAG: the notice of 2026-12-28 asks for 100.00, so 30.00 already refunded is claimed again
+
+    """
+  with_tool(() => {
+    expect run_on(rows, windows_json) == CommandResult { stdout }
+  })
+}
+
+test "only a notice within its window, and for a later stage, reopens a dispute" with scenarios {
+  rows = """
+    2026-10-01,payment,A,,,,100.00,
+    2026-10-23,notice,A,D,inquiry,fraud,100.00,
+    2026-12-29,notice,A,D,chargeback,fraud,60.00,
+    2026-10-02,payment,B,,,,100.00,
+    2026-10-23,notice,B,D,inquiry,fraud,100.00,
+    2026-12-30,notice,B,D,chargeback,fraud,60.00,
+    2026-10-03,payment,C,,,,100.00,
+    2026-12-01,notice,C,D,inquiry,fraud,100.00,
+    2026-12-20,notice,C,D,inquiry,fraud,100.00,
+    2026-10-04,payment,E,,,,100.00,
+    2026-12-01,notice,E,D,inquiry,fraud,100.00,
+    2026-12-02,withdrawal,E,D,,,25.00,
+    2026-12-03,concession,E,D,,,75.00,
+    2026-12-20,notice,E,D,chargeback,fraud,100.00,
+    2026-10-05,payment,F,,,,100.00,
+    2026-12-01,notice,F,D,inquiry,fraud,80.00,
+    2026-12-02,withdrawal,F,D,,,80.00,
+    2026-12-20,notice,F,D,chargeback,fraud,100.00,
+    """
+  stdout = """
+    Disputes on 2027-01-06
+
+    Turn      Due         Payment  Dispute  Stage       Contested
+    merchant  2027-01-09  F        D        chargeback     100.00
+    merchant  2027-01-18  A        D        chargeback      60.00
+
+    Not final  Until       Payment  Dispute  Stage    Amount
+    reopen     2027-02-06  C        D        inquiry  100.00
+
+    Payment A: paid 100.00, refunded 0.00
+      Disputed 100.00 = won 40.00 + conceded 0.00 + lost 0.00 + contested 60.00
+      Dispute D: fraud, at chargeback
+        Next: the merchant submits evidence by 2027-01-18 (in 12 days), or loses 60.00
+        Needed: proof of purchase (receipt)
+        Needed: proof of identity (3ds_record)
+        Note: the notice of 2026-12-29 reopened 100.00, lost when the merchant missed the deadline of 2026-10-30
+        Note: the notice of 2026-12-29 asked for 60.00, which left 60.00 contested
+
+    Payment B: paid 100.00, refunded 0.00
+      Disputed 100.00 = won 0.00 + conceded 0.00 + lost 100.00 + contested 0.00
+      Dispute D: fraud, at inquiry
+        Over: the merchant missed the deadline of 2026-10-30
+        Note: the notice of 2026-12-30 came after the dispute was over. If it stands, log it as a new dispute
+
+    Payment C: paid 100.00, refunded 0.00
+      Disputed 100.00 = won 0.00 + conceded 0.00 + lost 100.00 + contested 0.00
+      Dispute D: fraud, at inquiry
+        Over: the merchant missed the deadline of 2026-12-08
+        Not final: the issuer may reopen 100.00 by 2027-02-06 (in 31 days)
+        Note: the notice of 2026-12-20 came after the dispute was over. If it stands, log it as a new dispute
+
+    Payment E: paid 100.00, refunded 0.00
+      Disputed 100.00 = won 25.00 + conceded 75.00 + lost 0.00 + contested 0.00
+      Dispute D: fraud, at inquiry
+        Over: the merchant conceded on 2026-12-03
+        Note: the notice of 2026-12-20 came after the dispute was over. If it stands, log it as a new dispute
+
+    Payment F: paid 100.00, refunded 0.00
+      Disputed 100.00 = won 0.00 + conceded 0.00 + lost 0.00 + contested 100.00
+      Dispute D: fraud, at chargeback
+        Next: the merchant submits evidence by 2027-01-09 (in 3 days), or loses 100.00
+        Needed: proof of purchase (receipt)
+        Needed: proof of identity (3ds_record)
+        Note: the notice of 2026-12-20 reopened 80.00, won when the issuer withdrew on 2026-12-02
+        Note: the notice of 2026-12-20 asked for 100.00, which left 100.00 contested
+
+    """
+  with_tool(() => {
+    expect run_on(rows, windows_json) == CommandResult { stdout }
+  })
+}

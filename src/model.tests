@@ -8,7 +8,7 @@ import ./policy { Policy }
 import ./report
 import ./rounds { Account, Statement }
 import ./samples { day, header, sample_policy }
-import ./split { Money }
+import ./split { Money, Split }
 
 type Reason = fraud | not_received
 type Stage = inquiry | chargeback | rebuttal | arbitration
@@ -123,7 +123,7 @@ type Party = merchant | issuer | network
 type Late =
   // A notice that found no cent open, or asked for one that was won. `open` is what it left open.
   | notice(on_day: Int, cents: Int, open: Int)
-  | ruling(on_day: Int, cents: Int)
+  | ruling(on_day: Int, cents: Int, by_deadline: Int?)
 
 type Way = appeal | reopen
 
@@ -145,6 +145,8 @@ type Case {
   // The words for how the case last ended, and the windows that are still open.
   ending: Text = "",
   chances: Map<Way, Chance> = Map(),
+  // The note of each reopening.
+  reopenings: List<Text> = [],
 }
 
 fn Case.count(self, fate: Fate) -> Int { @cents.count(cent => cent == fate) }
@@ -193,8 +195,27 @@ fn Case.miss(edit self, due: Int) {
   if @party is :merchant { @end(words, cents, cents) } else { @end(words, to_reopen: cents) }
 }
 
+// Opens a window's cents again, and closes both windows.
+fn Case.use_chance(edit self, way: Way, event: Str, today: Int) {
+  cents = copy @chances[way].cents
+  @reopenings.push(
+    "    Note: the {event} of {day(today)} reopened {Money.units(cents.size)},"
+      + " {@cents[cents[0]].name} when {@ending}"
+  )
+
+  for at in cents { @cents[at] = :open }
+  @chances = Map()
+  @by_deadline = none
+}
+
 // Returns false if the action is refused.
 fn Case.act(edit self, action: Action, rulebook: Rulebook, today: Int) -> Bool {
+  if action is :notice(round, _)
+      and @chances.has(:reopen)
+      and Int(round.stage) > Int(@round.stage) {
+    @use_chance(:reopen, "notice", today)
+  }
+
   open = @count(:open)
   if open == 0 {
     if action is :notice(_, demand) {
@@ -202,7 +223,7 @@ fn Case.act(edit self, action: Action, rulebook: Rulebook, today: Int) -> Bool {
       @late.push(:notice(today, @amounts[@amounts.size - 1], open))
     }
 
-    if action is :rule(cents) { @late.push(:ruling(today, cents)) }
+    if action is :rule(cents) { @late.push(:ruling(today, cents, @by_deadline)) }
     return true
   }
 
@@ -386,7 +407,7 @@ fn Purchase.ruling_lines(self, on_day: Int, cents: Int, by_deadline: Int?) -> Li
 fn Purchase.late_flags(self) -> List<Text> {
   @cases.values().flat_map(case => case.late.flat_map(late => match late {
     :notice(on_day, cents, open) => @notice_lines(on_day, cents, open)
-    :ruling(on_day, cents) => @ruling_lines(on_day, cents, case.by_deadline)
+    :ruling(on_day, cents, by_deadline) => @ruling_lines(on_day, cents, by_deadline)
   }))
 }
 
@@ -613,6 +634,8 @@ fn Model.expect_same(self, policy: Policy, rows: [Row]) {
 
   expect runs_of("    Not final", text) == cases.flat_map(case => case.window_lines(@today))
   expect window_rows_of(text) == @window_rows()
+  expect text.lines().filter(line => line.contains(" reopened ")).map(line => Text(line))
+    == cases.flat_map(case => case.reopenings)
 
   printed = text.lines().filter(line => is_key_line(line))
   starts = disputed.flat_map(id => @purchases[id].key_lines(@today))
@@ -799,4 +822,85 @@ test "a late ruling changes no cent, and is flagged unless it would have changed
   agrees =
     on_time.refused == unruled.refused and on_time.accounts[0].totals == unruled.accounts[0].totals
   expect report.render(late).contains("FLAG: the ruling") == not agrees
+}
+
+// Random steps alone seldom end a dispute and then use a window, so these lives do little else.
+type End = lapse | answer_and_lapse | concede | withdraw | rule(Award)
+type Return = notice(Reason, Cents?)
+data Life { before: Step?, end: End, after: Step?, pause: Wait, back: Return }
+type Lives = List<Life> where it.size <= 4
+
+// Returns the step that's next for the dispute `a`, if it's to end in this way.
+fn Case.step_toward(self, end: End) -> Step {
+  all_open = Cents.of(min(@count(:open), 12)) else panic("a cent is open")
+  match end {
+    :concede => :act(:a, :concede(all_open))
+    :withdraw => :act(:a, :withdraw(all_open))
+    :rule(cents) => :act(:a, :rule(min(cents, all_open)))
+    :answer_and_lapse if @party is :merchant => :act(:a, :submit(Document.all))
+    else => if @party is :network { :act(:a, :rule(1)) } else { :wait(1) }
+  }
+}
+
+// Returns steps that end a dispute and try to bring it back at the next stage, again and again.
+fn steps_of(lives: Lives, rulebook: Rulebook) -> List<(PaymentId, Step)> {
+  var model = Model { rulebook }, steps = List<(PaymentId, Step)>()
+  first = rulebook.keys()[0]
+  model.extend(edit steps, [:pay(20), :refund(9), :act(:a, :notice(first, 12))])
+  for life in lives {
+    if life.before is some(step) { model.extend(edit steps, [step]) }
+    while model.purchases[:p].cases[:a].count(:open) > 0 {
+      model.extend(edit steps, [model.purchases[:p].cases[:a].step_toward(life.end)])
+    }
+
+    if life.after is some(step) { model.extend(edit steps, [step]) }
+    stage = Stage.all.get(Int(model.purchases[:p].cases[:a].round.stage) + 1) else :arbitration
+    back: Action = match life.back {
+      :notice(reason, demand) => :notice(Round { reason, stage }, demand)
+    }
+
+    model.extend(edit steps, [:wait(life.pause), :act(:a, back)])
+  }
+
+  steps
+}
+
+fn Model.extend(edit self, edit steps: List<(PaymentId, Step)>, more: [Step]) {
+  for step in more {
+    _ = @step(:p, step)
+    steps.push((:p, step))
+  }
+}
+
+test "it matches when a dispute ends and comes back, again and again" (
+  drawn: DrawnPolicy,
+  lives: Lives,
+) {
+  follow(policy_of(drawn.rulebook()), drawn.rulebook(), steps_of(lives, drawn.rulebook()))
+}
+
+// This takes only the rows from the model, and compares the library's reports with each other.
+test "a dispute that's shown as over, with no window, never changes by a cent" (
+  drawn: DrawnPolicy,
+  lives: Lives,
+  more: List<Step>,
+) {
+  var model = Model { rulebook: drawn.rulebook() }, rows = List<Row>()
+  for (payment, step) in steps_of(lives, model.rulebook) + more.map(one => (PaymentId.p, one)) {
+    if model.log_step(payment, step) is some(row) { rows.push(row) }
+  }
+
+  policy = policy_of(model.rulebook)
+  var settled: Split? = none
+  for today in 1..=model.today {
+    statement = statement_of(rows, policy, today)
+    split = statement.accounts[0].payment.disputes["a"].split
+    expect settled is none or settled == split
+
+    lines = report.render(statement).lines().map(line => Text(line))
+    below = (lines.find_where(line => line.starts_with("  Dispute a")) else panic("it's shown")) + 1
+    at = if lines[below].starts_with("    Disputed") { below + 1 } else { below }
+    has_window = lines.get(at + 1) is some(line) and line.starts_with("    Not final")
+    if lines[at].starts_with("    Over") and not has_window { settled = split }
+  }
 }

@@ -1,7 +1,7 @@
 // Holds a payment's refunds and disputes, and flags money that the merchant could pay back twice.
 import time { Date }
 import ./dispute {
-  Dispute, Move, Remark, fits_calendar, has_only_waited, has_waited, is_current_on, is_open_on,
+  Dispute, Move, Remark, fits_calendar, has_only_waited, has_waited, is_current_on, is_on_time,
   is_refused,
 }
 import ./split { Amount, Money, Portion, Split }
@@ -94,7 +94,7 @@ internal fn Payment.apply(edit self, id: Str, date: Date, move: Move) {
   // A late notice changes no cent, and is flagged if anything has been refunded.
   claim if move is :notice(_, _)
       and (old @disputes).get(id) is some(before)
-      and not is_open_on(before.turn, date) {
+      and not is_on_time(before, date, move) {
     succeeds
       and @disputes.get(id) is some(after)
       and has_waited(before, after, date)

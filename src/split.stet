@@ -15,8 +15,8 @@ pub type Split {
   pub readonly contested: Portion = 0,
 }
   claim @won + @conceded + @lost + @contested == @disputed
-  // What's decided stays decided.
-  claim every method {
+  // What's decided stays decided, unless it's reopened.
+  claim every method except [reopen] {
     @won >= old @won and @conceded >= old @conceded and @lost >= old @lost
   }
 
@@ -55,6 +55,15 @@ pub fn Split.decide_rest(edit self, outcome: Outcome) {
   claim is_decided(old self, self, outcome, old @contested)
 
   @decide(outcome, @contested)
+}
+
+// Makes cents that were won or lost contested again. Conceded ones never are.
+internal fn Split.reopen(edit self, outcome: Outcome, amount: Portion) {
+  proved require (outcome is :won and amount <= @won) or (outcome is :lost and amount <= @lost)
+  claim is_decided(self, old self, outcome, amount)
+
+  if outcome is :won { @won -= amount } else { @lost -= amount }
+  @contested += amount
 }
 
 // Follows a new demand. Less than what's contested gives up the difference, and more than what was
