@@ -26,6 +26,7 @@ pub spec fn Ending.lost(self) -> Money {
 
 pub type Move =
   | notice(terms: Frozen<Terms>, demand: Amount?)
+  | appeal(terms: Frozen<Terms>)  // The terms are those of the dispute's own reason.
   | submission(documents: List<Text>)
   | concession(Amount)        // The merchant gives up this much.
   | withdrawal(Amount)        // The issuer gives up this much.
@@ -44,6 +45,8 @@ pub type Remark =
 pub type BadMove =
   | more_than_contested(amount: Money, contested: Money)
   | earlier_stage(stage: Text, current: Text)
+  | no_appeal_window
+  | not_a_later_stage(stage: Text, current: Text)
   | deadline_out_of_range
 
 pub BadMove is Shown {
@@ -52,6 +55,9 @@ pub BadMove is Shown {
       :more_than_contested(amount, contested) =>
         "{amount} is more than the {contested} that's still contested"
       :earlier_stage(stage, current) => "the dispute can't go back from {current} to {stage}"
+      :no_appeal_window => "no appeal window is open"
+      :not_a_later_stage(stage, current) =>
+        "an appeal needs a later stage than {current}, not {stage}"
       :deadline_out_of_range => "the deadline would be after the year 9999"
     }
   }
@@ -184,6 +190,7 @@ pub spec fn Dispute.lost_by(self, date: Date) -> Money {
 pub spec fn window_for(dispute: Dispute, date: Date, move: Move) -> Window? {
   match move {
     :notice(terms, _) if terms.position > dispute.terms.position => dispute.window(:reopen, date)
+    :appeal(terms) if terms.position > dispute.terms.position => dispute.window(:appeal, date)
     else => none
   }
 }
@@ -231,9 +238,11 @@ spec fn would_answer(dispute: Dispute, sent: [Text]) -> Bool {
 
 // Lists the only grounds on which a dispute refuses a move.
 pub spec fn is_refused(dispute: Dispute, date: Date, move: Move) -> Bool {
+  if move is :appeal(_) and window_for(dispute, date, move) is none { return true }
   is_on_time(dispute, date, move) and match move {
     :notice(terms, _) => terms.position < dispute.terms.position
       or not (is_reminder(dispute, terms) or fits_calendar(date, terms.merchant_days))
+    :appeal(terms) => not fits_calendar(date, terms.merchant_days)
     :submission(sent) => would_answer(dispute, sent)
       and dispute.terms.issuer_days is some(days)
       and not fits_calendar(date, days)
@@ -273,7 +282,7 @@ internal fn Dispute.apply(edit self, date: Date, move: Move) {
   claim if fails { identical(self, old self) }
 
   // A move that's late has no more effect on the money than no move at all.
-  claim if not on_time { succeeds and has_waited(old self, self, date) }
+  claim if not on_time and move is not :appeal(_) { succeeds and has_waited(old self, self, date) }
 
   // What's decided stays decided, apart from the cents of the window that the move uses.
   claim if succeeds { @split.won >= won and @split.lost >= lost }
@@ -311,8 +320,8 @@ internal fn Dispute.apply(edit self, date: Date, move: Move) {
 
   claim if @split.conceded != old @split.conceded { move is :concession(_) }
 
-  // A notice that's accepted puts its terms in force, and always calls for the merchant's answer.
-  claim if succeeds and on_time and move is :notice(terms, _) {
+  // A notice or an appeal that's accepted puts its terms in force, and calls for an answer.
+  claim if succeeds and on_time and move is :notice(terms, _) | :appeal(terms) {
     @terms == terms and @turn is :merchant(due) and date <= due
   }
 
@@ -320,7 +329,7 @@ internal fn Dispute.apply(edit self, date: Date, move: Move) {
   claim if on_time {
     match move {
       :submission(_) => @split == old @split
-      :notice(_, none) => if succeeds {
+      :notice(_, none) | :appeal(_) => if succeeds {
         @split.won == won
           and @split.lost == lost
           and @split.contested == open
@@ -378,7 +387,7 @@ internal fn Dispute.apply(edit self, date: Date, move: Move) {
   // A turn's days run from the move that starts it. No other move changes a deadline.
   claim if succeeds and on_time {
     match move {
-      :notice(terms, _) if not is_reminder(old self, terms) =>
+      :notice(terms, _) | :appeal(terms) if not is_reminder(old self, terms) =>
         @turn is :merchant(due) and due == date.plus_days(terms.merchant_days)
       :submission(_) if old @turn is :merchant(_) and has_all_evidence(self) =>
         follows_answer(@turn, @terms, date)
@@ -393,14 +402,21 @@ internal fn Dispute.apply(edit self, date: Date, move: Move) {
   // Nobody is left with a deadline that they've already missed.
   claim is_current_on(@turn, date)
 
-  // Only a notice that's on time changes the terms, and never to those of an earlier stage.
-  claim @terms == old @terms or (move is :notice(_, _) and on_time)
+  // Only a timely notice or appeal changes the terms, and never to those of an earlier stage.
+  claim @terms == old @terms or ((move is :notice(_, _) | :appeal(_)) and on_time)
   claim @terms.position >= old @terms.position
 
   // A move that reopens the dispute goes on as one that's on time.
   if move is :notice(terms, _)
       and terms.position > @terms.position
       and @window(:reopen, date) is some(usable) {
+    @reopen(date, usable, terms.merchant_days)
+  } else if move is :appeal(terms) {
+    usable = @window(:appeal, date) else fail BadMove.no_appeal_window
+    if terms.position <= @terms.position {
+      fail BadMove.not_a_later_stage(terms.stage, @terms.stage)
+    }
+
     @reopen(date, usable, terms.merchant_days)
   }
 
@@ -409,6 +425,7 @@ internal fn Dispute.apply(edit self, date: Date, move: Move) {
 
   match move {
     :notice(terms, demand) => @receive_notice(date, terms, demand)
+    :appeal(terms) => @terms = terms
     :submission(documents) => @submit(date, documents)
     :concession(amount) => @decide(:conceded, amount, :conceded(date))
     :withdrawal(amount) => @decide(:won, amount, :withdrawn(date, amount))

@@ -198,7 +198,7 @@ test "a caller gets the windows and the reopenings as values" {
 test "a reopening whose deadline doesn't fit in the calendar is refused, and changes nothing" {
   var dispute = Dispute.open(Date { year: 9999, month: 12, day: 1 }, fraud("chargeback"), 1.00)
   before = copy dispute
-  move = Move.notice(fraud("arbitration"), 2.00)
+  move = each(Move.notice(fraud("arbitration"), 2.00), Move.appeal(fraud("arbitration")))
   expect dispute.apply(Date { year: 9999, month: 12, day: 27 }, move) fails :deadline_out_of_range
   expect dispute == before
 

@@ -26,6 +26,7 @@ table Kind   | columns: List<Column> {
   concession | [:dispute, :amount]
   withdrawal | [:dispute, :amount]
   ruling     | [:dispute, :amount]
+  appeal     | [:dispute, :stage]
 }
 
 pub data StrayQuoteInHeader { last_line: Int }
@@ -146,9 +147,10 @@ fn Row.event(self) -> Event {
     else fail @misfit(:event, "one of {Kind.all.map(known => known.name).join(", ")}")
 
   // Whoever put an amount on a submission, say, expected it to do something.
+  article = if kind is :appeal { "an" } else { "a" }
   for column in Column.all {
     if column is :date | :event | :payment or kind.columns.has(column) { continue }
-    if not @cell(column).is_empty() { fail @misfit(column, "blank in a {kind.name}") }
+    if not @cell(column).is_empty() { fail @misfit(column, "blank in {article} {kind.name}") }
   }
 
   match kind {
@@ -162,6 +164,7 @@ fn Row.event(self) -> Event {
     :concession => :concession(@needed(:dispute), @amount())
     :withdrawal => :withdrawal(@needed(:dispute), @amount())
     :ruling => :ruling(@needed(:dispute), @portion())
+    :appeal => :appeal(@needed(:dispute), @needed(:stage))
   }
 }
 

@@ -19,6 +19,7 @@ test "every kind of event is read" {
       2027-01-07,concession,P,D,,,1.00,
       2027-01-08,withdrawal,P,D,,,2.00,
       2027-01-09,ruling,P,D,,,0,
+      2027-01-10,appeal,P,D,arbitration,,,
       """
   )
   expect log.entries.map(entry => entry.event) == [
@@ -31,6 +32,7 @@ test "every kind of event is read" {
     :concession("D", 1.00),
     :withdrawal("D", 2.00),
     :ruling("D", 0),
+    :appeal("D", "arbitration"),
   ]
 }
 
@@ -51,7 +53,7 @@ test "a spreadsheet's export is read, whatever its order of columns" {
 test "a row that makes no sense is set aside, with the reason" {
   expect problem("2027-02-30,refund,P,,,,1,")
     == `the date must be a date such as 2027-01-31, not "2027-02-30"`
-  expect problem("2027-01-01,appeal,P,,,,1,").starts_with("the event must be one of payment, ")
+  expect problem("2027-01-01,protest,P,,,,1,").starts_with("the event must be one of payment, ")
   expect problem("2027-01-01,refund,,,,,1,") == "the payment is missing"
   expect problem("2027-01-01,notice,P,D,,fraud,1,") == "the stage is missing"
   expect problem("2027-01-01,ruling,P,D,,,,") == "the amount is missing"
@@ -59,6 +61,11 @@ test "a row that makes no sense is set aside, with the reason" {
   expect problem("2027-01-01,refund,P,,,,1,000,") == "the row has 9 cells, and the header has 8"
   expect problem("2027-01-01,submission,P,D,,,5,")
     == `the amount must be blank in a submission, not "5"`
+  expect problem("2027-01-01,appeal,P,D,,,,") == "the stage is missing"
+  expect problem("2027-01-01,appeal,P,D,arbitration,fraud,,")
+    == `the reason must be blank in an appeal, not "fraud"`
+  expect problem("2027-01-01,appeal,P,D,arbitration,,5,")
+    == `the amount must be blank in an appeal, not "5"`
 }
 
 test "a row that's set aside names what its cells do, unless they may be in the wrong columns" {
@@ -107,6 +114,8 @@ test "two stray quotes can't hide a row that has a mistake of its own" {
     "2027-01-02,Notice,P,D,inquiry,fraud,100,,",
     "1/2/2027,notice,P,D,inquiry,fraud,100,,",
     "1/2/2027,Notice,P,D,inquiry,fraud,100,,",
+    "1/2/2027,appeal,P,D,arbitration,,,,",
+    "2027-01-02,appeal,P,D,arbitration",
   )
   log = read(header.replace("\n", ",note\n") + "2027-01-01,payment,P,,,,100,,\"\n{hidden}\"")
   message = "a quoted cell takes in the rows down to line 3, so look for a stray quote"

@@ -753,3 +753,139 @@ test "only a notice within its window, and for a later stage, reopens a dispute"
     expect run_on(rows, windows_json) == CommandResult { stdout }
   })
 }
+
+test "an appeal contests what was lost again, and needs a new submission" with scenarios {
+  rows = """
+    2026-10-01,payment,P,,,,100.00,
+    2026-12-10,notice,P,D,chargeback,fraud,100.00,
+    2026-12-12,submission,P,D,,,,receipt;3ds_record;case_file
+    2026-12-24,ruling,P,D,,,60.00,
+    2027-01-03,appeal,P,D,arbitration,,,
+    2026-10-02,payment,Q,,,,100.00,
+    2026-10-10,notice,Q,D,inquiry,fraud,100.00,
+    2026-11-01,notice,Q,D,chargeback,fraud,,
+    2026-11-05,concession,Q,D,,,10.00,
+    2026-11-25,appeal,Q,D,arbitration,,,
+    2026-11-27,submission,Q,D,,,,case_file
+    2027-01-05,ruling,Q,D,,,70.00,
+    """
+  stdout = """
+    Disputes on 2027-01-06
+
+    Turn      Due         Payment  Dispute  Stage        Contested
+    merchant  2027-01-08  P        D        arbitration      40.00
+
+    Payment P: paid 100.00, refunded 0.00
+      Disputed 100.00 = won 60.00 + conceded 0.00 + lost 0.00 + contested 40.00
+      Dispute D: fraud, at arbitration
+        Next: the merchant submits evidence by 2027-01-08 (in 2 days), or loses 40.00
+        Needed: a submission, but no new documents
+        On file: receipt, 3ds_record, case_file
+        Note: the appeal of 2027-01-03 reopened 40.00, lost when there was a ruling on 2026-12-24
+
+    Payment Q: paid 100.00, refunded 0.00
+      Disputed 100.00 = won 70.00 + conceded 10.00 + lost 20.00 + contested 0.00
+      Dispute D: fraud, at arbitration
+        Over: there was a ruling on 2027-01-05
+        On file: case_file
+        Note: the notice of 2026-11-01 reopened 100.00, lost when the merchant missed the deadline of 2026-10-17
+        Note: the appeal of 2026-11-25 reopened 90.00, lost when the merchant missed the deadline of 2026-11-21
+
+    """
+  with_tool(() => {
+    expect run_on(rows, windows_json) == CommandResult { stdout }
+  })
+}
+
+test "an appeal is refused without an open window or a later stage" with scenarios {
+  rows = """
+    2026-11-01,payment,P,,,,100.00,
+    2026-12-01,notice,P,D,chargeback,fraud,100.00,
+    2026-12-02,appeal,P,D,arbitration,,,
+    2026-12-22,appeal,P,D,chargeback,,,
+    2027-01-01,appeal,P,D,arbitration,,,
+    2026-11-02,payment,Q,,,,100.00,
+    2026-12-20,notice,Q,D,inquiry,fraud,100.00,
+    2026-12-28,appeal,Q,D,chargeback,,,
+    2026-11-03,payment,R,,,,100.00,
+    2026-12-20,notice,R,D,chargeback,fraud,100.00,
+    2026-12-28,concession,R,D,,,100.00,
+    2026-12-29,appeal,R,D,arbitration,,,
+    """
+  stdout = """
+    Disputes on 2027-01-06
+    Left out: 5 rows refused, from line 4
+
+    Nothing is contested.
+
+    Not final  Until       Payment  Dispute  Stage    Amount
+    reopen     2027-02-25  Q        D        inquiry  100.00
+
+    Payment P: paid 100.00, refunded 0.00
+      Disputed 100.00 = won 0.00 + conceded 0.00 + lost 100.00 + contested 0.00
+      Dispute D: fraud, at chargeback
+        Over: the merchant missed the deadline of 2026-12-21
+        CHECK: line 4 was refused, so this dispute may be wrong
+        CHECK: line 5 was refused, so this dispute may be wrong
+        CHECK: line 6 was refused, so this dispute may be wrong
+
+    Payment Q: paid 100.00, refunded 0.00
+      Disputed 100.00 = won 0.00 + conceded 0.00 + lost 100.00 + contested 0.00
+      Dispute D: fraud, at inquiry
+        Over: the merchant missed the deadline of 2026-12-27
+        Not final: the issuer may reopen 100.00 by 2027-02-25 (in 50 days)
+        CHECK: line 9 was refused, so this dispute may be wrong
+
+    Payment R: paid 100.00, refunded 0.00
+      Disputed 100.00 = won 0.00 + conceded 100.00 + lost 0.00 + contested 0.00
+      Dispute D: fraud, at chargeback
+        Over: the merchant conceded on 2026-12-28
+        CHECK: line 13 was refused, so this dispute may be wrong
+
+    """
+  stderr = """
+    disputes: log: line 4: no appeal window is open
+    disputes: log: line 5: an appeal needs a later stage than chargeback, not chargeback
+    disputes: log: line 6: no appeal window is open
+    disputes: log: line 9: no appeal window is open
+    disputes: log: line 13: no appeal window is open
+
+    """
+  with_tool(() => {
+    expect run_on(rows, windows_json) == CommandResult { exit_code: 1, stdout, stderr }
+  })
+}
+
+test "using one window closes the other" with scenarios {
+  rows = """
+    2026-11-01,payment,P,,,,100.00,
+    2026-12-10,notice,P,D,chargeback,fraud,100.00,
+    2026-12-27,ruling,P,D,,,60.00,
+    2026-12-28,notice,P,D,arbitration,fraud,60.00,
+    2026-12-29,appeal,P,D,arbitration,,,
+    2026-12-30,submission,P,D,,,,case_file
+    """
+  stdout = """
+    Disputes on 2027-01-06
+    Left out: 1 row refused, from line 6
+
+    Turn     Due  Payment  Dispute  Stage        Contested
+    network  -    P        D        arbitration      60.00
+
+    Payment P: paid 100.00, refunded 0.00
+      Disputed 100.00 = won 0.00 + conceded 0.00 + lost 40.00 + contested 60.00
+      Dispute D: fraud, at arbitration
+        Next: the network rules on 60.00
+        On file: case_file
+        Note: the notice of 2026-12-28 reopened 60.00, won when there was a ruling on 2026-12-27
+        CHECK: line 6 was refused, so this dispute may be wrong
+
+    """
+  stderr = """
+    disputes: log: line 6: no appeal window is open
+
+    """
+  with_tool(() => {
+    expect run_on(rows, windows_json) == CommandResult { exit_code: 1, stdout, stderr }
+  })
+}

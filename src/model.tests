@@ -114,6 +114,7 @@ type Action =
   | concede(Cents)
   | withdraw(Cents)
   | rule(Award)
+  | appeal(Stage)
 
 type Step = wait(Wait) | pay(Price) | refund(Cents) | act(Id, Action)
 
@@ -208,8 +209,22 @@ fn Case.use_chance(edit self, way: Way, event: Str, today: Int) {
   @by_deadline = none
 }
 
+// Returns false if the appeal is refused.
+fn Case.appeal(edit self, stage: Stage, rulebook: Rulebook, today: Int) -> Bool {
+  round = Round { ..@round, stage }
+  rules = rulebook.get(round) else return false
+  if not @chances.has(:appeal) or Int(stage) <= Int(@round.stage) { return false }
+  @use_chance(:appeal, "appeal", today)
+  @round = round
+  @rules = rules
+  @party = :merchant
+  @days_left = rules.days
+  true
+}
+
 // Returns false if the action is refused.
 fn Case.act(edit self, action: Action, rulebook: Rulebook, today: Int) -> Bool {
+  if action is :appeal(stage) { return @appeal(stage, rulebook, today) }
   if action is :notice(round, _)
       and @chances.has(:reopen)
       and Int(round.stage) > Int(@round.stage) {
@@ -228,6 +243,7 @@ fn Case.act(edit self, action: Action, rulebook: Rulebook, today: Int) -> Bool {
   }
 
   match action {
+    :appeal(_) => panic("appeals were dealt with")
     :concede(cents) | :withdraw(cents) if cents > open => return false
     :rule(cents) if cents > open => return false
     :concede(cents) => {
@@ -340,6 +356,7 @@ fn row_for(payment: PaymentId, step: Step) -> Text? {
     :act(id, :concede(cents)) => "concession,{name},{id.name},,,{Money.units(cents)},"
     :act(id, :withdraw(cents)) => "withdrawal,{name},{id.name},,,{Money.units(cents)},"
     :act(id, :rule(cents)) => "ruling,{name},{id.name},,,{Money.units(cents)},"
+    :act(id, :appeal(stage)) => "appeal,{name},{id.name},{stage.name},,,"
   }
 }
 
@@ -502,6 +519,8 @@ fn Purchase.expect_same(self, account: Account, today: Int) {
     portions = [found.split.contested, found.split.won, found.split.conceded, found.split.lost]
     expect portions.map(portion => portion.units) == Fate.all.map(fate => case.count(fate))
     expect case.has_turn(found.turn, today)
+    expect found.terms.reason == case.round.reason.name
+      and found.terms.stage == case.round.stage.name
     expect found.missing_evidence().size == case.unmet()
     claimed += case.cents.count(cent => cent is not :won)
   }
@@ -826,7 +845,7 @@ test "a late ruling changes no cent, and is flagged unless it would have changed
 
 // Random steps alone seldom end a dispute and then use a window, so these lives do little else.
 type End = lapse | answer_and_lapse | concede | withdraw | rule(Award)
-type Return = notice(Reason, Cents?)
+type Return = notice(Reason, Cents?) | appeal
 data Life { before: Step?, end: End, after: Step?, pause: Wait, back: Return }
 type Lives = List<Life> where it.size <= 4
 
@@ -857,6 +876,7 @@ fn steps_of(lives: Lives, rulebook: Rulebook) -> List<(PaymentId, Step)> {
     stage = Stage.all.get(Int(model.purchases[:p].cases[:a].round.stage) + 1) else :arbitration
     back: Action = match life.back {
       :notice(reason, demand) => :notice(Round { reason, stage }, demand)
+      :appeal => :appeal(stage)
     }
 
     model.extend(edit steps, [:wait(life.pause), :act(:a, back)])

@@ -45,6 +45,12 @@ internal fn Payment.refund(edit self, amount: Amount) {
   @refunded += amount
 }
 
+// Returns the reason that a dispute has now, which an appeal keeps.
+internal fn Payment.reason_of(self, id: Str) -> Str {
+  dispute = @disputes.get(id) else fail PaymentError.unknown_dispute(id)
+  dispute.terms.reason
+}
+
 pub spec fn Payment.accepts(self, id: Str, date: Date, move: Move) -> Bool {
   if @disputes.get(id) is some(dispute) { return not is_refused(dispute, date, move) }
   move is :notice(terms, some(_)) and fits_calendar(date, terms.merchant_days)

@@ -224,8 +224,9 @@ fn describe_remark(remark: Remark) -> Text {
       "the notice of {date} came after the dispute was over. If it stands, log it as a new dispute"
     :too_late(date, move, _) => "the {move.name} of {date} came after the dispute was over"
     :reopened(date, window) => {
-      Window { amount, outcome, ending, .. } = window
-      "the notice of {date} reopened {amount}, {outcome.name} when {describe_ending(ending)}"
+      Window { recourse, amount, outcome, ending, .. } = window
+      move = if recourse is :appeal { "appeal" } else { "notice" }
+      "the {move} of {date} reopened {amount}, {outcome.name} when {describe_ending(ending)}"
     }
     :reason_changed(date, before, after) => "the reason changed from {before} to {after} on {date}"
     :reminder(date) => "the notice of {date} was a repeat, and didn't move the deadline"

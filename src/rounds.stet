@@ -12,6 +12,7 @@ pub type Event =
   | payment(Amount)
   | refund(Amount)
   | notice(dispute: Text, stage: Text, reason: Text, demand: Amount?)
+  | appeal(dispute: Text, stage: Text)
   | submission(dispute: Text, documents: List<Text>)
   | concession(dispute: Text, amount: Amount)
   | withdrawal(dispute: Text, amount: Amount)
@@ -41,6 +42,7 @@ fn Entry.place(self) -> Place {
   match @event {
     :payment(_) | :refund(_) => Place { payment: @payment }
     :notice(id, _, _, _)
+      | :appeal(id, _)
       | :submission(id, _)
       | :concession(id, _)
       | :withdrawal(id, _)
@@ -295,13 +297,21 @@ fn date_order(entries: [Entry]) -> List<Int> {
 }
 
 // Returns the dispute that an event names and its move, if it has one that the policy knows.
-spec fn move_of(event: Event, policy: Policy) -> (Text, Move)? {
+spec fn move_of(event: Event, policy: Policy, payment: Payment) -> (Text, Move)? {
   match event {
     :payment(_) | :refund(_) => none
     :notice(id, stage, reason, demand) => if policy.terms(reason, stage) returns terms {
       (id, :notice(terms, demand))
     } else {
       none
+    }
+    :appeal(id, stage) => {
+      dispute = payment.disputes.get(id) else return none
+      if policy.terms(dispute.terms.reason, stage) returns terms {
+        (id, :appeal(terms))
+      } else {
+        none
+      }
     }
     :submission(id, documents) => (id, :submission(documents))
     :concession(id, amount) => (id, :concession(amount))
@@ -314,7 +324,8 @@ spec fn move_of(event: Event, policy: Policy) -> (Text, Move)? {
 spec fn is_valid(entry: Entry, policy: Policy, before: Payment?) -> Bool {
   payment = before else return entry.event is :payment(_)
   if entry.event is :refund(amount) { return payment.refunded + amount <= payment.paid }
-  move_of(entry.event, policy) is some((id, move)) and payment.accepts(id, entry.date, move)
+  move_of(entry.event, policy, payment) is some((id, move))
+    and payment.accepts(id, entry.date, move)
 }
 
 // Says that an entry has had its effect on its payment, and no other effect.
@@ -330,7 +341,7 @@ spec fn is_recorded(entry: Entry, policy: Policy, before: Payment?, after: Payme
       and identical(after.disputes, payment.disputes)
   }
 
-  (id, move) = move_of(entry.event, policy) else return false
+  (id, move) = move_of(entry.event, policy, payment) else return false
   has_moved(payment, after, id, entry.date, move)
 }
 
@@ -380,6 +391,8 @@ fn Ledger.record(edit self, policy: Policy, entry: Entry) {
     :refund(amount) => payment.refund(amount)
     :notice(id, stage, reason, demand) =>
       payment.apply(id, entry.date, :notice(policy.terms(reason, stage), demand))
+    :appeal(id, stage) =>
+      payment.apply(id, entry.date, :appeal(policy.terms(payment.reason_of(id), stage)))
     :submission(id, documents) => payment.apply(id, entry.date, :submission(copy documents))
     :concession(id, amount) => payment.apply(id, entry.date, :concession(amount))
     :withdrawal(id, amount) => payment.apply(id, entry.date, :withdrawal(amount))

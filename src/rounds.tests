@@ -1,15 +1,15 @@
 import ./payment { LateFlag, RefundFlag }
-import ./samples { day, sample_policy }
+import ./samples { day, sample_policy, windows_policy }
 import ./split { Money }
 
 // Replays events of one payment, each with its day. They're numbered from line 1.
-fn replayed(today: Int, events: [(Int, Event)]) -> Statement {
+fn replayed(today: Int, events: [(Int, Event)], policy: Policy = sample_policy()) -> Statement {
   var entries = List<Entry>()
   for index, (number, event) in events {
     entries.push(Entry { line: index + 1, date: day(number), payment: "P", event })
   }
 
-  replay(sample_policy(), entries, day(today))
+  replay(policy, entries, day(today))
 }
 
 fn inquiry(id: Str, demand: Amount) -> Event { :notice(id, "inquiry", "fraud", demand) }
@@ -150,4 +150,25 @@ test "a caller gets the documents that no reason or stage accepts, in the file's
   ])
   expect statement.unknown_documents(statement.accounts[0].payment.disputes["D"])
     == ["receipt, invoice", "Receipt", "receipt\u{200b}", "proof of purchase"]
+}
+
+test "a caller logs an appeal, which names a stage of its dispute's reason" {
+  events: List<(Int, Event)> = [
+    (1, :payment(9.00)),
+    (1, :notice("D", "chargeback", "fraud", 9.00)),
+    (1, :notice("E", "chargeback", "not_received", 9.00)),
+    (22, :appeal("X", "arbitration")),
+    (22, :appeal("E", "arbitration")),
+    (22, :appeal("D", "inquiry")),
+    (22, :appeal("D", "arbitration")),
+    (22, :appeal("D", "arbitration")),
+  ]
+  statement = replayed(22, events, windows_policy())
+  expect statement.accounts[0].payment.disputes["D"].turn == :merchant(day(27))
+  expect statement.refused.map(refusal => "{refusal.line}: {refusal.message}") == [
+    "4: no earlier notice opened the dispute X on this payment",
+    "5: the policy has no stage arbitration for not_received",
+    "6: an appeal needs a later stage than chargeback, not inquiry",
+    "8: no appeal window is open",
+  ]
 }
