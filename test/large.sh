@@ -94,3 +94,29 @@ report_on '
 [ "$code" = 1 ]
 expect_lines "$count" 'so this dispute may be wrong'
 expect_lines "$count" 'so this payment may be wrong'
+
+# From here on, fraud's inquiry and chargeback open windows.
+sed -E 's/"merchant_days": (7|20),/& "reopen_days": 60, "appeal_days": 30,/' policy.json > windows.json
+mv windows.json policy.json
+
+# Many payments, each with a dispute that's reopened and then ruled on, and one that's appealed.
+report_on '
+  print "2026-12-01,payment,P" i ",,,,200,"
+  print "2026-12-02,notice,P" i ",D,inquiry,fraud,100,"
+  print "2026-12-20,notice,P" i ",D,chargeback,fraud,,"
+  print "2026-12-22,ruling,P" i ",D,,,60,"
+  print "2026-12-02,notice,P" i ",E,chargeback,fraud,100,"
+  print "2027-01-04,appeal,P" i ",E,arbitration,,,"'
+expect_lines "$count" 'the notice of 2026-12-20 reopened 100.00, lost'
+expect_lines "$count" 'the appeal of 2027-01-04 reopened 100.00, lost'
+expect_lines "$count" 'Not final: the merchant may appeal 40.00 by 2027-01-21'
+expect_lines "$count" '^reopen  *2027-02-20 .* 60.00$'
+
+# One dispute with many remarks, and many appeals that are refused once its deadline has passed.
+code=0
+report_on '
+  print "2027-01-02,notice,P,D,inquiry,fraud," i + 1 ","
+  print "2027-01-10,appeal,P,D,inquiry,,,"' 2027-01-10 2> err || code=$?
+[ "$code" = 1 ]
+expect_lines "$count" 'so this dispute may be wrong'
+expect_lines 2 'Not final: '
