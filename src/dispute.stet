@@ -128,6 +128,11 @@ pub fn Dispute.missing_evidence(self) -> List<Requirement> {
 
 // Returns how the dispute has ended by `date`, if nobody has moved.
 fn Dispute.ending_by(self, date: Date) -> Ending? {
+  claim (result is none) == is_open_on(@turn, date)
+  claim every waited: Dispute {
+    if result is some(ending) and has_waited(self, waited, date) { waited.turn == :over(ending) }
+  }
+
   match @turn {
     :merchant(due) if date > due => :merchant_missed(due, @split.contested)
     :issuer(due) if date > due => :issuer_missed(due, @split.contested)
@@ -138,12 +143,27 @@ fn Dispute.ending_by(self, date: Date) -> Ending? {
 
 // Returns one party's window, if it's open on `date`, which mustn't be before the last move.
 pub fn Dispute.window(self, recourse: Recourse, date: Date) -> Window? {
+  // It's the one that the ending opened under the terms then in force, up to its last day.
+  claim if @ending_by(date) is some(ending)
+      and Window.after(ending, @terms, recourse) is some(opened)
+      and date <= opened.until {
+    result == opened
+  } else {
+    result is none
+  }
+
   window = try Window.after(try @ending_by(date), @terms, recourse)
   if date <= window.until { window } else { none }
 }
 
 // Returns the windows that are open on `date`, with the appeal's first.
 pub fn Dispute.windows(self, date: Date) -> List<Window> {
+  claim every window: Window {
+    result.has(window) == (@window(window.recourse, date) == window)
+  }
+
+  claim result.is_empty() == (@window(:appeal, date) is none and @window(:reopen, date) is none)
+
   Recourse.all.filter_map(recourse => @window(recourse, date))
 }
 
@@ -208,8 +228,9 @@ pub spec fn is_current_on(turn: Turn, date: Date) -> Bool {
   if turn is :merchant(due) | :issuer(due) { date <= due } else { true }
 }
 
-spec fn is_reminder(dispute: Dispute, terms: Terms) -> Bool {
-  dispute.turn is :merchant(_)
+spec fn is_reminder(dispute: Dispute, date: Date, terms: Terms) -> Bool {
+  dispute.turn is :merchant(due)
+    and date <= due
     and terms.stage == dispute.terms.stage
     and terms.reason == dispute.terms.reason
 }
@@ -241,7 +262,7 @@ pub spec fn is_refused(dispute: Dispute, date: Date, move: Move) -> Bool {
   if move is :appeal(_) and window_for(dispute, date, move) is none { return true }
   is_on_time(dispute, date, move) and match move {
     :notice(terms, _) => terms.position < dispute.terms.position
-      or not (is_reminder(dispute, terms) or fits_calendar(date, terms.merchant_days))
+      or not (is_reminder(dispute, date, terms) or fits_calendar(date, terms.merchant_days))
     :appeal(terms) => not fits_calendar(date, terms.merchant_days)
     :submission(sent) => would_answer(dispute, sent)
       and dispute.terms.issuer_days is some(days)
@@ -256,15 +277,9 @@ internal fn Dispute.wait_until(edit self, date: Date) {
   claim has_only_waited(old self, self, date)
   claim is_current_on(@turn, date)
 
-  match @turn {
-    :merchant(due) => if date > due { @end(:lost, :merchant_missed(due, @split.contested)) }
-    :issuer(due) => if date > due { @end(:won, :issuer_missed(due, @split.contested)) }
-    :network | :over(_) => {}
-  }
-}
-
-fn Dispute.end(edit self, outcome: Outcome, ending: Ending) {
-  @split.decide_rest(outcome)
+  if @turn is :over(_) { return }
+  ending = @ending_by(date) else return
+  @split.decide_rest(if ending is :merchant_missed(_, _) { :lost } else { :won })
   @turn = :over(ending)
 }
 
@@ -387,7 +402,7 @@ internal fn Dispute.apply(edit self, date: Date, move: Move) {
   // A turn's days run from the move that starts it. No other move changes a deadline.
   claim if succeeds and on_time {
     match move {
-      :notice(terms, _) | :appeal(terms) if not is_reminder(old self, terms) =>
+      :notice(terms, _) | :appeal(terms) if not is_reminder(old self, date, terms) =>
         @turn is :merchant(due) and due == date.plus_days(terms.merchant_days)
       :submission(_) if old @turn is :merchant(_) and has_all_evidence(self) =>
         follows_answer(@turn, @terms, date)
@@ -400,7 +415,7 @@ internal fn Dispute.apply(edit self, date: Date, move: Move) {
   }
 
   // Nobody is left with a deadline that they've already missed.
-  claim is_current_on(@turn, date)
+  claim if succeeds { is_current_on(@turn, date) }
 
   // Only a timely notice or appeal changes the terms, and never to those of an earlier stage.
   claim @terms == old @terms or ((move is :notice(_, _) | :appeal(_)) and on_time)
@@ -462,6 +477,8 @@ fn Dispute.remark_late(edit self, date: Date, move: Move, ending: Ending) {
 
 // If anything is left open, the turn and its deadline stay as they were.
 fn Dispute.decide(edit self, outcome: Outcome, amount: Portion, ending: Ending) {
+  proved require ending.won() == (if outcome is :won { amount } else { 0 }) and ending.lost() == 0
+
   if amount > @split.contested { fail BadMove.more_than_contested(amount, @split.contested) }
   @split.decide(outcome, amount)
   if @split.contested == 0 { @turn = :over(ending) }

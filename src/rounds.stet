@@ -366,6 +366,14 @@ fn Ledger.record(edit self, policy: Policy, entry: Entry) {
     other == entry.payment or identical(@payments.get(other), (old @payments).get(other))
   }
 
+  // An appeal keeps the dispute's reason, and moves it to the stage that's named.
+  claim if succeeds and entry.event is :appeal(id, stage) {
+    before?.disputes.get(id) is some(ended)
+      and @payments.get(entry.payment)?.disputes.get(id) is some(appealed)
+      and appealed.terms.reason == ended.terms.reason
+      and appealed.terms.stage == stage
+  }
+
   // A notice is remembered once it's accepted, and no other is added or forgotten.
   claim every notice: Notice {
     @notices.get(notice)
