@@ -206,6 +206,19 @@ pub spec fn Dispute.lost_by(self, date: Date) -> Money {
   @split.lost + if @turn is :merchant(due) and due < date { @split.contested } else { 0 }
 }
 
+pub spec fn Dispute.is_final_on(self, date: Date) -> Bool {
+  not is_open_on(@turn, date) and @window(:appeal, date) is none and @window(:reopen, date) is none
+}
+
+// Says that `after` is still final on `date`, with the portions that `before` had by then.
+pub spec fn stays_final(before: Dispute, after: Dispute, date: Date) -> Bool {
+  after.is_final_on(date)
+    and after.won_by(date) == before.won_by(date)
+    and after.lost_by(date) == before.lost_by(date)
+    and after.split.conceded == before.split.conceded
+    and after.split.disputed == before.split.disputed
+}
+
 // Returns the window through which a move would reopen a dispute.
 pub spec fn window_for(dispute: Dispute, date: Date, move: Move) -> Window? {
   match move {
@@ -301,6 +314,11 @@ internal fn Dispute.apply(edit self, date: Date, move: Move) {
 
   // What's decided stays decided, apart from the cents of the window that the move uses.
   claim if succeeds { @split.won >= won and @split.lost >= lost }
+
+  // Once a dispute has been over with no window open, no move changes a cent of it.
+  claim every earlier: Date {
+    if earlier <= date and (old self).is_final_on(earlier) { stays_final(old self, self, earlier) }
+  }
 
   // A reopening is put on record before the move's other remarks.
   claim if succeeds and window is some(used) {

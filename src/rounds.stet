@@ -1,9 +1,11 @@
 // The library's entry point. It replays a log under a policy, and says where each payment stands.
+part finality
+
 import time { Date }
-import ./dispute { Dispute, Move, is_current_on }
+import ./dispute { Dispute, Move, has_only_waited, is_current_on, stays_final }
 import ./payment { Payment, PaymentError, Totals, has_aged, has_moved }
 import ./policy { NoTerms, Policy }
-import ./split { Amount, Portion }
+import ./split { Amount, Portion, Split }
 
 // `line` is any number by which the caller knows the entry.
 pub data Entry { line: Int, date: Date, payment: Text, event: Event }
