@@ -84,7 +84,8 @@ There are none.
   claim more than was paid, that's flagged too.
 - A row is refused if it refunds more than is left of the payment, decides more than is contested,
   repeats a payment or an accepted notice, names something unknown, fills in a column that its event
-  doesn't use, or would set a deadline after the year 9999.
+  doesn't use, or would set a deadline after the year 9999. So is an appeal without an open window or a
+  later stage.
 - Only a payment or a notice is refused for being a repeat. Equal refunds, concessions and withdrawals
   each count.
 - A refused notice raises no refund flag.
@@ -93,7 +94,7 @@ There are none.
 - A quoted cell may have several lines. But if two of its row's lines each look like a row, they're
   taken for rows between stray quotes, and refused together. In the header, that stops the report. A
   line looks like a row if it has four values or more, and two of these: a date, an event, and as many
-  values as the header.
+  values as the header. `appeal` counts as an event, even in a log that has no appeals.
 - A row of several lines that can't be read is named by its first and last lines.
 - A log that isn't valid CSV or UTF-8 stops the report, as a quote inside an unquoted cell does.
 - Amounts are in one currency, and are plain digits with at most two decimal places.

@@ -16,8 +16,16 @@ That prints [examples/report.txt](examples/report.txt), which includes:
         Next: the merchant submits evidence by 2027-01-08 (in 2 days), or loses 100.00
         Needed: proof of delivery (tracking or signature)
 
-A notice that comes after its dispute is over revives nothing, and nor does one that asks again for
-cents that were won. If the payment has a refund, such a notice gets a flag of its own, under its note:
+A dispute that's over may still be [reopened or appealed](#windows). Each open window has a line under
+"Over", and a row in a second table at the top of the report. Each reopening gets a note:
+
+    Not final: the merchant may appeal 40.00 by 2027-01-06 (today)
+    Not final: the issuer may reopen 60.00 by 2027-01-11 (in 5 days)
+    Note: the notice of 2026-12-28 reopened 100.00, lost when the merchant missed the deadline of 2026-12-08
+
+Any other notice that comes after its dispute is over is late. It revives nothing, and nor does one
+that asks again for cents that were won. If the payment has a refund, such a notice gets a flag of its
+own, under its note:
 
     FLAG: the notice of 2027-01-02 asks for 100.00, so 100.00 already refunded is claimed again
 
@@ -60,6 +68,27 @@ Each stage is one round:
 Days are calendar days, and a move on the due date is on time. Whoever misses a deadline loses what's
 still contested.
 
+### Windows
+A stage may give `reopen_days` and `appeal_days`, whole numbers from 0, unless it's its reason's last
+in `stages`. When a dispute ends, each of them in the terms then in force opens a window. It runs for
+that many days from the date on the "Over" line, last day included, and to 9999-12-31 at most. It covers
+only cents that this ending decided, and with none there's no window:
+
+| Ending | A notice reopens | An appeal reopens |
+|-|-|-|
+| The merchant's missed deadline | what it lost | what it lost |
+| The issuer's missed deadline, or a withdrawal | what it won | nothing |
+| A ruling | what it won | what it lost |
+| A concession | nothing | nothing |
+
+A notice within its window, for a later stage, makes those cents contested again, and then counts as on
+time. So does an appeal, which starts the merchant's turn at a later stage of the same reason. Documents
+on file still count, but a new submission is needed. Using either window closes both, and a later ending
+opens its own.
+
+If a late notice was also logged as a new dispute, and a new window now lets it reopen the old one, it
+counts twice. Remove one of the two rows.
+
 ## The log
 The log is CSV, as in [examples/log.csv](examples/log.csv). Every row has a `date`, an `event` and a
 `payment`. The event decides which of the other five columns are filled in:
@@ -73,6 +102,7 @@ The log is CSV, as in [examples/log.csv](examples/log.csv). Every row has a `dat
 | `concession` | `dispute`, `amount` | The merchant gives up this much. |
 | `withdrawal` | `dispute`, `amount` | The issuer gives up this much, so it's won. |
 | `ruling` | `dispute`, `amount` | The merchant wins this much of what's open, maybe 0, and loses the rest. |
+| `appeal` | `dispute`, `stage` | The merchant appeals a loss. It's refused if no appeal window is open, or the stage isn't a later one of the dispute's reason. |
 
 A notice is refused if its date, payment, dispute, stage, reason and amount all equal those of one that
 was accepted, even a late one. Amounts are compared in cents, and a blank equals only a blank. A second
@@ -93,6 +123,10 @@ dispute's `remarks` to `account.payment.late_flag`, which returns the notice's `
 same for a late ruling, with its `date`, what it `awarded`, what the merchant won `by_deadline`, and
 any `range`.
 
+An appeal is logged as the event `:appeal(dispute, stage)`. `dispute.windows(statement.date)` lists the
+open windows, each with its `recourse` (`:appeal` or `:reopen`), its last day `until`, its `amount`, the
+`outcome` that those cents have, and the `ending`. Each reopening is a remark, `:reopened(date, window)`.
+
 `statement.marks()` maps each marked `Place`, which is a payment or one of its disputes, to its refused
 lines in order. `statement.unknown_documents(dispute)` lists the documents on file that nothing
 accepts.
@@ -104,38 +138,51 @@ Money:
 - Won, conceded, lost and contested cents total the disputed amount, in each dispute and each payment.
   A payment's portions are the sums of its disputes'.
 - A missed deadline decides just the open portion, against the party whose turn it was. A move that
-  comes after it changes nothing about the money.
-- No move, not even a change of reason, takes back a cent that's been won, conceded or lost.
+  comes after it changes nothing about the money, unless it reopens the dispute.
+- No move, not even a change of reason, takes back a cent that's been won, conceded or lost, apart from
+  the cents of a window that it uses.
 - A dispute loses nothing except by a ruling or the merchant's own missed deadline. A concession or a
   withdrawal that's on time, and within what's contested, decides exactly its amount. Such a ruling
   wins its amount, and loses the rest.
 - A notice that's accepted on time adds just what it asks beyond the disputed amount, and gives up the
   contested cents beyond what it asks. So no more is left contested than it asked for.
 
+Windows:
+- An ending opens just the windows in the table above, with those cents and that last day. So terms
+  with neither field open none. A dispute's list of windows has exactly those that are open.
+- A notice or an appeal that's accepted reopens a dispute exactly when its window is open and its stage
+  is later. It contests again exactly that window's cents, and never a conceded one, and is put on record
+  before its other remarks. Such a notice counts as on time in every rule here, so its amount then applies.
+- An appeal keeps the reason, and gives the merchant the named stage's days from its own date.
+- If a statement shows a dispute as over, with no window, every later statement has the same portions
+  for it, whatever rows the log has after the first one's date.
+
 Turns and evidence:
 - A notice that's accepted on time gives the merchant its terms' days from its own date, unless it
   repeats the stage and the reason during their turn. The issuer's days run from the submission that
-  completes the answer. Nothing else moves a deadline, not even a partial concession or withdrawal.
+  completes the answer. Nothing else but an appeal sets a deadline, and a partial concession or
+  withdrawal moves none.
 - The merchant's turn passes to the issuer or the network only on a submission, and no evidence is
   missing for as long as either has the turn. The requirements that are listed as missing are exactly
   those that no document on file meets.
 - A dispute's file holds exactly the documents of its submissions that were accepted on time.
 - A document is listed as unknown exactly when it's on file, and nothing in the policy accepts it.
-- A dispute refuses a move only if it goes back a stage, decides more than is contested, or would set
-  a deadline after the year 9999.
+- A dispute refuses a move only if it goes back a stage, decides more than is contested, would set a
+  deadline after the year 9999, or is an appeal without an open window or a later stage.
 
 Flags:
 - A payment has its own refund flag exactly when it has a refund and a dispute that the merchant hasn't
   won in full. However the cents that aren't won fall across the payment's refunded and unrefunded
   ones, the flag's range covers them.
-- A notice that reaches a dispute that's over changes no cent, and is flagged exactly when the payment
-  has a refund. The flag has the notice's date and amount, and the range that the amount would have by
-  itself. A blank amount is the last one that the dispute accepted.
+- A late notice changes no cent, and is flagged exactly when the payment has a refund. The flag has the
+  notice's date and amount, and the range that the amount would have by itself. A blank amount is the
+  last one that the dispute accepted.
 - When a notice with an amount is accepted, all the refunded cents that it asks for are in a flag, the
   payment's or its own. That includes cents that had been won.
 - A ruling that reaches a dispute that's over changes no cent. It's flagged exactly when a missed
   deadline ended the dispute, and gave the merchant a different amount. That flag has a refund's range
   exactly when the ruling gives less and the payment has a refund, and it's the difference's range.
+  A reopening doesn't change which deadline it's compared with.
 - No move changes or removes a dispute's remarks, and what's been refunded never goes down.
 
 The replay:
@@ -157,17 +204,17 @@ The replay:
 
 ## What's only tested
 - Reading the policy. It's proved that a reason and a stage get terms with those names, but not that
-  their days, evidence and order are the file's.
+  their days, evidence and order are the file's, or that a window at a reason's last stage is refused.
 - Reading the log, including that each row that isn't blank becomes an entry or is set aside. Finding
   rows between two stray quotes is a guess, which can miss a row that has two mistakes of its own.
-- Which remarks are made, apart from those that a flag needs, the reason that a refusal gives, and the
-  order of the accounts and of the unknown documents.
+- Which remarks are made, apart from reopenings and those that a flag needs, the reason that a refusal
+  gives, and the order of the accounts, the windows and the unknown documents.
 - Which payment and dispute a refused row is taken to name.
-- The report, including that it prints each flag and mark, and the command's exit codes and choice of
-  date.
+- The report, including that it prints each flag, mark and window, and the command's exit codes and
+  choice of date.
 - That nothing panics. Any sum or index that the compiler can't prove safe is checked at run time.
 
 Generated logs are compared, from CSV to report, with a model that follows every day and every cent.
 They cover generated policies, all four stages, several payments, rows that are out of order, unreadable
-or repeated, and reports on earlier days. Everything is held in memory: a log of a million rows takes
-about a second and 400 MB.
+or repeated, disputes that end and come back several times, and reports on earlier days. Everything is
+held in memory: a log of a million rows takes one or two seconds, and 400 to 500 MB.
