@@ -103,10 +103,7 @@ proof fn log_keeps_final(
   last = log.last() else return
   rest = log[..log.size - 1]
   log_keeps_final(rest, policy, today, later, payment, id)
-  if last.date <= today {
-    prove rest.all(entry => entry.date <= today)
-    prove identical(first, second)
-  } else {
+  if last.date > today {
     entry_keeps_final(ledger_after(rest, policy, later), policy, last, today, payment, id)
   }
 }
