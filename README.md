@@ -151,8 +151,9 @@ Windows:
 - An ending opens just the windows in the table above, with those cents and that last day. So terms
   with neither field open none. A dispute's list of windows has exactly those that are open.
 - A notice or an appeal that's accepted reopens a dispute exactly when its window is open and its stage
-  is later. It contests again exactly that window's cents, and never a conceded one, and is put on record
-  before its other remarks. Such a notice counts as on time in every rule here, so its amount then applies.
+  is later. It contests again exactly that window's cents, and never a conceded one, and is put on
+  record before its other remarks. Such a notice counts as on time in every rule here, so its amount
+  then applies.
 - An appeal keeps the reason, and gives the merchant the named stage's days from its own date.
 - If a statement shows a dispute as over, with no window, every later statement has the same portions
   for it, whatever rows the log has after the first one's date.
@@ -207,8 +208,8 @@ The replay:
   their days, evidence and order are the file's, or that a window at a reason's last stage is refused.
 - Reading the log, including that each row that isn't blank becomes an entry or is set aside. Finding
   rows between two stray quotes is a guess, which can miss a row that has two mistakes of its own.
-- Which remarks are made, apart from reopenings and those that a flag needs, the reason that a refusal
-  gives, and the order of the accounts, the windows and the unknown documents.
+- Which remarks are made, except that each reopening and each flag has its own. Also the reason that a
+  refusal gives, and the order of the accounts, the windows and the unknown documents.
 - Which payment and dispute a refused row is taken to name.
 - The report, including that it prints each flag, mark and window, and the command's exit codes and
   choice of date.
