@@ -16,6 +16,14 @@ pub type Ending =
   | withdrawn(date: Date, won: Portion)
   | ruled(date: Date, won: Portion, lost: Portion)
 
+// For a missed deadline, this is the day that the move was due.
+pub fn Ending.date(self) -> Date {
+  match self {
+    :merchant_missed(due, _) | :issuer_missed(due, _) => due
+    :conceded(date) | :withdrawn(date, _) | :ruled(date, _, _) => date
+  }
+}
+
 pub spec fn Ending.won(self) -> Money {
   if self is :issuer_missed(_, won) | :withdrawn(_, won) | :ruled(_, won, _) { won } else { 0 }
 }

@@ -1,5 +1,5 @@
 // The library's entry point. It replays a log under a policy, and says where each payment stands.
-part finality
+part attention, finality
 
 import time { Date }
 import ./dispute { Dispute, Move, has_only_waited, is_current_on, stays_final }

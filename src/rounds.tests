@@ -172,3 +172,60 @@ test "a caller logs an appeal, which names a stage of its dispute's reason" {
     "8: no appeal window is open",
   ]
 }
+
+fn Statement.ids_since(self, since: Int) -> List<Text> {
+  @accounts_since(day(since)).map(account => account.id)
+}
+
+test "a payment is left out from the day after its ending, whatever that was" {
+  (last_move, ended_on) = each(
+    (Event.submission("D", []), 8),
+    (Event.submission("D", ["receipt"]), 16),
+    (Event.concession("D", 9.00), 2),
+    (Event.withdrawal("D", 9.00), 2),
+    (Event.ruling("D", 4.00), 2),
+  )
+  statement = replayed(31, [
+    (1, :payment(9.00)),
+    (1, inquiry("D", 9.00)),
+    (2, last_move),
+    (30, inquiry("D", 9.00)),  // This is late, and so gets only a note.
+  ])
+  expect statement.ids_since(ended_on) == ["P"]
+  expect statement.ids_since(ended_on + 1).is_empty()
+}
+
+test "a payment stays while it's contested, and up to its window's last day" {
+  events: List<(Int, Event)> = [(1, :payment(9.00)), (1, inquiry("D", 9.00))]
+  since = each(9, 68, 1000)
+  expect replayed(each(8, 9, 68), events, windows_policy()).ids_since(since) == ["P"]
+  expect replayed(69, events, windows_policy()).ids_since(since).is_empty()
+}
+
+test "a finished payment stays if it has any flag, mark or unknown document" {
+  won: List<(Int, Event)> = [
+    (1, :payment(9.00)),
+    (1, :refund(3.00)),
+    (1, inquiry("D", 9.00)),
+    (3, :submission("D", ["receipt"])),
+  ]
+  expect replayed(31, won).ids_since(31).is_empty()
+
+  more: List<(Int, Event)> = each(
+    [(2, Event.concession("D", 1.00))],
+    [(30, inquiry("D", 9.00))],
+    [(2, Event.withdrawal("D", 4.00)), (2, inquiry("D", 8.00))],
+    [(30, Event.ruling("D", 0))],
+    [(2, Event.submission("D", ["Receipt"]))],
+    [(4, Event.notice("D", "chargeback", "Fraud", none))],
+    [(4, Event.refund(7.00))],
+  )
+  statement = replayed(31, won + more)
+  expect statement.accounts[0].totals.split.contested == 0
+  expect statement.ids_since(31) == ["P"]
+}
+
+test "a finished payment with no refund stays if it lost more than was paid" {
+  expect replayed(31, [(1, :payment(9.00)), (1, inquiry("D", 9.00))]).ids_since(31).is_empty()
+  expect replayed(31, [(1, :payment(9.00)), (1, inquiry("D", 9.01))]).ids_since(31) == ["P"]
+}
