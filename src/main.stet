@@ -1,4 +1,4 @@
-// disputes POLICY LOG [--on DATE]
+// disputes POLICY LOG [--on DATE] [--since DATE]
 //
 // Reads the two files, passes them to the library, and prints its report.
 import cli
@@ -17,9 +17,12 @@ data Options {
   policy: cli.File,  // the stages, deadlines and evidence for each reason, as JSON
   log: cli.File,     // the payments, refunds, notices and replies, as CSV
   on: Date?,         // report as of this date, and not today
+  since: Date?,      // leave out unflagged payments that were finished before this date
 }
 
-Options is cli.Cli { policy as "POLICY", log as "LOG", on as "--on DATE" }
+Options is cli.Cli {
+  policy as "POLICY", log as "LOG", on as "--on DATE", since as "--since DATE"
+}
 
 const rows_refused: u8 = 1
 const bad_input: u8 = 2
@@ -72,7 +75,7 @@ fn main() -> u8 {
     exit_code = complain(rows_refused, "log: line {refusal.line}: {refusal.message}")
   }
 
-  io.with_stdout(add => add(report.render(statement))) catch e {
+  io.with_stdout(add => add(report.render(statement, options.since))) catch e {
     return complain(output_lost, "the report is incomplete: {e}")
   }
 

@@ -8,14 +8,21 @@ import ./rounds { Account, Place, Statement }
 import ./split { Split }
 import ./window { Window }
 
-pub fn render(statement: Statement) -> Text {
+// With `since`, it counts the payments that `accounts_since` leaves out, and prints only the rest.
+pub fn render(statement: Statement, since: Date? = none) -> Text {
   var out = "Disputes on {statement.date}\n"
   add_gap(edit out, "refused", statement.refused.map(refusal => refusal.line))
   add_gap(edit out, "dated later", statement.later_lines)
+  var shown: List<read Account> = statement.accounts.map(account => account)
+  if since is some(date) {
+    shown = statement.accounts_since(date)
+    add_finished(edit out, statement.accounts.size - shown.size, date)
+  }
+
   out.add("\n" + agenda(statement.accounts))
   if window_table(statement) is some(windows) { out.add("\n" + windows) }
   marks = statement.marks()
-  for account in statement.accounts { add_account(edit out, statement, account, marks) }
+  for account in shown { add_account(edit out, statement, account, marks) }
   out
 }
 
@@ -25,6 +32,11 @@ fn add_line(edit out: Text, line: Str) { out.add(printf.replace_control_chars(li
 fn add_gap(edit out: Text, why: Str, lines: [Int]) {
   first = lines.min() else return
   add_line(edit out, "Left out: {lines.size.with_noun("row", "rows")} {why}, from line {first}")
+}
+
+fn add_finished(edit out: Text, count: Int, since: Date) {
+  if count == 0 { return }
+  add_line(edit out, "Left out: {count.with_noun("payment", "payments")} finished before {since}")
 }
 
 // A row's urgency, as a rank and a day number, and its cells.
