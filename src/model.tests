@@ -627,6 +627,34 @@ fn window_rows_of(text: Str) -> List<Text> {
   rows.map(row => row.words().list().join(" "))
 }
 
+// Says whether `--since` leaves out a payment, going only by its block in the full report.
+fn is_left_out(block: Str, since: Int) -> Bool {
+  lines = block.lines().map(line => line.trim())
+  endings = lines.filter(line => line.starts_with("Over: "))
+  endings.size == lines.count(line => line.starts_with("Dispute "))
+    and endings.all(line => line.last_bytes(10) < "{day(since)}")
+    and lines.all(line => line.cut(':').0 is not "Not final" | "FLAG" | "CHECK")
+}
+
+// Cuts a full report down to the one that `--since` should give.
+fn shortened(full: Str, since: Int) -> Text {
+  var kept = List<Text>(), count = 0
+  for block in full.trim_end().split_text("\n\n") {
+    if block.starts_with("Payment ") and is_left_out(block, since) {
+      count += 1
+    } else {
+      kept.push(block)
+    }
+  }
+
+  if count > 0 {
+    noun = if count == 1 { "payment" } else { "payments" }
+    kept[0].add("\nLeft out: {count} {noun} finished before {day(since)}")
+  }
+
+  kept.join("\n\n") + "\n"
+}
+
 fn statement_of(rows: [Row], policy: Policy, today: Int) -> Statement {
   log = header + rows.map(row => "{row.text()}\n").join("")
   log_file.read(log).statement(policy, day(today))
@@ -644,6 +672,7 @@ fn Model.expect_same(self, policy: Policy, rows: [Row]) {
   for at, id in disputed { @purchases[id].expect_same(statement.accounts[at], @today) }
 
   text = report.render(statement)
+  expect report.render(statement, day(@today)) == shortened(text, @today)
   expect runs_of("    FLAG", text) == disputed.flat_map(id => @purchases[id].late_flags())
   expect outline_of(text) == disputed.flat_map(id => @outline(rows, id))
 
@@ -922,5 +951,32 @@ test "a dispute that's shown as over, with no window, never changes by a cent" (
     at = if lines[below].starts_with("    Disputed") { below + 1 } else { below }
     has_window = lines.get(at + 1) is some(line) and line.starts_with("    Not final")
     if lines[at].starts_with("    Over") and not has_window { settled = split }
+  }
+}
+
+// Random steps alone seldom leave a payment with no flag or mark, so these mostly open and end.
+type FewSteps = List<Step> where it.size <= 2
+data Story { history: History, more: FewSteps }
+
+test "a shorter report is the full one without its finished payments, whatever the two dates" (
+  drawn: DrawnPolicy,
+  stories: [Story; 3],
+  pause: Wait,
+) {
+  var model = Model { rulebook: drawn.rulebook() }, rows = List<Row>()
+  first = model.rulebook.keys()[0]
+  for at, story in stories {
+    for (payment, step) in opened(PaymentId.all[at], first, story.history.steps + story.more) {
+      if model.log_step(payment, step) is some(row) { rows.push(row) }
+    }
+  }
+
+  policy = policy_of(model.rulebook)
+  for today in [1 + Sim.below(model.today), model.today + 4 * pause] {
+    statement = statement_of(rows, policy, today)
+    full = report.render(statement)
+    for since in 1..=today + 1 {
+      expect report.render(statement, day(since)) == shortened(full, since)
+    }
   }
 }

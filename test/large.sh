@@ -16,6 +16,11 @@ report_on() {
   timeout 120 "$PROGRAM" policy.json log.csv --on "${2:-2027-01-06}" > out
 }
 
+# Reports on the last log again, without the payments that were finished before the report's date.
+shorten() {
+  timeout 120 "$PROGRAM" policy.json log.csv --on 2027-01-06 --since 2027-01-06 > out
+}
+
 expect_lines() {
   found=$(grep -c -- "$2" out || true)
   [ "$found" = "$1" ] || { echo "expected $1 lines with '$2', but found $found"; exit 1; }
@@ -32,6 +37,34 @@ report_on '
 expect_lines "$count" 'conceded 20.00 + lost 0.00 + contested 80.00'
 expect_lines "$count" 'FLAG: 30.00 already refunded'
 expect_lines "$count" 'Needed: proof of delivery'
+
+# Many payments that are finished, and as many that are finished but flagged.
+report_on '
+  print "2026-12-01,payment,P" i ",,,,100,"
+  print "2026-12-02,notice,P" i ",D,inquiry,fraud,100,"
+  print "2026-12-01,payment,Q" i ",,,,100,"
+  print "2026-12-02,notice,Q" i ",D,inquiry,fraud,100,"
+  print "2026-12-03,refund,Q" i ",,,,30,"'
+shorten
+tr -d , < out > plain && mv plain out
+expect_lines 1 "^Left out: $count payments finished before 2027-01-06"
+expect_lines 0 '^Payment P'
+expect_lines "$count" 'FLAG: 30.00 already refunded'
+
+# Many payments that are finished, but marked.
+code=0
+report_on '
+  print "2026-12-01,payment,P" i ",,,,100,"
+  print "2026-12-02,notice,P" i ",D,inquiry,fraud,100,"
+  print "2026-12-03,submission,P" i ",d,,,,receipt"' 2> full_err || code=$?
+[ "$code" = 1 ]
+mv out full
+code=0
+shorten 2> err || code=$?
+[ "$code" = 1 ]
+expect_lines "$count" 'so this payment may be wrong'
+cmp full out
+cmp full_err err
 
 # One payment with many disputes.
 report_on 'print "2027-01-02,notice,P,D" i ",inquiry,fraud,1,"'
