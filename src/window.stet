@@ -23,7 +23,7 @@ spec fn cents_for(recourse: Recourse, ending: Ending) -> Money {
   if recourse is :appeal or ending is :merchant_missed(_, _) { ending.lost() } else { ending.won() }
 }
 
-spec fn date_of(ending: Ending) -> Date {
+pub spec fn date_of(ending: Ending) -> Date {
   match ending {
     :merchant_missed(due, _) | :issuer_missed(due, _) => due
     :conceded(date) | :withdrawn(date, _) | :ruled(date, _, _) => date
