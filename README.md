@@ -55,6 +55,20 @@ dispute without a mark may still be missing a row, if the top of the report says
 Without `--on`, it reports on today, in your time zone. It exits with 1 if some rows were refused
 (it names each one, and reports on the rest), 2 if it can't use its input, and 3 if output was lost.
 
+## A shorter report
+`--since DATE` leaves out the payments that were finished before DATE and need nothing more. DATE is
+written as for `--on`, and may be after the report's date. If any are left out, one line counts them,
+after any other "Left out" lines:
+
+    Left out: 2 payments finished before 2026-12-01
+
+A payment was finished before DATE if each of its disputes is over, has no "Not final" line, and has an
+earlier date than DATE on its "Over" line. It makes no difference when a window closed, or that a
+dispute has notes. But **a payment with any FLAG or CHECK line stays,** however old it is.
+
+The payments that stay are printed whole, in the same order. The whole log is still applied, so the two
+tables, the refusals and the exit code don't change.
+
 ## The policy
 The policy is JSON, as in [examples/policy.json](examples/policy.json), whose terms are made up.
 `stages` lists the stages in order, and `reasons` gives terms for the stages that each reason has.
@@ -116,6 +130,8 @@ points.
 `rounds.replay(policy, entries, today)` returns a `Statement`, and uses no files or clock.
 [examples/library.stet](examples/library.stet) is a short program that calls it. `Policy.read` and
 `log_file.read` read the two formats, and `report.render` words a statement.
+`report.render(statement, since)` gives the shorter report, and `statement.accounts_since(since)` lists
+the accounts that it prints.
 
 A payment's own flags are in its account's `totals`. For those of single notices, pass each of a
 dispute's `remarks` to `account.payment.late_flag`, which returns the notice's `date`, `amount` and
@@ -203,6 +219,12 @@ The replay:
   deadline is on or after that date.
 - A replay fails only if one payment's disputes total more cents than can be counted.
 
+The shorter report:
+- Its list of accounts is the statement's, unchanged and in order, without exactly those that were
+  finished before the date and have no flag, no unknown document and no refusal that names them.
+- Whatever the date, that list keeps every payment with a contested cent or an open window, and every
+  one that has both a refund and a cent that's lost or conceded.
+
 ## What's only tested
 - Reading the policy. It's proved that a reason and a stage get terms with those names, but not that
   their days, evidence and order are the file's, or that a window at a reason's last stage is refused.
@@ -212,10 +234,12 @@ The replay:
   refusal gives, and the order of the accounts, the windows and the unknown documents.
 - Which payment and dispute a refused row is taken to name.
 - The report, including that it prints each flag, mark and window, and the command's exit codes and
-  choice of date.
+  choice of date. Also that `--since` prints just its list of accounts, counts the rest, and changes
+  nothing else.
 - That nothing panics. Any sum or index that the compiler can't prove safe is checked at run time.
 
 Generated logs are compared, from CSV to report, with a model that follows every day and every cent.
 They cover generated policies, all four stages, several payments, rows that are out of order, unreadable
-or repeated, disputes that end and come back several times, and reports on earlier days. Everything is
+or repeated, disputes that end and come back several times, and reports on earlier days. Shorter
+reports are compared with full ones whose finished payments are cut out of the text. Everything is
 held in memory: a log of a million rows takes one or two seconds, and 400 to 500 MB.
