@@ -148,7 +148,10 @@ lines in order. `statement.unknown_documents(dispute)` lists the documents on fi
 accepts.
 
 ## What's proved
-The proofs run from a list of entries and a policy to the statement. They cover calls that return.
+The proofs start once the policy and the log have been read, and end at the statement, which is the
+report before it's put into words. Reading, printing and not crashing are
+[only tested](#whats-only-tested). Below, an entry is a row that could be read, a move is an entry about a
+dispute, and a remark is what the report prints as a "Note".
 
 Money:
 - Won, conceded, lost and contested cents total the disputed amount, in each dispute and each payment.
@@ -157,27 +160,28 @@ Money:
   comes after it changes nothing about the money, unless it reopens the dispute.
 - No move, not even a change of reason, takes back a cent that's been won, conceded or lost, apart from
   the cents of a window that it uses.
-- A dispute loses nothing except by a ruling or the merchant's own missed deadline. A concession or a
-  withdrawal that's on time, and within what's contested, decides exactly its amount. Such a ruling
-  wins its amount, and loses the rest.
-- A notice that's accepted on time adds just what it asks beyond the disputed amount, and gives up the
-  contested cents beyond what it asks. So no more is left contested than it asked for.
+- No cent counts as lost except by a ruling or the merchant's own missed deadline.
+- A concession or a withdrawal that's accepted on time decides exactly its amount. A ruling that's
+  accepted on time wins its amount for the merchant, and loses the rest of what's contested.
+- If a notice that's accepted on time asks for more than the disputed amount, just the increase is added
+  to what's contested. If it asks for less than what's contested, the difference is won. An amount in
+  between changes no cent.
 
 Windows:
 - An ending opens just the windows in the table above, with those cents and that last day. So terms
   with neither field open none. A dispute's list of windows has exactly those that are open.
 - A notice or an appeal that's accepted reopens a dispute exactly when its window is open and its stage
-  is later. It contests again exactly that window's cents, and never a conceded one, and is put on
-  record before its other remarks. Such a notice counts as on time in every rule here, so its amount
-  then applies.
+  is later. Exactly that window's cents are contested again, and never a conceded one. The reopening
+  gets a remark, before any others of that move.
+- A notice that reopens a dispute counts as on time in every rule here, so its amount then applies.
 - An appeal keeps the reason, and gives the merchant the named stage's days from its own date.
-- If a statement shows a dispute as over, with no window, every later statement has the same portions
-  for it, whatever rows the log has after the first one's date.
+- If a statement shows a dispute as over, with no window, no row with a later date changes a cent of it.
+  A backdated row or a change to the policy still can.
 
 Turns and evidence:
 - A notice that's accepted on time gives the merchant its terms' days from its own date, unless it
   repeats the stage and the reason during their turn. The issuer's days run from the submission that
-  completes the answer. Nothing else but an appeal sets a deadline, and a partial concession or
+  completes the answer. Only those two and an appeal set a deadline, so a partial concession or
   withdrawal moves none.
 - The merchant's turn passes to the issuer or the network only on a submission, and no evidence is
   missing for as long as either has the turn. The requirements that are listed as missing are exactly
@@ -189,17 +193,19 @@ Turns and evidence:
 
 Flags:
 - A payment has its own refund flag exactly when it has a refund and a dispute that the merchant hasn't
-  won in full. However the cents that aren't won fall across the payment's refunded and unrefunded
-  ones, the flag's range covers them.
+  won in full. The flag gives a range, and whichever cents the refund covered, the amount that's claimed
+  again lies within it. Won cents don't count as claimed.
 - A late notice changes no cent, and is flagged exactly when the payment has a refund. The flag has the
-  notice's date and amount, and the range that the amount would have by itself. A blank amount is the
+  notice's date and amount, and its range is worked out from that amount alone. A blank amount is the
   last one that the dispute accepted.
-- When a notice with an amount is accepted, all the refunded cents that it asks for are in a flag, the
-  payment's or its own. That includes cents that had been won.
-- A ruling that reaches a dispute that's over changes no cent. It's flagged exactly when a missed
-  deadline ended the dispute, and gave the merchant a different amount. That flag has a refund's range
-  exactly when the ruling gives less and the payment has a refund, and it's the difference's range.
-  A reopening doesn't change which deadline it's compared with.
+- At the moment that a notice with an amount is accepted, all the refunded cents that it asks for are in
+  a flag, even cents that had been won. That may be the payment's flag, which shrinks or goes as the
+  merchant wins. A flag of the notice's own stays.
+- A ruling that comes after its dispute is over changes no cent. It's flagged exactly when a missed
+  deadline ended the dispute, and gave the merchant a different amount, even if the dispute is later
+  reopened. So one that reverses a ruling or a withdrawal has no flag, even if there's a refund.
+- A flagged ruling also gets a refund flag exactly when it gives less than the deadline did and the
+  payment has a refund. That flag's range is worked out from the difference.
 - No move changes or removes a dispute's remarks, and what's been refunded never goes down.
 
 The replay:
@@ -212,18 +218,18 @@ The replay:
   needs an amount, and a deadline by the year 9999.
 - Every copy below an accepted notice is refused, and so changes no cent, turn or deadline. Two notices
   count as copies exactly when nothing but their lines differs.
-- Each refusal is marked exactly once if the statement has the payment that it names: on its dispute if
-  the statement has that too, and otherwise on the payment. There are no other marks, and those of one
-  place go by line.
-- Each disputed payment has exactly one account, with its totals on the statement's date. Every open
-  deadline is on or after that date.
+- A refused row is marked exactly once if the statement has the payment that it names: on its dispute if
+  the statement has that too, and otherwise on the payment. There are no other marks, and each payment's
+  or dispute's are in line order.
+- Each disputed payment is in the statement exactly once, with its totals on the statement's date. Every
+  open deadline is on or after that date.
 - A replay fails only if one payment's disputes total more cents than can be counted.
 
 The shorter report:
-- Its list of accounts is the statement's, unchanged and in order, without exactly those that were
-  finished before the date and have no flag, no unknown document and no refusal that names them.
-- Whatever the date, that list keeps every payment with a contested cent or an open window, and every
-  one that has both a refund and a cent that's lost or conceded.
+- A payment is left out exactly when it was finished before the date, and has no flag, no unknown
+  document and no refused row that names it. The others stay, unchanged and in order.
+- Whatever the date, a payment stays if it has a contested cent or an open window, or if it has both a
+  refund and a cent that's lost or conceded.
 
 ## What's only tested
 - Reading the policy. It's proved that a reason and a stage get terms with those names, but not that
@@ -232,9 +238,10 @@ The shorter report:
   rows between two stray quotes is a guess, which can miss a row that has two mistakes of its own.
 - Which remarks are made, except that each reopening and each flag has its own. Also the reason that a
   refusal gives, and the order of the accounts, the windows and the unknown documents.
-- Which payment and dispute a refused row is taken to name.
+- Which payment and dispute a refused row is taken to name. One with the wrong number of cells, or
+  refused for a stray quote, names none. So it marks no payment, and keeps none in the shorter report.
 - The report, including that it prints each flag, mark and window, and the command's exit codes and
-  choice of date. Also that `--since` prints just its list of accounts, counts the rest, and changes
+  choice of date. Also that `--since` prints just the payments that stay, counts the rest, and changes
   nothing else.
 - That nothing panics. Any sum or index that the compiler can't prove safe is checked at run time.
 
