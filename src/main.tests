@@ -1148,3 +1148,43 @@ test "--since doesn't hide a new notice that claims an old payment's refund" wit
     expect result.stdout.contains("100.00 already refunded is claimed again")
   })
 }
+
+test "--since keeps an old payment that has a late move of that date or later" with scenarios {
+  rows = """
+    2026-03-01,payment,A,,,,100.00,
+    2026-03-02,notice,A,D,inquiry,fraud,100.00,
+    2026-03-03,withdrawal,A,D,,,100.00,
+    2027-01-06,notice,A,D,chargeback,fraud,100.00,
+    2026-03-01,payment,B,,,,100.00,
+    2026-03-02,notice,B,D,inquiry,fraud,100.00,
+    2026-03-03,withdrawal,B,D,,,100.00,
+    2026-11-30,notice,B,D,chargeback,fraud,100.00,
+    2027-01-07,notice,B,D,arbitration,fraud,100.00,
+    2026-03-01,payment,C,,,,100.00,
+    2026-03-02,notice,C,D,inquiry,fraud,100.00,
+    2026-12-01,withdrawal,C,D,,,100.00,
+    """
+  stdout = """
+    Disputes on 2027-01-06
+    Left out: 1 row dated later, from line 10
+    Left out: 1 payment finished before 2026-12-01
+
+    Nothing is contested.
+
+    Payment A: paid 100.00, refunded 0.00
+      Disputed 100.00 = won 100.00 + conceded 0.00 + lost 0.00 + contested 0.00
+      Dispute D: fraud, at inquiry
+        Over: the issuer withdrew on 2026-03-03
+        Note: the notice of 2027-01-06 came after the dispute was over. If it stands, log it as a new dispute
+
+    Payment C: paid 100.00, refunded 0.00
+      Disputed 100.00 = won 0.00 + conceded 0.00 + lost 100.00 + contested 0.00
+      Dispute D: fraud, at inquiry
+        Over: the merchant missed the deadline of 2026-03-09
+        Note: the withdrawal of 2026-12-01 came after the dispute was over
+
+    """
+  with_tool(() => {
+    expect run_since("2026-12-01", rows) == CommandResult { stdout }
+  })
+}
