@@ -59,6 +59,17 @@ pub fn Statement.accounts_since(self, since: Date) -> List<read Account> {
     }
   }
 
+  // Nor does news: a move of any kind that came late, on that date or after it.
+  claim every account in @accounts {
+    every _, dispute in account.payment.disputes {
+      every remark in dispute.remarks {
+        if remark is :too_late(date, _, _) and date >= since {
+          result.any(shown => identical(shown, account))
+        }
+      }
+    }
+  }
+
   doubted = Set.of(@refused.filter_map(refusal => refusal.named?.payment))
   prove every id: Text { doubted.has(id) == @has_refusal_of(id) }
   var kept = List<read Account>()

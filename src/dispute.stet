@@ -346,8 +346,8 @@ internal fn Dispute.apply(edit self, date: Date, move: Move) {
       or @remarks.last() == :won_asked_again(date, demand, @split.contested)
   }
 
-  // A late ruling is put on record with the ending that it followed.
-  claim if not on_time and move is :ruling(_) {
+  // Every other late move is put on record as it came, with the ending that it followed.
+  claim if not on_time and move is not :notice(_, _) | :appeal(_) {
     @turn is :over(ending) and @remarks == old @remarks + [:too_late(date, move, ending)]
   }
 

@@ -631,8 +631,10 @@ fn window_rows_of(text: Str) -> List<Text> {
 fn is_left_out(block: Str, since: Int) -> Bool {
   lines = block.lines().map(line => line.trim())
   endings = lines.filter(line => line.starts_with("Over: "))
+  late = lines.filter(line => line.contains(" came after the dispute was over"))
   endings.size == lines.count(line => line.starts_with("Dispute "))
     and endings.all(line => line.last_bytes(10) < "{day(since)}")
+    and late.all(line => line.cut_text(" came after").0.last_bytes(10) < "{day(since)}")
     and lines.all(line => line.cut(':').0 is not "Not final" | "FLAG" | "CHECK")
 }
 
