@@ -1,12 +1,7 @@
 # Notes
 
 ## Open questions about the spec
-1. Which finished payments "need nothing more from us", and so are left out by `--since`? It's taken to
-   mean those with no FLAG and no CHECK line. Rules 3, 8 and 16 need the flags of refunds and late
-   rulings to stay. The rest is a choice: a claim for more than was paid, a refused row or an unknown
-   document keeps its payment too, since each may mean that the outcome is wrong.
-2. Should there be a way to say that a flag has been dealt with? The log has none, so a flagged payment
-   stays in every shorter report, however old it is.
+None.
 
 ## Rules that must always hold
 1. Won, conceded, lost and contested cents always total the disputed amount.
@@ -38,6 +33,7 @@
 21. Each disputed payment is either printed just as in the full report, or counted as finished, and
     never both.
 22. `--since` hides no FLAG or CHECK line, and changes neither table, no refusal and no exit code.
+23. `--since` never hides a payment with a late move dated DATE or later.
 
 ## Other rules
 - The log can't say which cents a refund covered. If 30.00 of 100.00 was refunded and a dispute claims
@@ -111,6 +107,7 @@
 - Spaces of any kind around the log's values and documents are ignored, non-breaking ones included. A
   policy is refused if a stage, a reason or a document has one around its name.
 - The report counts the rows that are dated after it, and leaves out payments that nobody disputes.
-- For `--since`, only a dispute's last ending counts. A late move doesn't make it any newer, and nor does
-  a refund or a row that's dated after the report.
+- For `--since`, only a dispute's last ending and its late moves count. A refund doesn't make it any
+  newer, and nor does a row that's dated after the report.
+- Nothing marks a FLAG or a CHECK as dealt with, so its payment stays in every shorter report.
 - A refused row keeps a finished payment in the shorter report only if it's marked there.

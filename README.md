@@ -63,8 +63,9 @@ after any other "Left out" lines:
     Left out: 2 payments finished before 2026-12-01
 
 A payment was finished before DATE if each of its disputes is over, has no "Not final" line, and has an
-earlier date than DATE on its "Over" line. It makes no difference when a window closed, or that a
-dispute has notes. But **a payment with any FLAG or CHECK line stays,** however old it is.
+earlier date than DATE on its "Over" line. It makes no difference when a window closed. But **a
+payment with any FLAG or CHECK line stays,** however old it is. So does one with a late move of any kind
+that's dated DATE or later. Other notes make no difference.
 
 The payments that stay are printed whole, in the same order. The whole log is still applied, so the two
 tables, the refusals and the exit code don't change.
@@ -206,6 +207,7 @@ Flags:
   reopened. So one that reverses a ruling or a withdrawal has no flag, even if there's a refund.
 - A flagged ruling also gets a refund flag exactly when it gives less than the deadline did and the
   payment has a refund. That flag's range is worked out from the difference.
+- Every late move that's accepted gets a remark with its date.
 - No move changes or removes a dispute's remarks, and what's been refunded never goes down.
 
 The replay:
@@ -226,8 +228,9 @@ The replay:
 - A replay fails only if one payment's disputes total more cents than can be counted.
 
 The shorter report:
-- A payment is left out exactly when it was finished before the date, and has no flag, no unknown
-  document and no refused row that names it. The others stay, unchanged and in order.
+- A payment is left out exactly when it was finished before the date, and has no late move of that date
+  or later, no flag, no unknown document and no refused row that names it. The others stay, unchanged and
+  in order.
 - Whatever the date, a payment stays if it has a contested cent or an open window, or if it has both a
   refund and a cent that's lost or conceded.
 
@@ -236,8 +239,8 @@ The shorter report:
   their days, evidence and order are the file's, or that a window at a reason's last stage is refused.
 - Reading the log, including that each row that isn't blank becomes an entry or is set aside. Finding
   rows between two stray quotes is a guess, which can miss a row that has two mistakes of its own.
-- Which remarks are made, except that each reopening and each flag has its own. Also the reason that a
-  refusal gives, and the order of the accounts, the windows and the unknown documents.
+- Which remarks are made, except that each reopening, late move and flag has its own. Also the reason
+  that a refusal gives, and the order of the accounts, the windows and the unknown documents.
 - Which payment and dispute a refused row is taken to name. One with the wrong number of cells, or
   refused for a stray quote, names none. So it marks no payment, and keeps none in the shorter report.
 - The report, including that it prints each flag, mark and window, and the command's exit codes and

@@ -7,6 +7,12 @@ spec fn Account.was_finished(self, today: Date, since: Date) -> Bool {
   }
 }
 
+spec fn Account.has_news(self, since: Date) -> Bool {
+  any _, dispute in @payment.disputes {
+    any remark in dispute.remarks { remark is :too_late(date, _, _) and date >= since }
+  }
+}
+
 spec fn Account.is_flagged(self) -> Bool {
   @totals.refund_flag is not none
     or @totals.overclaimed > 0
@@ -29,13 +35,15 @@ spec fn Statement.has_refusal_of(self, payment: Str) -> Bool {
 
 spec fn Statement.keeps(self, account: Account, since: Date) -> Bool {
   not account.was_finished(@date, since)
+    or account.has_news(since)
     or account.is_flagged()
     or @has_unknown_document(account)
     or @has_refusal_of(account.id)
 }
 
 // Returns the accounts in their order, without those that were finished before `since` and need
-// nothing more. One that has a flag, a mark or an unknown document stays, however old it is.
+// nothing more. One that has a flag, a mark or an unknown document stays, however old it is, and so
+// does one with a late move that's dated `since` or later.
 pub fn Statement.accounts_since(self, since: Date) -> List<read Account> {
   claim identical(result, @accounts.filter(account => @keeps(account, since)))
 
@@ -76,7 +84,10 @@ pub fn Statement.accounts_since(self, since: Date) -> List<read Account> {
   for done, account in @accounts {
     invariant identical(kept, @accounts[..done].filter(one => @keeps(one, since)))
 
-    if not @is_finished_before(account, since) or doubted.has(account.id) or @has_warning(account) {
+    if not @is_finished_before(account, since)
+        or account.has_late_move(since)
+        or doubted.has(account.id)
+        or @has_warning(account) {
       kept.push(account)
     }
   }
@@ -90,6 +101,14 @@ fn Statement.is_finished_before(self, account: Account, since: Date) -> Bool {
 
   account.payment.disputes.all((_, dispute) => {
     dispute.turn is :over(ending) and ending.date() < since and dispute.windows(@date).is_empty()
+  })
+}
+
+fn Account.has_late_move(self, since: Date) -> Bool {
+  claim result == @has_news(since)
+
+  @payment.disputes.any((_, dispute) => {
+    dispute.remarks.any(remark => remark is :too_late(date, _, _) and date >= since)
   })
 }
 

@@ -17,7 +17,7 @@ data Options {
   policy: cli.File,  // the stages, deadlines and evidence for each reason, as JSON
   log: cli.File,     // the payments, refunds, notices and replies, as CSV
   on: Date?,         // report as of this date, and not today
-  since: Date?,      // leave out unflagged payments that were finished before this date
+  since: Date?,      // leave out finished, unflagged payments with no news since this date
 }
 
 Options is cli.Cli {

@@ -185,14 +185,28 @@ test "a payment is left out from the day after its ending, whatever that was" {
     (Event.withdrawal("D", 9.00), 2),
     (Event.ruling("D", 4.00), 2),
   )
-  statement = replayed(31, [
-    (1, :payment(9.00)),
-    (1, inquiry("D", 9.00)),
-    (2, last_move),
-    (30, inquiry("D", 9.00)),  // This is late, and so gets only a note.
-  ])
+  statement = replayed(31, [(1, :payment(9.00)), (1, inquiry("D", 9.00)), (2, last_move)])
   expect statement.ids_since(ended_on) == ["P"]
   expect statement.ids_since(ended_on + 1).is_empty()
+}
+
+test "a late move of any kind, in any dispute, keeps its payment up to its own date" {
+  id = each("D", "E")
+  late = each(
+    inquiry(id, 4.00),
+    Event.submission(id, ["receipt"]),
+    Event.concession(id, 4.00),
+    Event.withdrawal(id, 4.00),
+    Event.ruling(id, 0),
+  )
+  statement = replayed(31, [
+    (1, :payment(9.00)),
+    (1, inquiry("D", 4.00)),
+    (1, inquiry("E", 4.00)),
+    (30, late),
+  ])
+  expect statement.ids_since(each(9, 30)) == ["P"]
+  expect statement.ids_since(31).is_empty()
 }
 
 test "a payment stays while it's contested, and up to its window's last day" {
