@@ -459,7 +459,7 @@ test "a ruling against a merchant who won by default is flagged" with scenarios 
   with_tool(() => { expect run_on(rows) == CommandResult { stdout } })
 }
 
-test "a late ruling is compared with what the missed deadline alone gave" with scenarios {
+test "a late ruling is compared with what its ending alone gave" with scenarios {
   rows = """
     2026-11-01,payment,P,,,,100.00,
     2026-11-10,notice,P,D,inquiry,fraud,100.00,
@@ -508,6 +508,7 @@ test "a late ruling is compared with what the missed deadline alone gave" with s
       Dispute D: fraud, at inquiry
         Over: the merchant conceded on 2026-11-11
         Note: the ruling of 2026-12-20 came after the dispute was over
+        FLAG: the ruling of 2026-12-20 gives the merchant 70.00, but the concession gave them 0.00
 
     """
   with_tool(() => { expect run_on(rows) == CommandResult { stdout } })
@@ -1186,5 +1187,61 @@ test "--since keeps an old payment that has a late move of that date or later" w
     """
   with_tool(() => {
     expect run_since("2026-12-01", rows) == CommandResult { stdout }
+  })
+}
+
+test "a late ruling is flagged after any ending, and so is a late concession" with scenarios {
+  rows = """
+    2026-08-01,payment,A,,,,100.00,
+    2026-08-02,refund,A,,,,100.00,
+    2026-08-20,notice,A,D,chargeback,not_received,100.00,
+    2026-09-01,ruling,A,D,,,100.00,
+    2026-09-02,ruling,A,D,,,100.00,
+    2027-01-05,ruling,A,D,,,0.00,
+    2026-08-01,payment,B,,,,100.00,
+    2026-08-20,notice,B,D,chargeback,not_received,100.00,
+    2026-08-21,withdrawal,B,D,,,20.00,
+    2026-08-22,withdrawal,B,D,,,80.00,
+    2027-01-04,ruling,B,D,,,50.00,
+    2027-01-05,concession,B,D,,,10.00,
+    2026-08-01,payment,C,,,,100.00,
+    2026-08-20,notice,C,D,chargeback,not_received,100.00,
+    2026-08-21,submission,C,D,,,,tracking
+    2027-01-04,concession,C,D,,,80.00,
+    2027-01-05,refund,C,,,,30.00,
+    """
+  stdout = """
+    Disputes on 2027-01-06
+
+    Nothing is contested.
+
+    Payment A: paid 100.00, refunded 100.00
+      Disputed 100.00 = won 100.00 + conceded 0.00 + lost 0.00 + contested 0.00
+      Dispute D: not_received, at chargeback
+        Over: there was a ruling on 2026-09-01
+        Note: the ruling of 2026-09-02 came after the dispute was over
+        Note: the ruling of 2027-01-05 came after the dispute was over
+        FLAG: the ruling of 2027-01-05 gives the merchant 0.00, but the earlier ruling gave them 100.00
+        FLAG: the ruling of 2027-01-05 takes 100.00, so 100.00 already refunded is claimed again
+
+    Payment B: paid 100.00, refunded 0.00
+      Disputed 100.00 = won 100.00 + conceded 0.00 + lost 0.00 + contested 0.00
+      Dispute D: not_received, at chargeback
+        Over: the issuer withdrew on 2026-08-22
+        Note: the ruling of 2027-01-04 came after the dispute was over
+        FLAG: the ruling of 2027-01-04 gives the merchant 50.00, but the withdrawal gave them 80.00
+        Note: the concession of 2027-01-05 came after the dispute was over
+
+    Payment C: paid 100.00, refunded 30.00
+      Disputed 100.00 = won 100.00 + conceded 0.00 + lost 0.00 + contested 0.00
+      Dispute D: not_received, at chargeback
+        Over: the issuer missed the deadline of 2026-09-20
+        On file: tracking
+        Note: the concession of 2027-01-04 came after the dispute was over
+        FLAG: the concession of 2027-01-04 gives up 80.00, so between 10.00 and 30.00 already refunded is claimed again
+
+    """
+  with_tool(() => {
+    expect run_on(rows, windows_json) == CommandResult { stdout }
   })
 }
