@@ -124,7 +124,11 @@ type Party = merchant | issuer | network
 type Late =
   // A notice that found no cent open, or asked for one that was won. `open` is what it left open.
   | notice(on_day: Int, cents: Int, open: Int)
-  | ruling(on_day: Int, cents: Int, by_deadline: Int?)
+  | ruling(on_day: Int, cents: Int, after: Gift)
+  | concession(on_day: Int, cents: Int)
+
+// What ended a case, as a flag names it, and the cents that the merchant won by that alone.
+data Gift { giver: Text, cents: Int }
 
 type Way = appeal | reopen
 
@@ -141,8 +145,9 @@ type Case {
   // Every amount that an accepted notice gave.
   amounts: List<Int>,
   late: List<Late> = [],
-  // The cents that the merchant won as a missed deadline ended the case, if one did.
-  by_deadline: Int? = none,
+  // This is what the last move or deadline that decided cents gave, so it's the ending's at the
+  // end.
+  gift: Gift = Gift { giver: "", cents: 0 },
   // The words for how the case last ended, and the windows that are still open.
   ending: Text = "",
   chances: Map<Way, Chance> = Map(),
@@ -191,7 +196,7 @@ fn Case.pass_midnight(edit self, yesterday: Int) {
 fn Case.miss(edit self, due: Int) {
   won_before = @count(:won)
   cents = @settle(@count(:open), if @party is :merchant { :lost } else { :won })
-  @by_deadline = @count(:won) - won_before
+  @gift = Gift { giver: "missed deadline", cents: @count(:won) - won_before }
   words = "the {@party.name} missed the deadline of {day(due)}"
   if @party is :merchant { @end(words, cents, cents) } else { @end(words, to_reopen: cents) }
 }
@@ -206,7 +211,6 @@ fn Case.use_chance(edit self, way: Way, event: Str, today: Int) {
 
   for at in cents { @cents[at] = :open }
   @chances = Map()
-  @by_deadline = none
 }
 
 // Returns false if the appeal is refused.
@@ -238,7 +242,8 @@ fn Case.act(edit self, action: Action, rulebook: Rulebook, today: Int) -> Bool {
       @late.push(:notice(today, @amounts[@amounts.size - 1], open))
     }
 
-    if action is :rule(cents) { @late.push(:ruling(today, cents, @by_deadline)) }
+    if action is :rule(cents) { @late.push(:ruling(today, cents, @gift)) }
+    if action is :concede(cents) { @late.push(:concession(today, cents)) }
     return true
   }
 
@@ -248,15 +253,18 @@ fn Case.act(edit self, action: Action, rulebook: Rulebook, today: Int) -> Bool {
     :rule(cents) if cents > open => return false
     :concede(cents) => {
       _ = @settle(cents, :conceded)
+      @gift = Gift { giver: "concession", cents: 0 }
       @end("the merchant conceded on {day(today)}")
     }
     :withdraw(cents) => {
       won = @settle(cents, :won)
+      @gift = Gift { giver: "withdrawal", cents }
       @end("the issuer withdrew on {day(today)}", to_reopen: won)
     }
     :rule(cents) => {
       won = @settle(cents, :won)
       lost = @settle(open - cents, :lost)
+      @gift = Gift { giver: "earlier ruling", cents }
       @end("there was a ruling on {day(today)}", to_appeal: lost, to_reopen: won)
     }
     :submit(documents) => {
@@ -402,15 +410,15 @@ fn Purchase.notice_lines(self, on_day: Int, cents: Int, open: Int) -> List<Text>
 }
 
 // Returns a late ruling's note and its flags, or nothing if it has no flag.
-fn Purchase.ruling_lines(self, on_day: Int, cents: Int, by_deadline: Int?) -> List<Text> {
-  given = by_deadline else return []
+fn Purchase.ruling_lines(self, on_day: Int, cents: Int, after: Gift) -> List<Text> {
+  given = after.cents
   if cents == given { return [] }
 
   ruling = "the ruling of {day(on_day)}"
   var lines: List<Text> = [
     "    Note: {ruling} came after the dispute was over",
     "    FLAG: {ruling} gives the merchant {Money.units(cents)},"
-      + " but the missed deadline gave them {Money.units(given)}",
+      + " but the {after.giver} gave them {Money.units(given)}",
   ]
 
   if cents < given and @refund_words(given - cents) is some(range) {
@@ -420,11 +428,22 @@ fn Purchase.ruling_lines(self, on_day: Int, cents: Int, by_deadline: Int?) -> Li
   lines
 }
 
-// Returns the flags that late notices and rulings should have in the report, under their notes.
+// Returns a late concession's note and its flag, or nothing if it has no flag.
+fn Purchase.concession_lines(self, on_day: Int, cents: Int) -> List<Text> {
+  range = @refund_words(cents) else return []
+  concession = "the concession of {day(on_day)}"
+  [
+    "    Note: {concession} came after the dispute was over",
+    "    FLAG: {concession} gives up {Money.units(cents)}, so {range} claimed again",
+  ]
+}
+
+// Returns the flags that late moves should have in the report, under their notes.
 fn Purchase.late_flags(self) -> List<Text> {
   @cases.values().flat_map(case => case.late.flat_map(late => match late {
     :notice(on_day, cents, open) => @notice_lines(on_day, cents, open)
-    :ruling(on_day, cents, by_deadline) => @ruling_lines(on_day, cents, by_deadline)
+    :ruling(on_day, cents, after) => @ruling_lines(on_day, cents, after)
+    :concession(on_day, cents) => @concession_lines(on_day, cents)
   }))
 }
 
@@ -802,6 +821,30 @@ test "no notice asks for a refunded payment without a warning" (
     if statement.refused.any(refusal => refusal.line == log.count("\n")) { continue }
     expect report.render(statement).contains("already refunded")
   }
+}
+
+// Nor does this. Each of these endings decides all 12 cents, so the split shows what it gave.
+test "whatever the ending, a late move is flagged if it takes from a refunded payment" (
+  refund: Cents,
+  late: Action,
+) {
+  var today = 1, log = Text(header)
+  inquiry = Round { reason: :fraud, stage: :inquiry }
+  opening: List<Step> = [:pay(20), :refund(refund), :act(:a, :notice(inquiry, 12))]
+  for step in opening + each(History.all[1..]).steps + [:wait(1), :act(:a, late)] {
+    if step is :wait(days) { today += days }
+    if row_for(:p, step) is some(row) { log.add("{day(today)},{row}\n") }
+  }
+
+  statement = log_file.read(log).statement(sample_policy(), day(today))
+  takes = statement.refused.is_empty() and match late {
+    :notice(_, _) | :concede(_) => true
+    :rule(cents) => cents < statement.accounts[0].totals.split.won.units
+    :submit(_) | :withdraw(_) | :appeal(_) => false
+  }
+
+  flags = report.render(statement).lines().filter(line => line.starts_with("    FLAG"))
+  expect flags.any(line => line.contains("already refunded")) == takes
 }
 
 // This takes only the rows from the model, and compares the library with itself.

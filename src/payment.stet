@@ -121,6 +121,17 @@ internal fn Payment.apply(edit self, id: Str, date: Date, move: Move) {
       and (@ruling_flag(remark) is none) == (awarded == after.split.won - before.split.won)
   }
 
+  // However the dispute ended, a late ruling is flagged unless it gives what that ending did.
+  claim if move is :ruling(awarded)
+      and (old @disputes).get(id) is some(before)
+      and not is_on_time(before, date, move) {
+    succeeds
+      and @disputes.get(id) is some(after)
+      and after.turn is :over(ending)
+      and after.remarks.last() is some(remark)
+      and (@ruling_flag(remark) is none) == (awarded == ending.won())
+  }
+
   // Whatever has been decided, a notice is flagged for all the refunded cents that it asks for.
   claim if succeeds and move is :notice(_, some(demand)) and @refunded > 0 {
     @has_flag_for(id, demand)
