@@ -23,8 +23,8 @@ None.
 14. Every refused row that names a reported payment is marked there exactly once, within the limits in
     README.md, and no other row is.
 15. A copy of an accepted notice, anywhere below it in the log, changes no cent, turn or deadline.
-16. A late ruling changes no cent, and is always flagged if it disagrees with the missed deadline
-    that it followed, even once the dispute is reopened.
+16. A late ruling changes no cent, and is always flagged if it disagrees with the ending that it
+    followed, even once the dispute is reopened. So is a late concession, if its payment has a refund.
 17. A dispute that's shown as over, with no "Not final" line, is final: no row dated after that report
     changes a cent of it.
 18. A reopening contests again exactly its window's cents, and never a conceded one.
@@ -75,9 +75,9 @@ None.
 - A copy of a refused notice is judged afresh. One that's dated after the report counts as dated later.
 - A partial concession or withdrawal doesn't change the turn or its deadline.
 - A ruling may come at any stage, and during anyone's turn.
-- Each late ruling is compared with the missed deadline that it followed, and never with an earlier
-  ruling. One for more than was open is flagged, and not refused. None counts toward the payment's own
-  flags.
+- Each late ruling is compared with the ending that it followed, and never with another late ruling. One
+  for more than was open is flagged, and not refused. No late ruling or concession counts toward the
+  payment's own flags.
 - A late move gets a note in the report, and doesn't count as refused, unless it's a copy of an accepted
   notice.
 - A document that meets nothing is kept on file. It's pointed out only if no reason or stage at all

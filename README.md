@@ -29,13 +29,17 @@ own, under its note:
 
     FLAG: the notice of 2027-01-02 asks for 100.00, so 100.00 already refunded is claimed again
 
-A ruling that comes after a missed deadline changes no cent either. It's flagged if its amount differs
-from what that deadline alone gave the merchant: all that was open if the issuer missed it, and else
-0.00. If it gives less, and the payment has a refund by the report's date, the difference is flagged as
-a late notice for that much would be. A ruling after any other ending gets only a note.
+A late ruling changes no cent either. It's flagged if its amount differs from what the ending that it
+followed gave the merchant. The issuer's missed deadline gave all that was open, a ruling or a withdrawal
+its own amount, and a concession or the merchant's missed deadline 0.00. If it gives less, and the payment
+has a refund by the report's date, the difference is flagged as a late notice for that much would be.
 
     FLAG: the ruling of 2026-12-20 gives the merchant 0.00, but the missed deadline gave them 100.00
     FLAG: the ruling of 2026-12-20 takes 100.00, so 30.00 already refunded is claimed again
+
+A late concession is flagged just when a late notice for its amount would be:
+
+    FLAG: the concession of 2027-01-04 gives up 80.00, so between 10.00 and 30.00 already refunded is claimed again
 
 A document that no requirement of any reason or stage accepts stays on file, and is pointed out under
 "On file", even once the dispute is over. Neither this nor a flag changes the exit code.
@@ -136,9 +140,9 @@ the accounts that it prints.
 
 A payment's own flags are in its account's `totals`. For those of single notices, pass each of a
 dispute's `remarks` to `account.payment.late_flag`, which returns the notice's `date`, `amount` and
-`range`, or none if that remark has no flag. `account.payment.ruling_flag(remark)` does the
-same for a late ruling, with its `date`, what it `awarded`, what the merchant won `by_deadline`, and
-any `range`.
+`range`, or none if that remark has no flag. `account.payment.concession_flag(remark)` does the same for a
+late concession. `account.payment.ruling_flag(remark)` gives a late ruling's `date`, what it `awarded`,
+the `ending` that it followed, what the merchant won `by_ending`, and any `range`.
 
 An appeal is logged as the event `:appeal(dispute, stage)`. `dispute.windows(statement.date)` lists the
 open windows, each with its `recourse` (`:appeal` or `:reopen`), its last day `until`, its `amount`, the
@@ -202,11 +206,13 @@ Flags:
 - At the moment that a notice with an amount is accepted, all the refunded cents that it asks for are in
   a flag, even cents that had been won. That may be the payment's flag, which shrinks or goes as the
   merchant wins. A flag of the notice's own stays.
-- A ruling that comes after its dispute is over changes no cent. It's flagged exactly when a missed
-  deadline ended the dispute, and gave the merchant a different amount, even if the dispute is later
-  reopened. So one that reverses a ruling or a withdrawal has no flag, even if there's a refund.
-- A flagged ruling also gets a refund flag exactly when it gives less than the deadline did and the
+- A ruling that comes after its dispute is over changes no cent. It's flagged exactly when the ending
+  that it followed, of any kind, gave the merchant a different amount, even if the dispute is later
+  reopened.
+- A flagged ruling also gets a refund flag exactly when it gives less than that ending did and the
   payment has a refund. That flag's range is worked out from the difference.
+- A late concession changes no cent, and is flagged exactly when the payment has a refund, with the range
+  of a late notice for its amount.
 - Every late move that's accepted gets a remark with its date.
 - No move changes or removes a dispute's remarks, and what's been refunded never goes down.
 

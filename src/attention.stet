@@ -18,7 +18,9 @@ spec fn Account.is_flagged(self) -> Bool {
     or @totals.overclaimed > 0
     or any _, dispute in @payment.disputes {
       any remark in dispute.remarks {
-        @payment.late_flag(remark) is not none or @payment.ruling_flag(remark) is not none
+        @payment.late_flag(remark) is not none
+          or @payment.concession_flag(remark) is not none
+          or @payment.ruling_flag(remark) is not none
       }
     }
 }
@@ -120,6 +122,7 @@ fn Statement.has_warning(self, account: Account) -> Bool {
   if totals.refund_flag is not none or totals.overclaimed > 0 { return true }
   payment.disputes.any((_, dispute) => {
     dispute.remarks.any(remark => payment.late_flag(remark) is not none)
+      or dispute.remarks.any(remark => payment.concession_flag(remark) is not none)
       or dispute.remarks.any(remark => payment.ruling_flag(remark) is not none)
       or not @unknown_documents(dispute).is_empty()
   })

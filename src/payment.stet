@@ -1,8 +1,8 @@
 // Holds a payment's refunds and disputes, and flags money that the merchant could pay back twice.
 import time { Date }
 import ./dispute {
-  Dispute, Move, Remark, fits_calendar, has_only_waited, has_waited, is_current_on, is_on_time,
-  is_refused,
+  Dispute, Ending, Move, Remark, fits_calendar, has_only_waited, has_waited, is_current_on,
+  is_on_time, is_refused,
 }
 import ./split { Amount, Money, Portion, Split }
 
@@ -132,6 +132,17 @@ internal fn Payment.apply(edit self, id: Str, date: Date, move: Move) {
       and (@ruling_flag(remark) is none) == (awarded == ending.won())
   }
 
+  // A late concession changes no cent, and is flagged for all the refunded cents that it gives up.
+  claim if move is :concession(amount)
+      and (old @disputes).get(id) is some(before)
+      and not is_on_time(before, date, move) {
+    succeeds
+      and @disputes.get(id) is some(after)
+      and has_waited(before, after, date)
+      and after.remarks.last() is some(remark)
+      and @is_warned_by(@concession_flag(remark)?.range, amount) == (@refunded > 0)
+  }
+
   // Whatever has been decided, a notice is flagged for all the refunded cents that it asks for.
   claim if succeeds and move is :notice(_, some(demand)) and @refunded > 0 {
     @has_flag_for(id, demand)
@@ -235,12 +246,12 @@ pub fn Payment.totals(self) -> Totals? {
   }
 }
 
-// A notice that came too late for cents that it asks for, since they'd been won or its dispute was
-// over. The range is the refunded money that it alone claims again.
+// A notice or a concession that came too late for the cents that it names, since they'd been won or
+// its dispute was over. The range is the refunded money that it alone claims again.
 pub data LateFlag { date: Date, amount: Amount, range: RefundFlag }
 
-// Returns the flag that goes with a remark of one of this payment's disputes, if there is one. The
-// portions don't show all that such a notice asks for, so the totals can't flag it.
+// Returns the flag that goes with a remark of one of this payment's disputes, if that's a notice
+// with a flag. The portions don't show all that it asks for, so the totals can't flag it.
 pub fn Payment.late_flag(self, remark: Remark) -> LateFlag? {
   // Any refund flags such a notice, as if its amount were all that was claimed. Nothing else does.
   claim if @refunded > 0
@@ -269,11 +280,29 @@ pub fn Payment.late_flag(self, remark: Remark) -> LateFlag? {
   }
 }
 
-// A ruling that came after a missed deadline, and gives the merchant more or less than that did.
+// Returns the flag that goes with a remark of one of this payment's disputes, if that's a
+// concession with a flag. The portions don't show what a late concession gives up.
+pub fn Payment.concession_flag(self, remark: Remark) -> LateFlag? {
+  // It's flagged as a late notice for its amount would be.
+  claim if @refunded > 0 and remark is :too_late(date, :concession(amount), _) {
+    result is some(flag)
+      and flag.date == date
+      and flag.amount == amount
+      and flag.range == flag_refund(@paid, @refunded, amount)
+  } else {
+    result is none
+  }
+
+  :too_late(date, :concession(amount), _) = remark else return none
+  LateFlag { date, amount, range: try flag_refund(@paid, @refunded, amount) }
+}
+
+// A ruling that came after `ending`, and gives the merchant more or less than that did.
 pub data RulingFlag {
   date: Date,
   awarded: Portion,
-  by_deadline: Portion,
+  ending: Ending,
+  by_ending: Portion,
   // If it gives less, this is the refunded money that the difference claims again.
   range: RefundFlag?,
 }
@@ -282,38 +311,32 @@ pub data RulingFlag {
 // with a flag. The portions don't show what a late ruling gives.
 pub fn Payment.ruling_flag(self, remark: Remark) -> RulingFlag? {
   claim (result is not none)
-    == (remark is :too_late(_, :ruling(awarded), ending) and match ending {
-      :issuer_missed(_, won) => awarded != won
-      :merchant_missed(_, _) => awarded > 0
-      else => false
-    })
+    == (remark is :too_late(_, :ruling(awarded), ending) and awarded != ending.won())
 
   claim if result is some(flag) {
-    remark is :too_late(_, _, ending)
-      and remark == :too_late(flag.date, :ruling(flag.awarded), ending)
-      and flag.by_deadline == if ending is :issuer_missed(_, won) { won } else { 0 }
+    remark == :too_late(flag.date, :ruling(flag.awarded), flag.ending)
+      and flag.by_ending == flag.ending.won()
   }
 
   // What it takes is flagged as a late notice for that much would be.
   claim if result is some(flag) {
-    if @refunded > 0 and flag.awarded < flag.by_deadline {
-      flag.range == flag_refund(@paid, @refunded, flag.by_deadline - flag.awarded)
-        and @is_warned_by(flag.range, flag.by_deadline - flag.awarded)
+    if @refunded > 0 and flag.awarded < flag.by_ending {
+      flag.range == flag_refund(@paid, @refunded, flag.by_ending - flag.awarded)
+        and @is_warned_by(flag.range, flag.by_ending - flag.awarded)
     } else {
       flag.range is none
     }
   }
 
   :too_late(date, :ruling(awarded), ending) = remark else return none
-  by_deadline: Portion = match ending {
-    :issuer_missed(_, won) => won
-    :merchant_missed(_, _) => 0
-    else => return none
+  by_ending: Portion = match ending {
+    :issuer_missed(_, won) | :withdrawn(_, won) | :ruled(_, won, _) => won
+    :merchant_missed(_, _) | :conceded(_) => 0
   }
 
-  if awarded == by_deadline { return none }
-  range = flag_refund(@paid, @refunded, max(by_deadline - awarded, 0))
-  RulingFlag { date, awarded, by_deadline, range }
+  if awarded == by_ending { return none }
+  range = flag_refund(@paid, @refunded, max(by_ending - awarded, 0))
+  RulingFlag { date, awarded, ending, by_ending, range }
 }
 
 fn flag_refund(paid: Amount, refunded: Portion, claimed: Portion) -> RefundFlag? {

@@ -94,10 +94,25 @@ test "a caller gets a late ruling's flag as values, even if it gives more than w
   payment.refund(30.00)
 
   dispute = payment.disputes["a"]
+  ending = Ending.issuer_missed(day(16), 90.00)
   range = RefundFlag { at_least: 10.00, at_most: 30.00 }
   expect dispute.remarks.map(remark => payment.ruling_flag(remark)) == [
-    RulingFlag { date: day(17), awarded: 10.00, by_deadline: 90.00, range },
+    RulingFlag { date: day(17), awarded: 10.00, ending, by_ending: 90.00, range },
     none,
-    RulingFlag { date: day(17), awarded: 120.00, by_deadline: 90.00, range: none },
+    RulingFlag { date: day(17), awarded: 120.00, ending, by_ending: 90.00, range: none },
   ]
+}
+
+test "a caller gets a late concession's flag as values, once there's a refund" {
+  var payment = Payment.new(100.00)
+  payment.apply("a", day(1), inquiry(100.00))
+  payment.apply("a", day(2), :withdrawal(100.00))
+  payment.apply("a", day(3), :concession(80.00))
+  remark = payment.disputes["a"].remarks[0]
+  expect payment.concession_flag(remark) is none
+
+  payment.refund(30.00)
+  range = RefundFlag { at_least: 10.00, at_most: 30.00 }
+  expect payment.concession_flag(remark) == LateFlag { date: day(3), amount: 80.00, range }
+  expect payment.late_flag(remark) is none
 }

@@ -164,6 +164,7 @@ fn add_details(edit out: Text, statement: Statement, dispute: Dispute) {
 fn add_remark(edit out: Text, payment: Payment, remark: Remark) {
   add_line(edit out, "    Note: {describe_remark(remark)}")
   if payment.late_flag(remark) is some(flag) { add_late_flag(edit out, flag) }
+  if payment.concession_flag(remark) is some(flag) { add_concession_flag(edit out, flag) }
   if payment.ruling_flag(remark) is some(flag) { add_ruling_flag(edit out, flag) }
 }
 
@@ -172,16 +173,26 @@ fn add_late_flag(edit out: Text, flag: LateFlag) {
   add_line(edit out, "    FLAG: the notice of {date} asks for {amount}, so {describe_flag(range)}")
 }
 
+fn add_concession_flag(edit out: Text, flag: LateFlag) {
+  LateFlag { date, amount, range } = flag
+  start = "    FLAG: the concession of {date}"
+  add_line(edit out, "{start} gives up {amount}, so {describe_flag(range)}")
+}
+
 fn add_ruling_flag(edit out: Text, flag: RulingFlag) {
-  RulingFlag { date, awarded, by_deadline, .. } = flag
+  RulingFlag { date, awarded, ending, by_ending, .. } = flag
   start = "    FLAG: the ruling of {date}"
-  add_line(
-    edit out,
-    "{start} gives the merchant {awarded}, but the missed deadline gave them {by_deadline}",
-  )
+  giver = match ending {
+    :merchant_missed(_, _) | :issuer_missed(_, _) => "the missed deadline"
+    :conceded(_) => "the concession"
+    :withdrawn(_, _) => "the withdrawal"
+    :ruled(_, _, _) => "the earlier ruling"
+  }
+
+  add_line(edit out, "{start} gives the merchant {awarded}, but {giver} gave them {by_ending}")
 
   range = flag.range else return
-  add_line(edit out, "{start} takes {by_deadline - awarded}, so {describe_flag(range)}")
+  add_line(edit out, "{start} takes {by_ending - awarded}, so {describe_flag(range)}")
 }
 
 fn describe_split(split: Split) -> Text {

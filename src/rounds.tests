@@ -230,6 +230,8 @@ test "a finished payment stays if it has any flag, mark or unknown document" {
     [(30, inquiry("D", 9.00))],
     [(2, Event.withdrawal("D", 4.00)), (2, inquiry("D", 8.00))],
     [(30, Event.ruling("D", 0))],
+    [(4, Event.ruling("D", 9.00)), (30, Event.ruling("D", 0))],
+    [(30, Event.concession("D", 1.00))],
     [(2, Event.submission("D", ["Receipt"]))],
     [(4, Event.notice("D", "chargeback", "Fraud", none))],
     [(4, Event.refund(7.00))],

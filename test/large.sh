@@ -95,6 +95,16 @@ report_on '
 expect_lines "$count" 'gives the merchant 20.00, but the missed deadline gave them 100.00'
 expect_lines "$count" 'takes 80.00, so between 10.00 and 30.00 already refunded'
 
+# One dispute with many rulings and concessions after a ruling.
+report_on '
+  if (i == 0) print "2026-12-01,payment,Q,,,,100,\n2026-12-02,notice,Q,D,inquiry,fraud,100,"
+  if (i == 0) print "2026-12-03,ruling,Q,D,,,100,\n2027-01-06,refund,Q,,,,30,"
+  print "2027-01-02,ruling,Q,D,,,20,"
+  print "2027-01-02,concession,Q,D,,,80,"'
+shorten
+expect_lines "$count" 'gives the merchant 20.00, but the earlier ruling gave them 100.00'
+expect_lines "$count" 'gives up 80.00, so between 10.00 and 30.00 already refunded'
+
 # One notice with many copies.
 code=0
 report_on 'print "2027-01-02,notice,P,D,inquiry,fraud,1,"' 2> err || code=$?
