@@ -288,6 +288,7 @@ test "a notice that's on time is flagged for the won cents that it asks for agai
         Needed: proof of identity (3ds_record)
         Note: the notice of 2027-01-04 asked for 100.00, which left 1.00 contested
         FLAG: the notice of 2027-01-04 asks for 100.00, so 100.00 already refunded is claimed again
+        CHECK: the notice of 2027-01-04 may ask for money shown as won
 
     """
   with_tool(() => { expect run_on(rows) == CommandResult { stdout } })
@@ -674,6 +675,7 @@ test "a reopening notice is on time in every rule, and a late ruling keeps its f
         Note: the reason changed from fraud to not_received on 2026-12-28
         Note: the notice of 2026-12-28 asked for 100.00, which left 70.00 contested
         FLAG: the notice of 2026-12-28 asks for 100.00, so 30.00 already refunded is claimed again
+        CHECK: the notice of 2026-12-28 may ask for money shown as won
 
     """
   with_tool(() => {
@@ -1239,6 +1241,98 @@ test "a late ruling is flagged after any ending, and so is a late concession" wi
         On file: tracking
         Note: the concession of 2027-01-04 came after the dispute was over
         FLAG: the concession of 2027-01-04 gives up 80.00, so between 10.00 and 30.00 already refunded is claimed again
+
+    """
+  with_tool(() => {
+    expect run_on(rows, windows_json) == CommandResult { stdout }
+  })
+}
+
+test "a notice that asks again for won cents gets a check, which keeps its payment" with scenarios {
+  rows = """
+    2026-08-01,payment,A,,,,100.00,
+    2026-08-20,notice,A,D,inquiry,fraud,100.00,
+    2026-08-23,withdrawal,A,D,,,99.00,
+    2026-08-25,notice,A,D,chargeback,fraud,100.00,
+    2026-08-01,payment,B,,,,100.00,
+    2026-08-20,notice,B,D,inquiry,fraud,100.00,
+    2026-08-23,withdrawal,B,D,,,99.00,
+    2026-08-25,notice,B,D,chargeback,fraud,1.00,
+    """
+  stdout = """
+    Disputes on 2027-01-06
+    Left out: 1 payment finished before 2026-12-01
+
+    Nothing is contested.
+
+    Payment A: paid 100.00, refunded 0.00
+      Disputed 100.00 = won 99.00 + conceded 0.00 + lost 1.00 + contested 0.00
+      Dispute D: fraud, at chargeback
+        Over: the merchant missed the deadline of 2026-09-14
+        Note: the notice of 2026-08-25 asked for 100.00, which left 1.00 contested
+        CHECK: the notice of 2026-08-25 may ask for money shown as won
+
+    """
+  with_tool(() => {
+    expect run_since("2026-12-01", rows) == CommandResult { stdout }
+  })
+}
+
+test "a notice gets a check up to the last day of a window that an appeal closed" with scenarios {
+  rows = """
+    2026-11-01,payment,A,,,,100.00,
+    2026-12-10,notice,A,D,chargeback,fraud,100.00,
+    2026-12-20,ruling,A,D,,,40.00,
+    2026-12-30,appeal,A,D,arbitration,,,
+    2026-12-31,submission,A,D,,,,case_file
+    2027-01-03,notice,A,D,arbitration,fraud,40.00,
+    2026-11-01,payment,B,,,,100.00,
+    2026-12-10,notice,B,D,chargeback,fraud,100.00,
+    2026-12-20,ruling,B,D,,,50.00,
+    2026-12-30,appeal,B,D,arbitration,,,
+    2026-12-31,submission,B,D,,,,case_file
+    2027-01-04,notice,B,D,arbitration,fraud,50.00,
+    2026-11-01,payment,C,,,,100.00,
+    2026-12-10,notice,C,D,chargeback,fraud,100.00,
+    2026-12-20,ruling,C,D,,,50.00,
+    2026-12-30,appeal,C,D,arbitration,,,
+    2026-12-31,submission,C,D,,,,case_file
+    2027-01-05,notice,C,D,arbitration,fraud,50.00,
+    """
+  stdout = """
+    Disputes on 2027-01-06
+
+    Turn      Due         Payment  Dispute  Stage        Contested
+    merchant  2027-01-08  A        D        arbitration      40.00
+    merchant  2027-01-09  B        D        arbitration      50.00
+    merchant  2027-01-10  C        D        arbitration      50.00
+
+    Payment A: paid 100.00, refunded 0.00
+      Disputed 100.00 = won 60.00 + conceded 0.00 + lost 0.00 + contested 40.00
+      Dispute D: fraud, at arbitration
+        Next: the merchant submits evidence by 2027-01-08 (in 2 days), or loses 40.00
+        Needed: a submission, but no new documents
+        On file: case_file
+        Note: the appeal of 2026-12-30 reopened 60.00, lost when there was a ruling on 2026-12-20
+        Note: the notice of 2027-01-03 asked for 40.00, which left 40.00 contested
+        CHECK: the notice of 2027-01-03 may ask for money shown as won
+
+    Payment B: paid 100.00, refunded 0.00
+      Disputed 100.00 = won 50.00 + conceded 0.00 + lost 0.00 + contested 50.00
+      Dispute D: fraud, at arbitration
+        Next: the merchant submits evidence by 2027-01-09 (in 3 days), or loses 50.00
+        Needed: a submission, but no new documents
+        On file: case_file
+        Note: the appeal of 2026-12-30 reopened 50.00, lost when there was a ruling on 2026-12-20
+        CHECK: the notice of 2027-01-04 may ask for money shown as won
+
+    Payment C: paid 100.00, refunded 0.00
+      Disputed 100.00 = won 50.00 + conceded 0.00 + lost 0.00 + contested 50.00
+      Dispute D: fraud, at arbitration
+        Next: the merchant submits evidence by 2027-01-10 (in 4 days), or loses 50.00
+        Needed: a submission, but no new documents
+        On file: case_file
+        Note: the appeal of 2026-12-30 reopened 50.00, lost when there was a ruling on 2026-12-20
 
     """
   with_tool(() => {
