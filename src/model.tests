@@ -126,6 +126,8 @@ type Late =
   | notice(on_day: Int, cents: Int, open: Int)
   | ruling(on_day: Int, cents: Int, after: Gift)
   | concession(on_day: Int, cents: Int)
+  // A notice that was on time, and may be after cents that were won.
+  | doubt(on_day: Int)
 
 // What ended a case, as a flag names it, and the cents that the merchant won by that alone.
 data Gift { giver: Text, cents: Int }
@@ -151,6 +153,8 @@ type Case {
   // The words for how the case last ended, and the windows that are still open.
   ending: Text = "",
   chances: Map<Way, Chance> = Map(),
+  // The days that each of the issuer's windows would have left, but for an appeal of a ruling.
+  cut_short: List<Int> = [],
   // The note of each reopening.
   reopenings: List<Text> = [],
 }
@@ -191,6 +195,7 @@ fn Case.pass_midnight(edit self, yesterday: Int) {
   if @days_left < 0 and @party is not :network and @count(:open) > 0 { @miss(yesterday) }
   for _, edit chance in @chances { chance.days_left -= 1 }
   @chances.retain((_, chance) => chance.days_left >= 0)
+  @cut_short = @cut_short.map(days => days - 1).filter(days => days >= 0)
 }
 
 fn Case.miss(edit self, due: Int) {
@@ -218,6 +223,10 @@ fn Case.appeal(edit self, stage: Stage, rulebook: Rulebook, today: Int) -> Bool 
   round = Round { ..@round, stage }
   rules = rulebook.get(round) else return false
   if not @chances.has(:appeal) or Int(stage) <= Int(@round.stage) { return false }
+  if @ending.contains("ruling") and @chances.get(:reopen) is some(chance) {
+    @cut_short.push(chance.days_left)
+  }
+
   @use_chance(:appeal, "appeal", today)
   @round = round
   @rules = rules
@@ -284,7 +293,9 @@ fn Case.act(edit self, action: Action, rulebook: Rulebook, today: Int) -> Bool {
         @amounts.push(cents)
         while @count(:open) > cents { _ = @settle(1, :won) }
         while @cents.size < cents { @cents.push(:open) }
-        if cents > @cents.size - @count(:won) { @late.push(:notice(today, cents, @count(:open))) }
+        asks_again = cents > @cents.size - @count(:won)
+        if asks_again { @late.push(:notice(today, cents, @count(:open))) }
+        if asks_again or not @cut_short.is_empty() { @late.push(:doubt(today)) }
       }
     }
   }
@@ -438,12 +449,15 @@ fn Purchase.concession_lines(self, on_day: Int, cents: Int) -> List<Text> {
   ]
 }
 
-// Returns the flags that late moves should have in the report, under their notes.
-fn Purchase.late_flags(self) -> List<Text> {
+// Returns the flags that single moves should have in the report, under their notes, and the checks.
+fn Purchase.warnings(self) -> List<Text> {
   @cases.values().flat_map(case => case.late.flat_map(late => match late {
     :notice(on_day, cents, open) => @notice_lines(on_day, cents, open)
     :ruling(on_day, cents, after) => @ruling_lines(on_day, cents, after)
     :concession(on_day, cents) => @concession_lines(on_day, cents)
+    :doubt(on_day) => [
+      Text("    CHECK: the notice of {day(on_day)} may ask for money shown as won"),
+    ]
   }))
 }
 
@@ -526,6 +540,10 @@ fn Purchase.key_lines(self, today: Int) -> List<Text> {
 
 fn is_key_line(line: Str) -> Bool {
   ["  Disputed", "  FLAG", "    Next", "    Needed"].any(start => line.starts_with(start))
+}
+
+fn is_warning(line: Str) -> Bool {
+  line.starts_with("    FLAG") or line.starts_with("    CHECK: the notice")
 }
 
 fn Purchase.expect_same(self, account: Account, today: Int) {
@@ -694,7 +712,10 @@ fn Model.expect_same(self, policy: Policy, rows: [Row]) {
 
   text = report.render(statement)
   expect report.render(statement, day(@today)) == shortened(text, @today)
-  expect runs_of("    FLAG", text) == disputed.flat_map(id => @purchases[id].late_flags())
+  warnings = disputed.flat_map(id => @purchases[id].warnings())
+  expect runs_of("    FLAG", text) == warnings.filter(line => not line.starts_with("    CHECK"))
+  expect text.lines().filter(line => is_warning(line)).map(line => Text(line))
+    == warnings.filter(line => is_warning(line))
   expect outline_of(text) == disputed.flat_map(id => @outline(rows, id))
 
   cases = disputed.flat_map(id => @purchases[id].cases.values())
@@ -971,6 +992,33 @@ test "it matches when a dispute ends and comes back, again and again" (
   lives: Lives,
 ) {
   follow(policy_of(drawn.rulebook()), drawn.rulebook(), steps_of(lives, drawn.rulebook()))
+}
+
+// Those lives seldom have a notice soon after an appeal, so here every ruling is appealed.
+type ShortDays = Int where 0 <= it <= 6
+data Hearing { reopen_days: ShortDays?, award: Award, pause: ShortDays, demands: FewDemands }
+type FewDemands = List<(ShortWait, Cents?)> where it.size <= 3
+
+test "it matches when notices follow the appeals of several rulings" (hearings: [Hearing; 3]) {
+  var rulebook = example_rulebook()
+  for at, hearing in hearings {
+    edit rules = rulebook[Round { reason: :fraud, stage: Stage.all[at] }]
+    rules = Rules { ..rules, reopen_days: hearing.reopen_days, appeal_days: 6 }
+  }
+
+  var model = Model { rulebook }, steps = List<(PaymentId, Step)>()
+  model.extend(edit steps, [:pay(20), :act(:a, :notice(rulebook.keys()[0], 12))])
+  for at, hearing in hearings {
+    open = model.purchases[:p].cases[:a].count(:open)
+    ruling: Step = :act(:a, :rule(hearing.award % max(open, 1)))
+    next = Round { reason: :fraud, stage: Stage.all[at + 1] }
+    model.extend(edit steps, [ruling, :wait(hearing.pause), :act(:a, :appeal(next.stage))])
+    for (days, demand) in hearing.demands {
+      model.extend(edit steps, [:wait(days), :act(:a, :notice(next, demand))])
+    }
+  }
+
+  follow(policy_of(rulebook), rulebook, steps)
 }
 
 // This takes only the rows from the model, and compares the library's reports with each other.
