@@ -34,6 +34,7 @@ None.
     never both.
 22. `--since` hides no FLAG or CHECK line, and changes neither table, no refusal and no exit code.
 23. `--since` never hides a payment with a late move dated DATE or later.
+24. No flag or check of a move changes a cent, a turn, a deadline or the exit code.
 
 ## Other rules
 - The log can't say which cents a refund covered. If 30.00 of 100.00 was refunded and a dispute claims
@@ -66,9 +67,11 @@ None.
 - A later notice for less than what's contested gives up the difference, which is won. One for more,
   but within the disputed amount, leaves the portions as they are.
 - A notice that's on time asks again for won cents if its amount is more than it leaves conceded, lost
-  and contested. Those cents stay won, and the notice is flagged as a late one is. On time, a blank
-  amount asks for no won cents.
-- A notice's own flag stays for good, even once the merchant has won everything.
+  and contested. Those cents stay won, and the notice is flagged as a late one is, and gets a check. On
+  time, a blank amount asks for no won cents.
+- A window that an appeal of a ruling closed brings checks up to its own last day, whatever follows: a new
+  ending, a reopening, or another appeal that closes a shorter window. A late notice gets no check.
+- A notice's own flag and check stay for good, even once the merchant has won everything.
 - A notice may skip stages, and may come during anyone's turn, but can't go back to an earlier stage.
 - A notice that repeats the stage and the reason, but isn't an exact copy, doesn't move the merchant's
   deadline. If the merchant had already answered, it gives them a new turn.

@@ -41,8 +41,15 @@ A late concession is flagged just when a late notice for its amount would be:
 
     FLAG: the concession of 2027-01-04 gives up 80.00, so between 10.00 and 30.00 already refunded is claimed again
 
+The log can't say which cents a notice means, so one that's on time may be after money that's shown as won.
+The cents stay as they are, and the notice gets one check, after its notes and flag, refund or not. That
+happens if its amount is more than it leaves conceded, lost and contested. It also happens if it gives any
+amount, and comes by the last day of an issuer's window that an appeal of a ruling had closed.
+
+    CHECK: the notice of 2027-01-03 may ask for money shown as won
+
 A document that no requirement of any reason or stage accepts stays on file, and is pointed out under
-"On file", even once the dispute is over. Neither this nor a flag changes the exit code.
+"On file", even once the dispute is over. None of these checks and flags changes the exit code.
 
     CHECK: nothing in the policy accepts "Receipt"
 
@@ -142,7 +149,8 @@ A payment's own flags are in its account's `totals`. For those of single notices
 dispute's `remarks` to `account.payment.late_flag`, which returns the notice's `date`, `amount` and
 `range`, or none if that remark has no flag. `account.payment.concession_flag(remark)` does the same for a
 late concession. `account.payment.ruling_flag(remark)` gives a late ruling's `date`, what it `awarded`,
-the `ending` that it followed, what the merchant won `by_ending`, and any `range`.
+the `ending` that it followed, what the merchant won `by_ending`, and any `range`. A notice's check is a
+remark of its own, `:may_ask_for_won(date)`.
 
 An appeal is logged as the event `:appeal(dispute, stage)`. `dispute.windows(statement.date)` lists the
 open windows, each with its `recourse` (`:appeal` or `:reopen`), its last day `until`, its `amount`, the
@@ -156,7 +164,7 @@ accepts.
 The proofs start once the policy and the log have been read, and end at the statement, which is the
 report before it's put into words. Reading, printing and not crashing are
 [only tested](#whats-only-tested). Below, an entry is a row that could be read, a move is an entry about a
-dispute, and a remark is what the report prints as a "Note".
+dispute, and a remark is what the report prints as a "Note", or as a notice's "CHECK".
 
 Money:
 - Won, conceded, lost and contested cents total the disputed amount, in each dispute and each payment.
@@ -213,6 +221,9 @@ Flags:
   payment has a refund. That flag's range is worked out from the difference.
 - A late concession changes no cent, and is flagged exactly when the payment has a refund, with the range
   of a late notice for its amount.
+- A notice that's accepted on time with an amount gets one check, after its other remarks, exactly when it
+  asks for more than it leaves conceded, lost and contested, or comes by the last day of an open window
+  of the issuer's that an appeal of a ruling closed. No other move gets one.
 - Every late move that's accepted gets a remark with its date.
 - No move changes or removes a dispute's remarks, and what's been refunded never goes down.
 
@@ -235,8 +246,8 @@ The replay:
 
 The shorter report:
 - A payment is left out exactly when it was finished before the date, and has no late move of that date
-  or later, no flag, no unknown document and no refused row that names it. The others stay, unchanged and
-  in order.
+  or later, no flag, no check on a notice, no unknown document and no refused row that names it. The
+  others stay, unchanged and in order.
 - Whatever the date, a payment stays if it has a contested cent or an open window, or if it has both a
   refund and a cent that's lost or conceded.
 
@@ -245,8 +256,8 @@ The shorter report:
   their days, evidence and order are the file's, or that a window at a reason's last stage is refused.
 - Reading the log, including that each row that isn't blank becomes an entry or is set aside. Finding
   rows between two stray quotes is a guess, which can miss a row that has two mistakes of its own.
-- Which remarks are made, except that each reopening, late move and flag has its own. Also the reason
-  that a refusal gives, and the order of the accounts, the windows and the unknown documents.
+- Which remarks are made, except that each reopening, late move, flag and notice's check has its own. Also
+  the reason that a refusal gives, and the order of the accounts, the windows and the unknown documents.
 - Which payment and dispute a refused row is taken to name. One with the wrong number of cells, or
   refused for a stray quote, names none. So it marks no payment, and keeps none in the shorter report.
 - The report, including that it prints each flag, mark and window, and the command's exit codes and

@@ -21,6 +21,7 @@ spec fn Account.is_flagged(self) -> Bool {
         @payment.late_flag(remark) is not none
           or @payment.concession_flag(remark) is not none
           or @payment.ruling_flag(remark) is not none
+          or remark is :may_ask_for_won(_)
       }
     }
 }
@@ -44,8 +45,8 @@ spec fn Statement.keeps(self, account: Account, since: Date) -> Bool {
 }
 
 // Returns the accounts in their order, without those that were finished before `since` and need
-// nothing more. One that has a flag, a mark or an unknown document stays, however old it is, and so
-// does one with a late move that's dated `since` or later.
+// nothing more. One that has a flag, a check, a mark or an unknown document stays, however old it
+// is, and so does one with a late move that's dated `since` or later.
 pub fn Statement.accounts_since(self, since: Date) -> List<read Account> {
   claim identical(result, @accounts.filter(account => @keeps(account, since)))
 
@@ -114,7 +115,7 @@ fn Account.has_late_move(self, since: Date) -> Bool {
   })
 }
 
-// Says whether an account has a flag of any kind, or an unknown document.
+// Says whether an account has a flag of any kind, a check on a notice or an unknown document.
 fn Statement.has_warning(self, account: Account) -> Bool {
   claim result == (account.is_flagged() or @has_unknown_document(account))
 
@@ -124,6 +125,7 @@ fn Statement.has_warning(self, account: Account) -> Bool {
     dispute.remarks.any(remark => payment.late_flag(remark) is not none)
       or dispute.remarks.any(remark => payment.concession_flag(remark) is not none)
       or dispute.remarks.any(remark => payment.ruling_flag(remark) is not none)
+      or dispute.remarks.any(remark => remark is :may_ask_for_won(_))
       or not @unknown_documents(dispute).is_empty()
   })
 }

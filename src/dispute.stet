@@ -49,6 +49,8 @@ pub type Remark =
   | demand_changed(date: Date, demand: Amount, contested: Portion)
   // A notice that was on time asked for cents that had been won, which stay won.
   | won_asked_again(date: Date, demand: Amount, contested: Portion)
+  // A notice that was on time may be after won cents. This comes after its other remarks.
+  | may_ask_for_won(date: Date)
 
 pub type BadMove =
   | more_than_contested(amount: Money, contested: Money)
@@ -77,6 +79,8 @@ pub type Dispute {
   pub readonly turn: Turn,
   // The last amount that an accepted notice gave, even a late one. The split may not show it.
   pub readonly last_demand: Amount,
+  // How long the issuer could have reopened what a ruling won, had no appeal closed its window.
+  pub readonly closed_until: Date? = none,
   pub readonly documents: Set<Text> = Set(),
   pub readonly remarks: List<Remark> = [],
 }
@@ -117,6 +121,8 @@ internal fn Dispute.open(date: Date, take terms: Frozen<Terms>, amount: Amount) 
   claim if succeeds {
     result.terms == terms and result.documents.is_empty() and result.remarks.is_empty()
   }
+
+  claim if succeeds { result.closed_until is none }
 
   turn: Turn = :merchant(deadline(date, terms.merchant_days))
   Dispute { split: Split.new(amount), turn, terms, last_demand: amount }
@@ -193,6 +199,7 @@ pub spec fn has_only_waited(before: Dispute, after: Dispute, date: Date) -> Bool
   has_waited(before, after, date)
     and after.terms == before.terms
     and after.last_demand == before.last_demand
+    and after.closed_until == before.closed_until
     and identical(after.documents, before.documents)
     and after.remarks == before.remarks
 }
@@ -236,6 +243,14 @@ pub spec fn window_for(dispute: Dispute, date: Date, move: Move) -> Window? {
   }
 }
 
+// Returns the issuer's open window, if a move is an appeal of a ruling, and so would close it.
+spec fn window_closed_by(dispute: Dispute, date: Date, move: Move) -> Window? {
+  closed = try dispute.window(:reopen, date)
+  if move is :appeal(_) and closed.ending is :ruled(_, _, _) { closed } else { none }
+}
+
+spec fn is_by(date: Date, last_day: Date?) -> Bool { last_day is some(last) and date <= last }
+
 spec fn cents_in(window: Window?, outcome: Outcome) -> Money {
   if window is some(open) and open.outcome == outcome { open.amount } else { 0 }
 }
@@ -254,6 +269,10 @@ spec fn is_reminder(dispute: Dispute, date: Date, terms: Terms) -> Bool {
     and date <= due
     and terms.stage == dispute.terms.stage
     and terms.reason == dispute.terms.reason
+}
+
+spec fn checks_in(remarks: [Remark]) -> Int {
+  remarks.count(remark => remark is :may_ask_for_won(_))
 }
 
 spec fn is_met(needed: Requirement, dispute: Dispute) -> Bool {
@@ -343,7 +362,25 @@ internal fn Dispute.apply(edit self, date: Date, move: Move) {
   // So is one that's on time, if it asks for more than the portions show as claimed.
   claim if succeeds and on_time and move is :notice(_, some(demand)) {
     demand <= @split.claimed()
-      or @remarks.last() == :won_asked_again(date, demand, @split.contested)
+      or @remarks.get(@remarks.size - 2) == :won_asked_again(date, demand, @split.contested)
+  }
+
+  // Such a notice gets one check, after its other remarks, and so does one with an amount that
+  // comes by the last day of a window that an appeal closed. No other move gets one.
+  claim if succeeds
+      and on_time
+      and move is :notice(_, some(demand))
+      and (demand > @split.disputed - @split.won or is_by(date, old @closed_until)) {
+    checks_in(@remarks) == checks_in(old @remarks) + 1 and @remarks.last() == :may_ask_for_won(date)
+  } else {
+    checks_in(@remarks) == checks_in(old @remarks)
+  }
+
+  // Each window that an appeal of a ruling closes is remembered to its last day, and no other is.
+  claim every day: Date {
+    is_by(day, @closed_until)
+      == (is_by(day, old @closed_until)
+        or (succeeds and is_by(day, window_closed_by(old self, date, move)?.until)))
   }
 
   // Every other late move is put on record as it came, with the ending that it followed.
@@ -486,6 +523,12 @@ fn Dispute.reopen(edit self, date: Date, window: Window, days: Days) {
   proved require @window(window.recourse, date) == window
 
   due = deadline(date, days)  // This comes first, so that a refusal changes nothing.
+  if window.recourse is :appeal
+      and window.ending is :ruled(_, _, _)
+      and @window(:reopen, date) is some(closed) {
+    @closed_until = max(closed.until, @closed_until else closed.until)
+  }
+
   @wait_until(date)
   @split.reopen(window.outcome, window.amount)
   @turn = :merchant(due)
@@ -519,6 +562,11 @@ fn Dispute.rule(edit self, date: Date, awarded: Portion) {
 
 fn Dispute.receive_notice(edit self, date: Date, take terms: Frozen<Terms>, demand: Amount?) {
   proved require @turn is not :over(_)
+  claim if succeeds {
+    checks_in(@remarks)
+      == checks_in(old @remarks)
+        + Int(demand is some(asked) and (asked > @split.claimed() or is_by(date, @closed_until)))
+  }
 
   if terms.position < @terms.position { fail BadMove.earlier_stage(terms.stage, @terms.stage) }
 
@@ -536,13 +584,19 @@ fn Dispute.receive_notice(edit self, date: Date, take terms: Frozen<Terms>, dema
   @terms = terms
   @last_demand = demand else @last_demand
 
-  if demand is some(amount) and amount != @split.contested {
+  amount = demand else return
+  if amount != @split.contested {
     @split.restate(amount)
     if amount > @split.claimed() {
       @remarks.push(:won_asked_again(date, amount, @split.contested))
     } else {
       @remarks.push(:demand_changed(date, amount, @split.contested))
     }
+  }
+
+  // The log can't say which cents a notice means, so the portions stay as they are.
+  if amount > @split.claimed() or (@closed_until is some(until) and date <= until) {
+    @remarks.push(:may_ask_for_won(date))
   }
 }
 

@@ -205,3 +205,26 @@ test "a reopening whose deadline doesn't fit in the calendar is refused, and cha
   dispute.apply(Date { year: 9999, month: 12, day: 26 }, move)
   expect dispute.turn == :merchant(Date { year: 9999, month: 12, day: 31 })
 }
+
+test "a caller gets a notice's check as one remark, after its others, even if both grounds hold" {
+  var dispute = Dispute.open(day(1), fraud("chargeback"), 100.00)
+  dispute.apply(day(2), :ruling(40.00))
+  dispute.apply(day(12), :appeal(fraud("arbitration")))
+  dispute.apply(day(13), :notice(fraud("arbitration"), none))
+  dispute.apply(day(14), :notice(fraud("arbitration"), 100.00))
+  expect dispute.remarks[1..] == [
+    :reminder(day(13)),
+    :reminder(day(14)),
+    :won_asked_again(day(14), 100.00, 60.00),
+    :may_ask_for_won(day(14)),
+  ]
+  expect dispute.portions() == "40.00 0.00 0.00 60.00" and dispute.turn == :merchant(day(17))
+}
+
+test "an appeal of a missed deadline closes no window over won cents, so it brings no check" {
+  var dispute = Dispute.open(day(1), fraud("chargeback"), 100.00)
+  dispute.apply(day(2), :withdrawal(40.00))
+  dispute.apply(day(22), :appeal(fraud("arbitration")))
+  dispute.apply(day(23), :notice(fraud("arbitration"), 60.00))
+  expect dispute.remarks[1..] == [:reminder(day(23))]
+}

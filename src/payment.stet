@@ -90,6 +90,8 @@ spec fn Payment.has_flag_for(self, id: Str, demand: Amount) -> Bool {
   dispute = @disputes.get(id) else return false
   @is_warned_by(totals.refund_flag, demand)
     or (dispute.remarks.last() is some(remark) and @is_warned_by(@late_flag(remark)?.range, demand))
+    or (dispute.remarks is [.., flagged, :may_ask_for_won(_)]
+      and @is_warned_by(@late_flag(flagged)?.range, demand))
 }
 
 // Applies a move to a dispute. A notice opens the dispute if it's new.

@@ -162,7 +162,8 @@ fn add_details(edit out: Text, statement: Statement, dispute: Dispute) {
 }
 
 fn add_remark(edit out: Text, payment: Payment, remark: Remark) {
-  add_line(edit out, "    Note: {describe_remark(remark)}")
+  label = if remark is :may_ask_for_won(_) { "CHECK" } else { "Note" }
+  add_line(edit out, "    {label}: {describe_remark(remark)}")
   if payment.late_flag(remark) is some(flag) { add_late_flag(edit out, flag) }
   if payment.concession_flag(remark) is some(flag) { add_concession_flag(edit out, flag) }
   if payment.ruling_flag(remark) is some(flag) { add_ruling_flag(edit out, flag) }
@@ -255,5 +256,6 @@ fn describe_remark(remark: Remark) -> Text {
     :reminder(date) => "the notice of {date} was a repeat, and didn't move the deadline"
     :demand_changed(date, demand, contested) | :won_asked_again(date, demand, contested) =>
       "the notice of {date} asked for {demand}, which left {contested} contested"
+    :may_ask_for_won(date) => "the notice of {date} may ask for money shown as won"
   }
 }

@@ -155,6 +155,13 @@ expect_lines "$count" 'the appeal of 2027-01-04 reopened 100.00, lost'
 expect_lines "$count" 'Not final: the merchant may appeal 40.00 by 2027-01-21'
 expect_lines "$count" '^reopen  *2027-02-20 .* 60.00$'
 
+# One dispute with many notices in the window that its appeal closed.
+report_on '
+  if (i == 0) print "2027-01-01,notice,P,D,chargeback,fraud,100,\n2027-01-01,ruling,P,D,,,40,"
+  if (i == 0) print "2027-01-02,appeal,P,D,arbitration,,,"
+  print "2027-01-03,notice,P,D,arbitration,fraud," i + 1 ","'
+expect_lines "$count" 'CHECK: the notice of 2027-01-03 may ask for money shown as won'
+
 # One dispute with many remarks, and many appeals that are refused once its deadline has passed.
 code=0
 report_on '
