@@ -1339,3 +1339,38 @@ test "a notice gets a check up to the last day of a window that an appeal closed
     expect run_on(rows, windows_json) == CommandResult { stdout }
   })
 }
+
+test "an invisible character around a name doesn't split its dispute" with scenarios {
+  rows = """
+    2026-11-01,payment,P,,,,100.00,
+    2026-11-20,notice,P,D,inquiry,fraud,100.00,
+    2026-11-22,submission,P,D,,,,receipt
+    2026-12-01,notice,P,D\u{200b},chargeback,fraud,100.00,
+    2026-12-10,submission,\u{202a}P\u{202c},\u{feff} D\u{2060},,,,receipt\u{200e};3ds_record\u{200b}
+    """
+  stdout = """
+    Disputes on 2027-01-06
+
+    Turn    Due         Payment  Dispute  Stage       Contested
+    issuer  2027-01-09  P        D        chargeback     100.00
+
+    Payment P: paid 100.00, refunded 0.00
+      Disputed 100.00 = won 0.00 + conceded 0.00 + lost 0.00 + contested 100.00
+      Dispute D: fraud, at chargeback
+        Next: the issuer replies by 2027-01-09 (in 3 days), or gives up 100.00
+        On file: receipt, 3ds_record
+
+    """
+  with_tool(() => {
+    expect run_on(rows, windows_json) == CommandResult { stdout }
+  })
+}
+
+test "an invisible character around a name in the policy stops the report" with scenarios {
+  policy = windows_json.replace("tracking", "tracking\u{200b}")
+  with_tool(() => {
+    result = run_on("2026-11-01,payment,P,,,,100.00,", policy)
+    expect result.exit_code == 2 and result.stdout == ""
+    expect result.stderr.contains("must not be blank, have spaces around it")
+  })
+}
