@@ -1,4 +1,4 @@
-import ./samples { policy_json, sample_policy, windows_policy }
+import ./samples { all_spaces, policy_json, sample_policy, windows_policy }
 
 fn with_change(before: Str, after: Str) -> Policy {
   Policy.read(policy_json.replace(before, after))
@@ -39,6 +39,17 @@ test "a policy that couldn't be followed is refused" {
   expect with_change("case_file", each("", "case;file", " case_file")) fails json.Error { .. }
   expect with_change("case_file", "case_file\u{a0}") fails json.Error { .. }
   expect with_change(`"not_received"`, `"fraud"`) fails json.Error { .. }
+}
+
+test "no stage, reason or document may have a space of any kind around its name" {
+  name = each("arbitration", "not_received", "case_file")
+  for space in all_spaces() {
+    for padded in ["{space}{name}", "{name}{space}"] {
+      expect with_change("\"{name}\"", json.encode(padded)) fails json.Error { .. }
+    }
+
+    _ = with_change("\"{name}\"", json.encode("{name}{space}2"))
+  }
 }
 
 test "a stage may give days to reopen and to appeal" {

@@ -29,6 +29,25 @@ pub const windows_json = """
 
 pub fn windows_policy() -> Policy { Policy.read(windows_json) }
 
+// Every character that's ignored around a name: Unicode's white space, and some that are invisible.
+pub fn all_spaces() -> List<Text> {
+  ranges = [
+    (0x9, 0xd),
+    (0x20, 0x20),
+    (0x85, 0x85),
+    (0xa0, 0xa0),
+    (0x1680, 0x1680),
+    (0x2000, 0x200f),
+    (0x2028, 0x202f),
+    (0x205f, 0x2069),
+    (0x3000, 0x3000),
+    (0xfeff, 0xfeff),
+  ]
+  ranges.flat_map(((first, last)) => List.filled_by(last + 1 - first, at => text_of(first + at)))
+}
+
+pub fn text_of(code: Int) -> Text { "{Char.of(u32(code)) else panic("it's a character")}" }
+
 // Counts days so that day 1 is January 1, 2027.
 pub fn day(number: Int) -> Date {
   Date { year: 2027, month: 1, day: 1 }.plus_days(number - 1) else panic("the day is in range")
