@@ -107,8 +107,9 @@ None.
 - A log that isn't valid CSV or UTF-8 stops the report, as a quote inside an unquoted cell does.
 - Amounts are in one currency, and are plain digits with at most two decimal places.
 - Names are case-sensitive. The log's columns may be in any order and any case, and others are ignored.
-- Spaces of any kind around the log's values and documents are ignored, non-breaking ones included. A
-  policy is refused if a stage, a reason or a document has one around its name.
+- Spaces of any kind around the log's headings, values and documents are ignored, non-breaking ones
+  included. U+200B to U+200F, U+202A to U+202E, U+2060 to U+2069 and U+FEFF count as spaces. A policy is
+  refused if a stage, a reason or a document has one around its name. Inside a name, each is part of it.
 - The report counts the rows that are dated after it, and leaves out payments that nobody disputes.
 - For `--since`, only a dispute's last ending and its late moves count. A refund doesn't make it any
   newer, and nor does a row that's dated after the report.

@@ -1,9 +1,9 @@
 // Reads the log from CSV.
 import csv
 import time { Date }
-import unicode
 import ./policy { Policy }
 import ./rounds { Entry, Event, Place, Refusal, Statement }
+import ./spaces
 import ./split { Amount, Money, Portion }
 
 // Each row that isn't blank is in one of these lists.
@@ -52,7 +52,7 @@ pub fn read(text: Str) -> LogFile {
   header: List<Text> = if reader.next() { read_header(reader.line, reader.row) } else { [] }
   positions = Column.all.map(column => position_of(column, header))
   while reader.next() {
-    if reader.row.all(cell => unicode.trim(cell).is_empty()) { continue }
+    if reader.row.all(cell => spaces.trim(cell).is_empty()) { continue }
     log.add(reader.line, Row { cells: reader.row, positions }, header.size)
   }
 
@@ -66,7 +66,7 @@ fn read_header(line: Int, cells: [Text]) -> List<Text> {
     fail StrayQuoteInHeader { last_line: last_line(line, cells) }
   }
 
-  cells.map(name => unicode.trim(name).lower_ascii())
+  cells.map(name => spaces.trim(name).lower_ascii())
 }
 
 fn LogFile.add(edit self, line: Int, row: Row, width: Size) {
@@ -117,7 +117,7 @@ const fewest_values = 4
 
 // Any two signs will do, so that a row with a mistake of its own still counts.
 fn is_like_row(line: Str, width: Int) -> Bool {
-  values = line.split(',').map(value => unicode.trim(value).lower_ascii())
+  values = line.split(',').map(value => spaces.trim(value).lower_ascii())
   has_date = values.any(value => Date.read(value) is not none)
   has_event = values.any(value => Kind.from_name(value) is not none)
   values.size >= fewest_values and Int(has_date) + Int(has_event) + Int(values.size == width) >= 2
@@ -168,7 +168,7 @@ fn Row.event(self) -> Event {
   }
 }
 
-fn Row.cell(self, column: Column) -> Str { unicode.trim(@cells[@positions[Int(column)]]) }
+fn Row.cell(self, column: Column) -> Str { spaces.trim(@cells[@positions[Int(column)]]) }
 
 fn Row.needed(self, column: Column) -> Str {
   if @cell(column).is_empty() { fail BadRow { message: "the {column.name} is missing" } }
@@ -180,7 +180,7 @@ fn Row.misfit(self, column: Column, expected: Str) -> BadRow {
 }
 
 fn Row.documents(self) -> List<Text> {
-  names = @cell(:documents).split(';').map(name => Text(unicode.trim(name)))
+  names = @cell(:documents).split(';').map(name => Text(spaces.trim(name)))
   names.filter(name => not name.is_empty())
 }
 

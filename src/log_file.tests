@@ -227,17 +227,17 @@ test "wherever two stray quotes fall, each line is read or named" (slips: Slips)
 }
 
 // Returns up to two spaces of any kind, but no line feed, which would change the rows' numbers.
-fn padding(spaces: [Text]) -> Text {
-  List.filled_by(Sim.below(3), _ => sim.one_of(spaces)).join("").replace("\n", "")
+fn padding(kinds: [Text]) -> Text {
+  List.filled_by(Sim.below(3), _ => sim.one_of(kinds)).join("").replace("\n", "")
 }
 
 test "no mix of spaces around headings, values and documents changes what's read" (_run: u8) {
-  spaces = all_spaces()
+  kinds = all_spaces()
   log = log_csv + "1/2/2027,ruling,P-1002,D-2,,,1,\n,,,,,,,\n"
   padded = log.lines().map(
     line => line.split(',')
       .map(cell => {
-        names = cell.split(';').map(name => "{padding(spaces)}{name}{padding(spaces)}")
+        names = cell.split(';').map(name => "{padding(kinds)}{name}{padding(kinds)}")
         "\"{names.join(";")}\""
       })
       .join(",")
@@ -246,12 +246,12 @@ test "no mix of spaces around headings, values and documents changes what's read
 }
 
 test "only spaces are ignored, and only around a name" {
-  spaces = Set.of(all_spaces())
+  kinds = Set.of(all_spaces())
   for code in 0..0x10000 {
     if code is 0x22 | 0xd800..=0xdfff { continue }  // A quote, and what isn't a character.
     mark = text_of(code)
     log = read("{header}2027-01-01,payment,\"{mark}P{mark}Q{mark}\",,,,1,")
     expect log.entries[0].payment
-      == if spaces.has(mark) { "P{mark}Q" } else { "{mark}P{mark}Q{mark}" }
+      == if kinds.has(mark) { "P{mark}Q" } else { "{mark}P{mark}Q{mark}" }
   }
 }

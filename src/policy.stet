@@ -1,10 +1,10 @@
 // The finance team's stages, deadlines and acceptable evidence for each dispute reason.
 import json { Json }
-import unicode
+import ./spaces
 
 // The log's cells are trimmed, and split at semicolons, so it could never match any other name.
 pub type Name = Text
-  where not it.is_empty() and it == unicode.trim(it) and not it.contains(";"),
+  where not it.is_empty() and it == spaces.trim(it) and not it.contains(";"),
     "must not be blank, have spaces around it or contain a semicolon"
 
 pub type Days = Int where it >= 0
