@@ -1374,3 +1374,98 @@ test "an invisible character around a name in the policy stops the report" with 
     expect result.stderr.contains("must not be blank, have spaces around it")
   })
 }
+
+fn stray_quote(first: Int, last: Int) -> Text {
+  "disputes: log: line {first}: a quoted cell takes in the rows down to line {last},"
+    + " so look for a stray quote\n"
+}
+
+test "two ditto marks can't swallow a notice, whatever commas it has" with scenarios {
+  log = """
+    date,event,payment,dispute,stage,reason,amount,documents,notes,customer
+    2026-12-15,payment,A,,,,100.00,,,
+    2026-12-16,notice,A,D,chargeback,not_received,100.00,,by post,
+    2026-12-17,submission,A,D,,,,tracking,",
+    12/28/2026,notice,A,D,arbitration,fraud,100.00,,","Lee, Ann"
+    2026-12-15,payment,B,,,,100.00,,,
+    2026-12-16,notice,B,D,chargeback,not_received,100.00,,,Bo
+    2026-12-17,submission,B,D,,,,tracking,,"
+    Dec 28, 2026,notice,B,D,arbitration,fraud,100.00,,,"
+    """
+  stdout = """
+    Disputes on 2027-01-06
+    Left out: 2 rows refused, from line 4
+
+    Nothing is contested.
+
+    Payment A: paid 100.00, refunded 0.00
+      Disputed 100.00 = won 0.00 + conceded 0.00 + lost 100.00 + contested 0.00
+      Dispute D: not_received, at chargeback
+        Over: the merchant missed the deadline of 2026-12-31
+        CHECK: line 4 was refused, so this dispute may be wrong
+
+    Payment B: paid 100.00, refunded 0.00
+      Disputed 100.00 = won 0.00 + conceded 0.00 + lost 100.00 + contested 0.00
+      Dispute D: not_received, at chargeback
+        Over: the merchant missed the deadline of 2026-12-31
+        CHECK: line 8 was refused, so this dispute may be wrong
+
+    """
+  stderr = stray_quote(4, 5) + stray_quote(8, 9)
+  with_tool(() => {
+    write_file("policy.json", windows_json)
+    write_file("log.csv", log)
+    expect run_command(example) == CommandResult { exit_code: 1, stdout, stderr }
+  })
+}
+
+test "a cell with a line break and five commas is refused, even an honest note" with scenarios {
+  log = """
+    date,notes,event,payment,dispute,stage,reason,amount,documents,by
+    2026-12-15,,payment,A,,,,100.00,,
+    2026-12-16,,notice,A,D,chargeback,not_received,100.00,,Bo
+    2026-12-17,"called
+    no answer",submission,A,D,,,,tracking,"
+    2026-12-28,,notice,A,D,arbitration,fraud,100.00,,"
+    2026-12-15,,payment,B,,,,100.00,,
+    2026-12-16,"a, b, c, d, e, f",notice,B,D,chargeback,not_received,100.00,,
+    2026-12-17,"called, no answer
+    2026-12-17, notice, read, filed",submission,B,D,,,,tracking,
+    2026-12-15,,payment,C,,,,100.00,,
+    2026-12-16,,notice,C,D,chargeback,not_received,100.00,,
+    2026-12-17,"called, wrote, waited
+    packed, sent, filed, done",submission,C,D,,,,tracking,
+    """
+  stdout = """
+    Disputes on 2027-01-06
+    Left out: 2 rows refused, from line 4
+
+    Turn    Due         Payment  Dispute  Stage       Contested
+    issuer  2027-01-16  B        D        chargeback     100.00
+
+    Payment A: paid 100.00, refunded 0.00
+      Disputed 100.00 = won 0.00 + conceded 0.00 + lost 100.00 + contested 0.00
+      Dispute D: not_received, at chargeback
+        Over: the merchant missed the deadline of 2026-12-31
+        CHECK: line 4 was refused, so this dispute may be wrong
+
+    Payment B: paid 100.00, refunded 0.00
+      Disputed 100.00 = won 0.00 + conceded 0.00 + lost 0.00 + contested 100.00
+      Dispute D: not_received, at chargeback
+        Next: the issuer replies by 2027-01-16 (in 10 days), or gives up 100.00
+        On file: tracking
+
+    Payment C: paid 100.00, refunded 0.00
+      Disputed 100.00 = won 0.00 + conceded 0.00 + lost 100.00 + contested 0.00
+      Dispute D: not_received, at chargeback
+        Over: the merchant missed the deadline of 2026-12-31
+        CHECK: line 13 was refused, so this dispute may be wrong
+
+    """
+  stderr = stray_quote(4, 6) + stray_quote(13, 14)
+  with_tool(() => {
+    write_file("policy.json", windows_json)
+    write_file("log.csv", log)
+    expect run_command(example) == CommandResult { exit_code: 1, stdout, stderr }
+  })
+}
