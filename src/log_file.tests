@@ -226,6 +226,55 @@ test "wherever two stray quotes fall, each line is read or named" (slips: Slips)
   }
 }
 
+table Cell | text: Str {
+  blank    | ""
+  word     | "fraud"
+  date     | "2027-01-02"
+  event    | "notice"
+  comma    | "Dec 28, 2026"
+}
+
+type Cells = List<Cell> where 5 <= it.size <= 9
+
+// The marks are in a column of notes, so what's left around them is a row with no mistake.
+test "two ditto marks can't hide a row of six cells or more, whatever it holds" (cells: Cells) {
+  hidden = cells.map(cell => cell.text).join(",")
+  good = "2027-01-01,ruling,P,D,,,5,"
+  name = each("Bo", "\"Lee, Ann\"", "\"Lee\nAnn\"")
+  text = each(
+    "{header.trim()},note,name\n{good},\",Bo\n{hidden},\",{name}",
+    "name,note,{header}{name},\",{hidden}\nBo,\",{good}",
+    "{header.trim()},name,note\n{good},{name},\"\n{hidden},\"",
+  )
+  last = text.lines().size
+  message = "a quoted cell takes in the rows down to line {last}, so look for a stray quote"
+  named = Place { payment: "P", dispute: "D" }
+  expect read(text) == LogFile { unreadable: [Refusal { line: 2, message, named }] }
+}
+
+type Commas = Int where 0 <= it <= 6
+
+test "a row is refused just if one cell has a line break and five commas" (
+  above: Commas,
+  below: Commas,
+) {
+  line_break = each("", "\n", "\r\n")
+  note = "\"{"2027-01-02, ".repeat(above)}{line_break}{"refund, ".repeat(below)}\""
+  others = "\"a,b,c,d,e,f\",\"a,b,c,d,e\nf\""  // Neither counts, and they don't add up.
+  in_row = "a,b,c,{header}{note},{others},2027-01-01,ruling,P,D,,,5,"
+  in_header = "{note},{others},{header}"
+  if line_break.is_empty() or above + below < 5 {
+    expect read(in_row).entries.size == 1 and read(in_row).unreadable.is_empty()
+    expect read(in_header) == LogFile {}
+    return
+  }
+
+  message = "a quoted cell takes in the rows down to line 4, so look for a stray quote"
+  named = Place { payment: "P", dispute: "D" }
+  expect read(in_row) == LogFile { unreadable: [Refusal { line: 2, message, named }] }
+  expect read(in_header) fails StrayQuoteInHeader { last_line: 3 }
+}
+
 // Returns up to two spaces of any kind, but no line feed, which would change the rows' numbers.
 fn padding(kinds: [Text]) -> Text {
   List.filled_by(Sim.below(3), _ => sim.one_of(kinds)).join("").replace("\n", "")
