@@ -1,7 +1,10 @@
 # Notes
 
 ## Open questions about the spec
-None.
+1. Is it all right that rule 7 now has an exception for a row with no mistake of its own? The rule of five
+   commas misses a stray quote late in the header that's closed early in the first row. That row becomes
+   part of the header and isn't named, though all the others are then refused for their number of cells.
+   It's taken to be within the rule's limit, since only a guess could tell it from a heading of two lines.
 
 ## Rules that must always hold
 1. Won, conceded, lost and contested cents always total the disputed amount.
@@ -11,8 +14,8 @@ None.
    it within a window.
 5. The merchant loses nothing except by a ruling or by missing a deadline of their own.
 6. The merchant is never told that they've answered while evidence is missing.
-7. No row of the log is dropped in silence, except that two stray quotes can hide one that has two
-   mistakes of its own.
+7. No row of the log is dropped in silence, except that two stray quotes can hide one if there are four
+   commas or fewer between them.
 8. If a payment has a refund, every accepted notice that's late is flagged. A notice is late if it
    comes after its dispute is over, and doesn't reopen it.
 9. A late notice changes no cent that's won, conceded, lost or contested.
@@ -99,10 +102,8 @@ None.
 - A refused notice raises no refund flag.
 - A refused row is marked by its cells alone. It may come before its dispute was opened, be a refund
   whose `dispute` is filled in, or be unreadable and dated after the report.
-- A quoted cell may have several lines. But if two of its row's lines each look like a row, they're
-  taken for rows between stray quotes, and refused together. In the header, that stops the report. A
-  line looks like a row if it has four values or more, and two of these: a date, an event, and as many
-  values as the header. `appeal` counts as an event, even in a log that has no appeals.
+- A line break is LF or CR LF. A CR alone in a quoted cell isn't one.
+- Rows that stray quotes have joined count as one refused row, and mark only what its cells name.
 - A row of several lines that can't be read is named by its first and last lines.
 - A log that isn't valid CSV or UTF-8 stops the report, as a quote inside an unquoted cell does.
 - Amounts are in one currency, and are plain digits with at most two decimal places.

@@ -59,9 +59,10 @@ If the report has its payment but no such dispute, the mark comes before the pay
     CHECK: line 5 was refused, so this dispute may be wrong
     CHECK: line 6 was refused, so this payment may be wrong
 
-A row is marked even if its date or another cell is unreadable. But one with the wrong number of cells,
-or refused for a stray quote, marks nothing, and no payment joins the report for a mark's sake. So a
-dispute without a mark may still be missing a row, if the top of the report says that any were refused.
+A row is marked even if its date or another cell is unreadable. But one with the wrong number of cells
+marks nothing, rows that stray quotes have joined mark just one place, and no payment joins the report for
+a mark's sake. So a dispute without a mark may still be missing a row, if the top of the report says that
+any were refused.
 
 Without `--on`, it reports on today, in your time zone. It exits with 1 if some rows were refused
 (it names each one, and reports on the rest), 2 if it can't use its input, and 3 if output was lost.
@@ -134,6 +135,14 @@ A notice is refused if its date, payment, dispute, stage, reason and amount all 
 was accepted, even a late one. Amounts are compared in cents, and a blank equals only a blank. A second
 `payment` of one name is refused too, but no other row is refused for being a repeat. So **a refund, a
 concession or a withdrawal that's pasted twice counts twice.**
+
+Two stray quotes, such as ditto marks, make one cell of all that's between them, and that can't always be
+told from a note of several lines. So **a row is refused if any one of its cells has both a line break and
+five commas or more,** even an honest note. In the header, that stops the report.
+
+The rule's limit is that it misses stray quotes with four commas or fewer between them. Those can hide a
+row in silence if it, or the row above, is several cells short. They can also make the first row part of
+the header, and then the other rows are refused for their number of cells.
 
 Rows are applied by date, and those of one day from top to bottom. [NOTES.md](NOTES.md) has the finer
 points.
@@ -254,12 +263,12 @@ The shorter report:
 ## What's only tested
 - Reading the policy. It's proved that a reason and a stage get terms with those names, but not that
   their days, evidence and order are the file's, or that a window at a reason's last stage is refused.
-- Reading the log, including that each row that isn't blank becomes an entry or is set aside. Finding
-  rows between two stray quotes is a guess, which can miss a row that has two mistakes of its own.
+- Reading the log, including that each row that isn't blank becomes an entry or is set aside. Also
+  which characters are ignored around a name, and the rule of five commas.
 - Which remarks are made, except that each reopening, late move, flag and notice's check has its own. Also
   the reason that a refusal gives, and the order of the accounts, the windows and the unknown documents.
-- Which payment and dispute a refused row is taken to name. One with the wrong number of cells, or
-  refused for a stray quote, names none. So it marks no payment, and keeps none in the shorter report.
+- Which payment and dispute a refused row is taken to name. One with the wrong number of cells names
+  none. So it marks no payment, and keeps none in the shorter report.
 - The report, including that it prints each flag, mark and window, and the command's exit codes and
   choice of date. Also that `--since` prints just the payments that stay, counts the rest, and changes
   nothing else.

@@ -60,9 +60,7 @@ pub fn read(text: Str) -> LogFile {
 }
 
 fn read_header(line: Int, cells: [Text]) -> List<Text> {
-  // If a quote is stray, the real header is just the first line.
-  width = cells.join(",").cut('\n').0.split(',').count()
-  if are_several_rows(cells, width) {
+  if may_hide_rows(cells) {
     fail StrayQuoteInHeader { last_line: last_line(line, cells) }
   }
 
@@ -70,9 +68,9 @@ fn read_header(line: Int, cells: [Text]) -> List<Text> {
 }
 
 fn LogFile.add(edit self, line: Int, row: Row, width: Size) {
-  if are_several_rows(row.cells, width) {
+  if may_hide_rows(row.cells) {
     message = describe_stray_quote("a quoted cell", last_line(line, row.cells))
-    return @unreadable.push(Refusal { line, message })
+    return @unreadable.push(Refusal { line, message, named: row.place(width) })
   }
 
   entry = read_entry(line, row, width) catch e {
@@ -106,21 +104,9 @@ fn position_of(column: Column, header: [Text]) -> Size {
 fn last_line(first: Int, cells: [Text]) -> Int { first + cells.sum(cell => cell.count("\n")) }
 
 // Two stray quotes make one cell of all that's between them, and the file is still valid CSV. A
-// note of several lines differs in that at most one of its row's lines looks like a row.
-fn are_several_rows(cells: [Text], width: Int) -> Bool {
-  cells.any(cell => cell.has('\n'))
-    and cells.join(",").lines().count(line => is_like_row(line, width)) > 1
-}
-
-// A date, an event, a payment, and a dispute or an amount.
-const fewest_values = 4
-
-// Any two signs will do, so that a row with a mistake of its own still counts.
-fn is_like_row(line: Str, width: Int) -> Bool {
-  values = line.split(',').map(value => spaces.trim(value).lower_ascii())
-  has_date = values.any(value => Date.read(value) is not none)
-  has_event = values.any(value => Kind.from_name(value) is not none)
-  values.size >= fewest_values and Int(has_date) + Int(has_event) + Int(values.size == width) >= 2
+// note of several lines can look just the same, so one with as many commas is refused too.
+fn may_hide_rows(cells: [Text]) -> Bool {
+  cells.any(cell => cell.has('\n') and cell.count(",") >= 5)
 }
 
 fn read_entry(line: Int, row: Row, width: Size) -> Entry {

@@ -77,7 +77,12 @@ test "a row that's set aside names what its cells do, unless they may be in the 
     ("2027-01-01,ruling,,D,,,1,", none),
     ("2027-01-01,ruling,P,D,,,1", none),
     ("2027-01-01,ruling,P,D,,,1,000,", none),
-    ("2027-01-01,submission,P,D,,,,\"photo\n2027-01-02,submission,P,D,,,,receipt\"", none),
+    ("2027-01-01,ruling,P,D,,,1,\"\n,,,,,\"", some(Place { payment: "P", dispute: "D" })),
+    ("2027-01-01,ruling,P,D,,,\"\n,,,,,\"", none),
+    (
+      "2027-01-01,submission,P,D,,,,\"photo\n2027-01-02,submission,P,D,,,,receipt\"",
+      some(Place { payment: "P", dispute: "D" }),
+    ),
   )
   expect read(header + row).unreadable.map(refusal => refusal.named) == [named]
 }
@@ -103,9 +108,16 @@ test "two stray quotes can't hide the rows between them, whichever column they'r
   last[column] = "{last[column]}\""
 
   rows = [first.join(","), "2027-01-03,notice,P,E,inquiry,fraud,5,,", last.join(",")]
-  log = read(header.replace("\n", ",note\n") + rows.join(each("\n", "\r\n")))
+  text = rows.join(each("\n", "\r\n"))
+  log = read(header.replace("\n", ",note\n") + text)
   message = "a quoted cell takes in the rows down to line 4, so look for a stray quote"
-  expect log == LogFile { unreadable: [Refusal { line: 2, message }] }
+  quoted = text.split('"').list()[1]
+  named = Place {
+    payment: if column == 2 { quoted } else { "P" },
+    dispute: if column == 3 { quoted } else { "D" },
+  }
+
+  expect log == LogFile { unreadable: [Refusal { line: 2, message, named }] }
 }
 
 test "two stray quotes can't hide a row that has a mistake of its own" {
@@ -115,28 +127,31 @@ test "two stray quotes can't hide a row that has a mistake of its own" {
     "1/2/2027,notice,P,D,inquiry,fraud,100,,",
     "1/2/2027,Notice,P,D,inquiry,fraud,100,,",
     "1/2/2027,appeal,P,D,arbitration,,,,",
-    "2027-01-02,appeal,P,D,arbitration",
+    "2027-01-02,appeal,P,D,arbitration,",
   )
   log = read(header.replace("\n", ",note\n") + "2027-01-01,payment,P,,,,100,,\"\n{hidden}\"")
   message = "a quoted cell takes in the rows down to line 3, so look for a stray quote"
-  expect log == LogFile { unreadable: [Refusal { line: 2, message }] }
+  named = Place { payment: "P" }
+  expect log == LogFile { unreadable: [Refusal { line: 2, message, named }] }
 }
 
-test "a note of several lines isn't taken for rows" {
+test "a note of several lines isn't taken for rows, up to four commas" {
   note = each(
     "2027-01-02\nrefund",
     "2027-01-02, refund\nsent",
-    "a, b, c, d, e, f, g, h,\nrefund, by 2027-01-02",
+    "a, b, c,\nrefund, by 2027-01-02",
+    "\n2027-01-02,appeal,P,D,arbitration",  // This is the rule's limit, as it could be a row.
   )
   log = read("note," + header + "\"{note}\",2027-01-01,payment,P,,,,5,")
   expect log.entries.size == 1 and log.unreadable.is_empty()
 }
 
-test "a note may mention a date and an event, among many commas" {
-  commas = ", and so on".repeat(each(0..4))
+test "a note may mention a date and an event, unless it has too many commas" {
+  more = each(0..4)
+  commas = ", and so on".repeat(more)
   note = "Called Ann, Bob and Cy, 2027-01-02, no answer{commas}\nOffer a credit, refund{commas}"
   log = read(header.replace("\n", ",note\n") + "2027-01-01,payment,P,,,,5,,\"{note}\"")
-  expect log.entries.size == 1 and log.unreadable.is_empty()
+  expect (log.entries.size, log.unreadable.size) == if more == 0 { (1, 0) } else { (0, 1) }
 }
 
 test "a heading of several lines isn't taken for rows" {
@@ -215,12 +230,16 @@ test "wherever two stray quotes fall, each line is read or named" (slips: Slips)
   lines[first][opening].insert(0, "\"")
   lines[last][closing].add("\"")
 
-  log = read(lines.map(cells => cells.join(",")).join(each("\n", "\r\n"))) catch _ {
+  text = lines.map(cells => cells.join(",")).join(each("\n", "\r\n"))
+  log = read(text) catch _ {
     expect first == 0  // Only a broken header costs the whole report.
     return
   }
 
-  for line in 2..=lines.size {
+  // With four commas or fewer, a heading can take in the first row. Then no other row fits.
+  is_in_header = first == 0 and text.split('"').list()[1].count(",") <= 4
+  if is_in_header { expect log.entries.is_empty() }
+  for line in (if is_in_header { 3 } else { 2 })..=lines.size {
     expect log.entries.any(entry => entry.line == line)
       or log.unreadable.any(refusal => refusal.line <= line <= refusal.last_line())
   }

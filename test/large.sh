@@ -138,6 +138,17 @@ report_on '
 expect_lines "$count" 'so this dispute may be wrong'
 expect_lines "$count" 'so this payment may be wrong'
 
+# Many pairs of rows that ditto marks have joined, with an invisible character after a name.
+code=0
+report_on '
+  if (i == 0) print "2027-01-02,notice,P,D,inquiry,fraud,1,"
+  print "2027-01-03,submission,P,D\342\200\213,,,,\""
+  print "2027-01-04,notice,P,D,chargeback,fraud,1,\""' 2> err || code=$?
+[ "$code" = 1 ]
+expect_lines "$count" 'so this dispute may be wrong'
+mv err out
+expect_lines "$count" 'so look for a stray quote'
+
 # From here on, fraud's inquiry and chargeback open windows.
 sed -E 's/"merchant_days": (7|20),/& "reopen_days": 60, "appeal_days": 30,/' policy.json > windows.json
 mv windows.json policy.json
