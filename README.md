@@ -141,8 +141,8 @@ told from a note of several lines. So **a row is refused if any one of its cells
 five commas or more,** even an honest note. In the header, that stops the report.
 
 The rule's limit is that it misses stray quotes with four commas or fewer between them. Those can hide a
-row in silence if it, or the row above, is several cells short. They can also make the first row part of
-the header, and then the other rows are refused for their number of cells.
+row in silence only if it and the row above are three or more cells short between them. They can also make
+the first row part of the header, and then the other rows are refused for their number of cells.
 
 Rows are applied by date, and those of one day from top to bottom. [NOTES.md](NOTES.md) has the finer
 points.
@@ -150,7 +150,8 @@ points.
 ## The library
 `rounds.replay(policy, entries, today)` returns a `Statement`, and uses no files or clock.
 [examples/library.stet](examples/library.stet) is a short program that calls it. `Policy.read` and
-`log_file.read` read the two formats, and `report.render` words a statement.
+`log_file.read` read the two formats, and `report.render` words a statement. For a log that was read, call
+its `statement(policy, today)` in place of `replay`, so that unreadable rows are listed as refused.
 `report.render(statement, since)` gives the shorter report, and `statement.accounts_since(since)` lists
 the accounts that it prints.
 
@@ -254,9 +255,9 @@ The replay:
 - A replay fails only if one payment's disputes total more cents than can be counted.
 
 The shorter report:
-- A payment is left out exactly when it was finished before the date, and has no late move of that date
-  or later, no flag, no check on a notice, no unknown document and no refused row that names it. The
-  others stay, unchanged and in order.
+- A payment is left out exactly when it was finished before the date, and has no remark of a late move
+  on that date or later, no flag, no check on a notice, no unknown document and no refused row that names
+  it. The others stay, unchanged and in order.
 - Whatever the date, a payment stays if it has a contested cent or an open window, or if it has both a
   refund and a cent that's lost or conceded.
 
@@ -278,4 +279,4 @@ Generated logs are compared, from CSV to report, with a model that follows every
 They cover generated policies, all four stages, several payments, rows that are out of order, unreadable
 or repeated, disputes that end and come back several times, and reports on earlier days. Shorter
 reports are compared with full ones whose finished payments are cut out of the text. Everything is
-held in memory: a log of a million rows takes one or two seconds, and 400 to 500 MB.
+held in memory: a log of a million rows takes one or two seconds, and 400 to 750 MB.
