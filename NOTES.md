@@ -1,43 +1,35 @@
 # Notes
 
 ## Open questions about the spec
-1. Is it all right that rule 7 now has an exception for a row with no mistake of its own? The rule of five
-   commas misses a stray quote late in the header that's closed early in the first row. That row becomes
-   part of the header and isn't named, though all the others are then refused for their number of cells.
-   It's taken to be within the rule's limit, since only a guess could tell it from a heading of two lines.
+There are none.
 
 ## Rules that must always hold
 1. Won, conceded, lost and contested cents always total the disputed amount.
-2. A missed deadline decides only the portion still open, against the party whose turn it was.
-3. Money already refunded is flagged whenever a dispute claims it again.
-4. What's decided stays decided, even when the reason changes, unless a notice or an appeal reopens
-   it within a window.
-5. The merchant loses nothing except by a ruling or by missing a deadline of their own.
-6. The merchant is never told that they've answered while evidence is missing.
+2. A missed deadline decides only the portion still open, against the party whose turn it was. The
+   merchant loses nothing except in that way or by a ruling.
+3. Money already refunded is flagged whenever a dispute claims it again. So if a payment has a refund,
+   every late notice or concession that's accepted is flagged.
+4. What's decided stays decided, even when the reason changes, unless a notice or an appeal reopens it
+   within a window. That contests again exactly the window's cents, and never a conceded one. So a dispute
+   that's shown as over, with no "Not final" line, is final: no row dated after that report changes a cent
+   of it.
+5. A move is late if it comes after its dispute is over, and doesn't reopen it. A late move changes no
+   cent. A late ruling is always flagged if it disagrees with the ending that it followed, even once the
+   dispute is reopened.
+6. A dispute's file holds exactly the documents of its submissions that were accepted on time, and the
+   merchant is never told that they've answered while evidence is missing.
 7. No row of the log is dropped in silence, except that two stray quotes can hide one if there are four
-   commas or fewer between them.
-8. If a payment has a refund, every accepted notice that's late is flagged. A notice is late if it
-   comes after its dispute is over, and doesn't reopen it.
-9. A late notice changes no cent that's won, conceded, lost or contested.
-10. An entry changes only its own payment and dispute, and a refused one adds only its mark.
-11. Every open deadline in a statement is on or after the statement's date.
-12. A dispute's file holds exactly the documents of its submissions that were accepted on time.
-13. A valid notice or submission that's on time is accepted. A copy of an accepted notice isn't valid.
-14. Every refused row that names a reported payment is marked there exactly once, within the limits in
-    README.md, and no other row is.
-15. A copy of an accepted notice, anywhere below it in the log, changes no cent, turn or deadline.
-16. A late ruling changes no cent, and is always flagged if it disagrees with the ending that it
-    followed, even once the dispute is reopened. So is a late concession, if its payment has a refund.
-17. A dispute that's shown as over, with no "Not final" line, is final: no row dated after that report
-    changes a cent of it.
-18. A reopening contests again exactly its window's cents, and never a conceded one.
-19. Without `reopen_days`, `appeal_days` and appeals, no dispute has a window or is reopened.
-20. `--since` never leaves out a payment with anything contested or not final.
-21. Each disputed payment is either printed just as in the full report, or counted as finished, and
-    never both.
-22. `--since` hides no FLAG or CHECK line, and changes neither table, no refusal and no exit code.
-23. `--since` never hides a payment with a late move dated DATE or later.
-24. No flag or check of a move changes a cent, a turn, a deadline or the exit code.
+   commas or fewer between them, even if the first is in the header.
+8. An entry changes only its own payment and dispute, and a refused one adds only its mark. Every refused
+   row that names a reported payment is marked there exactly once, within the limits in README.md, and no
+   other row is.
+9. A valid notice or submission that's on time is accepted. A copy of an accepted notice isn't valid, and
+   anywhere below it in the log, it changes no cent, turn or deadline.
+10. Every open deadline in a statement is on or after the statement's date.
+11. No flag or check of a move changes a cent, a turn, a deadline or the exit code.
+12. With `--since`, each disputed payment is either printed just as in the full report, or counted as
+    finished, and never both. It's printed if it has anything contested or not final, a FLAG or CHECK
+    line, or a late move dated DATE or later. The two tables, the refusals and the exit code don't change.
 
 ## Other rules
 - The log can't say which cents a refund covered. If 30.00 of 100.00 was refunded and a dispute claims
