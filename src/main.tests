@@ -1469,3 +1469,339 @@ test "a cell with a line break and five commas is refused, even an honest note" 
     expect run_command(example) == CommandResult { exit_code: 1, stdout, stderr }
   })
 }
+
+test "after an appeal, a blank, late or modest notice gets no check" with scenarios {
+  rows = """
+    2026-11-01,payment,A,,,,100.00,
+    2026-11-02,refund,A,,,,30.00,
+    2026-12-10,notice,A,D,chargeback,fraud,100.00,
+    2026-12-24,ruling,A,D,,,40.00,
+    2027-01-02,appeal,A,D,arbitration,,,
+    2027-01-03,notice,A,D,arbitration,fraud,,
+    2027-01-04,notice,A,D,arbitration,fraud,100.00,
+    2026-11-01,payment,B,,,,100.00,
+    2026-12-10,notice,B,D,chargeback,fraud,100.00,
+    2026-12-11,withdrawal,B,D,,,40.00,
+    2027-01-02,appeal,B,D,arbitration,,,
+    2027-01-03,notice,B,D,arbitration,fraud,60.00,
+    2026-11-01,payment,C,,,,100.00,
+    2026-12-10,notice,C,D,chargeback,fraud,100.00,
+    2026-12-24,ruling,C,D,,,40.00,
+    2026-12-26,appeal,C,D,arbitration,,,
+    2027-01-03,notice,C,D,arbitration,fraud,40.00,
+    """
+  stdout = """
+    Disputes on 2027-01-06
+
+    Turn      Due         Payment  Dispute  Stage        Contested
+    merchant  2027-01-07  A        D        arbitration      60.00
+    merchant  2027-01-07  B        D        arbitration      60.00
+
+    Payment A: paid 100.00, refunded 30.00
+      Disputed 100.00 = won 40.00 + conceded 0.00 + lost 0.00 + contested 60.00
+      FLAG: up to 30.00 already refunded may be claimed again
+      Dispute D: fraud, at arbitration
+        Next: the merchant submits evidence by 2027-01-07 (in 1 day), or loses 60.00
+        Needed: summary of the case (case_file)
+        Note: the appeal of 2027-01-02 reopened 60.00, lost when there was a ruling on 2026-12-24
+        Note: the notice of 2027-01-03 was a repeat, and didn't move the deadline
+        Note: the notice of 2027-01-04 was a repeat, and didn't move the deadline
+        Note: the notice of 2027-01-04 asked for 100.00, which left 60.00 contested
+        FLAG: the notice of 2027-01-04 asks for 100.00, so 30.00 already refunded is claimed again
+        CHECK: the notice of 2027-01-04 may ask for money shown as won
+
+    Payment B: paid 100.00, refunded 0.00
+      Disputed 100.00 = won 40.00 + conceded 0.00 + lost 0.00 + contested 60.00
+      Dispute D: fraud, at arbitration
+        Next: the merchant submits evidence by 2027-01-07 (in 1 day), or loses 60.00
+        Needed: summary of the case (case_file)
+        Note: the appeal of 2027-01-02 reopened 60.00, lost when the merchant missed the deadline of 2026-12-30
+        Note: the notice of 2027-01-03 was a repeat, and didn't move the deadline
+
+    Payment C: paid 100.00, refunded 0.00
+      Disputed 100.00 = won 40.00 + conceded 0.00 + lost 60.00 + contested 0.00
+      Dispute D: fraud, at arbitration
+        Over: the merchant missed the deadline of 2026-12-31
+        Note: the appeal of 2026-12-26 reopened 60.00, lost when there was a ruling on 2026-12-24
+        Note: the notice of 2027-01-03 came after the dispute was over. If it stands, log it as a new dispute
+
+    """
+  with_tool(() => {
+    expect run_on(rows, windows_json) == CommandResult { stdout }
+  })
+}
+
+test "late moves keep their flags, in order, once their dispute is appealed" with scenarios {
+  rows = """
+    2026-11-01,payment,P,,,,100.00,
+    2026-11-02,refund,P,,,,30.00,
+    2026-12-10,notice,P,D,chargeback,fraud,100.00,
+    2026-12-24,ruling,P,D,,,60.00,
+    2026-12-26,concession,P,D,,,80.00,
+    2026-12-27,notice,P,D,chargeback,fraud,,
+    2026-12-28,ruling,P,D,,,10.00,
+    2026-12-29,ruling,P,D,,,70.00,
+    2027-01-02,appeal,P,D,arbitration,,,
+    """
+  stdout = """
+    Disputes on 2027-01-06
+
+    Turn      Due         Payment  Dispute  Stage        Contested
+    merchant  2027-01-07  P        D        arbitration      40.00
+
+    Payment P: paid 100.00, refunded 30.00
+      Disputed 100.00 = won 60.00 + conceded 0.00 + lost 0.00 + contested 40.00
+      FLAG: up to 30.00 already refunded may be claimed again
+      Dispute D: fraud, at arbitration
+        Next: the merchant submits evidence by 2027-01-07 (in 1 day), or loses 40.00
+        Needed: summary of the case (case_file)
+        Note: the concession of 2026-12-26 came after the dispute was over
+        FLAG: the concession of 2026-12-26 gives up 80.00, so between 10.00 and 30.00 already refunded is claimed again
+        Note: the notice of 2026-12-27 came after the dispute was over. If it stands, log it as a new dispute
+        FLAG: the notice of 2026-12-27 asks for 100.00, so 30.00 already refunded is claimed again
+        Note: the ruling of 2026-12-28 came after the dispute was over
+        FLAG: the ruling of 2026-12-28 gives the merchant 10.00, but the earlier ruling gave them 60.00
+        FLAG: the ruling of 2026-12-28 takes 50.00, so up to 30.00 already refunded may be claimed again
+        Note: the ruling of 2026-12-29 came after the dispute was over
+        FLAG: the ruling of 2026-12-29 gives the merchant 70.00, but the earlier ruling gave them 60.00
+        Note: the appeal of 2027-01-02 reopened 40.00, lost when there was a ruling on 2026-12-24
+
+    """
+  with_tool(() => {
+    expect run_on(rows, windows_json) == CommandResult { stdout }
+  })
+}
+
+test "a window of 0 days is open on its ending's day, so never after a deadline" with scenarios {
+  policy = windows_json.replace(`15, "appeal_days": 10`, `0, "appeal_days": 0`)
+  rows = """
+    2026-11-01,payment,A,,,,100.00,
+    2026-12-20,notice,A,D,chargeback,fraud,100.00,
+    2027-01-06,ruling,A,D,,,60.00,
+    2026-11-01,payment,B,,,,100.00,
+    2026-12-16,notice,B,D,chargeback,fraud,100.00,
+    2026-11-01,payment,C,,,,100.00,
+    2026-12-20,notice,C,D,chargeback,fraud,100.00,
+    2027-01-05,withdrawal,C,D,,,100.00,
+    2027-01-05,notice,C,D,arbitration,fraud,,
+    """
+  stdout = """
+    Disputes on 2027-01-06
+
+    Turn      Due         Payment  Dispute  Stage        Contested
+    merchant  2027-01-10  C        D        arbitration     100.00
+
+    Not final  Until       Payment  Dispute  Stage       Amount
+    appeal     2027-01-06  A        D        chargeback   40.00
+    reopen     2027-01-06  A        D        chargeback   60.00
+
+    Payment A: paid 100.00, refunded 0.00
+      Disputed 100.00 = won 60.00 + conceded 0.00 + lost 40.00 + contested 0.00
+      Dispute D: fraud, at chargeback
+        Over: there was a ruling on 2027-01-06
+        Not final: the merchant may appeal 40.00 by 2027-01-06 (today)
+        Not final: the issuer may reopen 60.00 by 2027-01-06 (today)
+
+    Payment B: paid 100.00, refunded 0.00
+      Disputed 100.00 = won 0.00 + conceded 0.00 + lost 100.00 + contested 0.00
+      Dispute D: fraud, at chargeback
+        Over: the merchant missed the deadline of 2027-01-05
+
+    Payment C: paid 100.00, refunded 0.00
+      Disputed 100.00 = won 0.00 + conceded 0.00 + lost 0.00 + contested 100.00
+      Dispute D: fraud, at arbitration
+        Next: the merchant submits evidence by 2027-01-10 (in 4 days), or loses 100.00
+        Needed: summary of the case (case_file)
+        Note: the notice of 2027-01-05 reopened 100.00, won when the issuer withdrew on 2027-01-05
+
+    """
+  with_tool(() => { expect run_on(rows, policy) == CommandResult { stdout } })
+}
+
+test "--since keeps an old payment for each kind of flag or check" with scenarios {
+  rows = """
+    2026-08-01,payment,A,,,,100.00,
+    2026-08-10,notice,A,D,chargeback,not_received,120.00,
+    2026-08-01,payment,B,,,,100.00,
+    2026-08-10,notice,B,D,chargeback,not_received,100.00,
+    2026-08-11,submission,B,D,,,,Tracking
+    2026-08-01,payment,C,,,,100.00,
+    2026-08-10,notice,C,D,chargeback,not_received,100.00,
+    2026-08-11,ruling,C,D,,,,
+    2026-08-01,payment,E,,,,100.00,
+    2026-08-10,notice,E,D,chargeback,not_received,100.00,
+    2026-08-11,ruling,E,D,,,100.00,
+    2026-08-12,ruling,E,D,,,40.00,
+    2026-08-01,payment,F,,,,100.00,
+    2026-08-10,notice,F,D,chargeback,not_received,100.00,
+    2026-08-11,ruling,F,D,,,100.00,
+    2026-08-12,concession,F,D,,,40.00,
+    2026-08-01,payment,G,,,,100.00,
+    2026-08-02,refund,G,,,,100.00,
+    2026-08-10,notice,G,D,chargeback,not_received,100.00,
+    2026-08-11,ruling,G,D,,,100.00,
+    2026-08-12,concession,G,D,,,40.00,
+    """
+  stdout = """
+    Disputes on 2027-01-06
+    Left out: 1 row refused, from line 9
+    Left out: 1 payment finished before 2026-12-01
+
+    Nothing is contested.
+
+    Payment A: paid 100.00, refunded 0.00
+      Disputed 120.00 = won 0.00 + conceded 0.00 + lost 120.00 + contested 0.00
+      FLAG: 20.00 more is claimed than was paid
+      Dispute D: not_received, at chargeback
+        Over: the merchant missed the deadline of 2026-08-25
+
+    Payment B: paid 100.00, refunded 0.00
+      Disputed 100.00 = won 0.00 + conceded 0.00 + lost 100.00 + contested 0.00
+      Dispute D: not_received, at chargeback
+        Over: the merchant missed the deadline of 2026-08-25
+        On file: Tracking
+        CHECK: nothing in the policy accepts "Tracking"
+
+    Payment C: paid 100.00, refunded 0.00
+      Disputed 100.00 = won 0.00 + conceded 0.00 + lost 100.00 + contested 0.00
+      Dispute D: not_received, at chargeback
+        Over: the merchant missed the deadline of 2026-08-25
+        CHECK: line 9 was refused, so this dispute may be wrong
+
+    Payment E: paid 100.00, refunded 0.00
+      Disputed 100.00 = won 100.00 + conceded 0.00 + lost 0.00 + contested 0.00
+      Dispute D: not_received, at chargeback
+        Over: there was a ruling on 2026-08-11
+        Note: the ruling of 2026-08-12 came after the dispute was over
+        FLAG: the ruling of 2026-08-12 gives the merchant 40.00, but the earlier ruling gave them 100.00
+
+    Payment G: paid 100.00, refunded 100.00
+      Disputed 100.00 = won 100.00 + conceded 0.00 + lost 0.00 + contested 0.00
+      Dispute D: not_received, at chargeback
+        Over: there was a ruling on 2026-08-11
+        Note: the concession of 2026-08-12 came after the dispute was over
+        FLAG: the concession of 2026-08-12 gives up 40.00, so 40.00 already refunded is claimed again
+
+    """
+  stderr = "disputes: log: line 9: the amount is missing\n"
+  with_tool(() => {
+    expect run_since("2026-12-01", rows) == CommandResult { exit_code: 1, stdout, stderr }
+  })
+}
+
+test "a spreadsheet's export is reported on, though its newest row is first" with scenarios {
+  rows = """
+    Note,Amount,Date,Event,Payment,Dispute,Stage,Reason,Documents
+    by post,,2027-01-04,submission,B,D,,,3ds_record; receipt
+    ,30,2027-01-03,notice,C,D,chargeback,fraud,
+    ,20.5,2027-01-02,notice,B,D,inquiry,fraud,
+    ,,,,,,,,
+    "sent, twice",,2026-12-22,submission,A,D,,,case_file
+    ,10,2026-12-20,notice,A,D,arbitration,fraud,
+    ,30,2026-11-03,payment,C,,,,
+    ,20.5,2026-11-02,payment,B,,,,
+    ,10,2026-11-01,payment,A,,,,
+
+    """
+  log = "\u{feff}" + rows.replace("\n", "\r\n")
+  stdout = """
+    Disputes on 2027-01-06
+
+    Turn      Due         Payment  Dispute  Stage        Contested
+    merchant  2027-01-23  C        D        chargeback       30.00
+    issuer    2027-01-18  B        D        inquiry          20.50
+    network   -           A        D        arbitration      10.00
+
+    Payment A: paid 10.00, refunded 0.00
+      Disputed 10.00 = won 0.00 + conceded 0.00 + lost 0.00 + contested 10.00
+      Dispute D: fraud, at arbitration
+        Next: the network rules on 10.00
+        On file: case_file
+
+    Payment B: paid 20.50, refunded 0.00
+      Disputed 20.50 = won 0.00 + conceded 0.00 + lost 0.00 + contested 20.50
+      Dispute D: fraud, at inquiry
+        Next: the issuer replies by 2027-01-18 (in 12 days), or gives up 20.50
+        On file: 3ds_record, receipt
+
+    Payment C: paid 30.00, refunded 0.00
+      Disputed 30.00 = won 0.00 + conceded 0.00 + lost 0.00 + contested 30.00
+      Dispute D: fraud, at chargeback
+        Next: the merchant submits evidence by 2027-01-23 (in 17 days), or loses 30.00
+        Needed: proof of purchase (receipt)
+        Needed: proof of identity (3ds_record)
+
+    """
+  with_tool(() => {
+    write_file("policy.json", windows_json)
+    write_file("log.csv", log)
+    expect run_command(example) == CommandResult { stdout }
+  })
+}
+
+test "a notice starts a new turn after an answer, or with a new reason" with scenarios {
+  rows = """
+    2026-11-01,payment,A,,,,100.00,
+    2026-12-28,notice,A,D,inquiry,fraud,100.00,
+    2026-12-29,submission,A,D,,,,receipt
+    2027-01-02,notice,A,D,inquiry,fraud,100.00,
+    2026-11-01,payment,B,,,,100.00,
+    2026-12-20,notice,B,D,chargeback,fraud,100.00,
+    2026-12-23,notice,B,D,chargeback,not_received,,
+    2026-11-01,payment,C,,,,100.00,
+    2026-12-20,notice,C,D,inquiry,fraud,100.00,
+    2026-12-21,submission,C,D,,,,receipt
+    2026-12-28,submission,C,D,,,,3ds_record
+    2026-12-28,notice,C,D,chargeback,fraud,,
+    """
+  stdout = """
+    Disputes on 2027-01-06
+
+    Turn      Due         Payment  Dispute  Stage       Contested
+    merchant  2027-01-07  B        D        chargeback     100.00
+    merchant  2027-01-09  A        D        inquiry        100.00
+    merchant  2027-01-17  C        D        chargeback     100.00
+
+    Payment A: paid 100.00, refunded 0.00
+      Disputed 100.00 = won 0.00 + conceded 0.00 + lost 0.00 + contested 100.00
+      Dispute D: fraud, at inquiry
+        Next: the merchant submits evidence by 2027-01-09 (in 3 days), or loses 100.00
+        Needed: a submission, but no new documents
+        On file: receipt
+
+    Payment B: paid 100.00, refunded 0.00
+      Disputed 100.00 = won 0.00 + conceded 0.00 + lost 0.00 + contested 100.00
+      Dispute D: not_received, at chargeback
+        Next: the merchant submits evidence by 2027-01-07 (in 1 day), or loses 100.00
+        Needed: proof of delivery (tracking)
+        Note: the reason changed from fraud to not_received on 2026-12-23
+
+    Payment C: paid 100.00, refunded 0.00
+      Disputed 100.00 = won 0.00 + conceded 0.00 + lost 0.00 + contested 100.00
+      Dispute D: fraud, at chargeback
+        Next: the merchant submits evidence by 2027-01-17 (in 11 days), or loses 100.00
+        Needed: a submission, but no new documents
+        On file: receipt, 3ds_record
+
+    """
+  with_tool(() => {
+    expect run_on(rows, windows_json) == CommandResult { stdout }
+  })
+}
+
+test "a stray quote in the header stops the report, even if it takes in just one row"
+    with scenarios {
+  log = """
+    date,event,payment,dispute,stage,reason,amount,documents,"notes
+    2026-12-15,payment,P,,,,100.00,,TV 55"
+    2027-01-02,notice,P,D,inquiry,fraud,100.00,,
+
+    """
+  with_tool(() => {
+    write_file("policy.json", windows_json)
+    write_file("log.csv", log)
+    expect run_command(example) == stops_with(
+      "log: a quoted cell of the header takes in the rows down to line 2, so look for a stray quote"
+    )
+  })
+}
