@@ -117,6 +117,27 @@ test "a late notice's blank amount is the last that its own dispute gave, whatev
   expect statement.late_flags().map(flag => flag.amount) == [demand]
 }
 
+test "a caller gets each flag from one remark, by the call for its kind of move" {
+  statement = replayed(31, [
+    (1, :payment(9.00)),
+    (1, :refund(9.00)),
+    (1, inquiry("D", 9.00)),
+    (2, :withdrawal("D", 4.00)),
+    (3, inquiry("D", 8.00)),
+    (4, inquiry("D", 3.00)),
+    (28, :concession("D", 2.00)),
+    (29, :ruling("D", 1.00)),
+    (30, inquiry("D", 7.00)),
+    (31, :withdrawal("D", 1.00)),
+  ])
+  payment = statement.accounts[0].payment
+  remarks = payment.disputes["D"].remarks
+  expect statement.late_flags().map(flag => flag.amount) == [8.00, 7.00]
+  expect remarks.filter_map(remark => payment.concession_flag(remark)?.date) == [day(28)]
+  expect remarks.filter_map(remark => payment.ruling_flag(remark)?.date) == [day(29)]
+  expect remarks.filter(remark => remark is :may_ask_for_won(_)) == [:may_ask_for_won(day(3))]
+}
+
 test "a total that can't be counted fails the statement" {
   most = Money.units(Int.max_value())
   expect replayed(1, [
