@@ -17,12 +17,7 @@ spec fn Account.is_flagged(self) -> Bool {
   @totals.refund_flag is not none
     or @totals.overclaimed > 0
     or any _, dispute in @payment.disputes {
-      any remark in dispute.remarks {
-        @payment.late_flag(remark) is not none
-          or @payment.concession_flag(remark) is not none
-          or @payment.ruling_flag(remark) is not none
-          or remark is :may_ask_for_won(_)
-      }
+      any remark in dispute.remarks { @payment.warning(remark) is not none }
     }
 }
 
@@ -115,17 +110,14 @@ fn Account.has_late_move(self, since: Date) -> Bool {
   })
 }
 
-// Says whether an account has a flag of any kind, a check on a notice or an unknown document.
+// Says whether an account has a flag of its own, a move's warning or an unknown document.
 fn Statement.has_warning(self, account: Account) -> Bool {
   claim result == (account.is_flagged() or @has_unknown_document(account))
 
   Account { payment, totals, .. } = account
   if totals.refund_flag is not none or totals.overclaimed > 0 { return true }
   payment.disputes.any((_, dispute) => {
-    dispute.remarks.any(remark => payment.late_flag(remark) is not none)
-      or dispute.remarks.any(remark => payment.concession_flag(remark) is not none)
-      or dispute.remarks.any(remark => payment.ruling_flag(remark) is not none)
-      or dispute.remarks.any(remark => remark is :may_ask_for_won(_))
+    dispute.remarks.any(remark => payment.warning(remark) is not none)
       or not @unknown_documents(dispute).is_empty()
   })
 }

@@ -1,4 +1,6 @@
 // Holds a payment's refunds and disputes, and flags money that the merchant could pay back twice.
+part warning
+
 import time { Date }
 import ./dispute {
   Dispute, Ending, Move, Remark, fits_calendar, has_only_waited, has_waited, is_current_on,
@@ -246,99 +248,6 @@ pub fn Payment.totals(self) -> Totals? {
     refund_flag: flag_refund(@paid, @refunded, split.claimed()),
     overclaimed: max(split.claimed() - @paid, 0),
   }
-}
-
-// A notice or a concession that came too late for the cents that it names, since they'd been won or
-// its dispute was over. The range is the refunded money that it alone claims again.
-pub data LateFlag { date: Date, amount: Amount, range: RefundFlag }
-
-// Returns the flag that goes with a remark of one of this payment's disputes, if that's a notice
-// with a flag. The portions don't show all that it asks for, so the totals can't flag it.
-pub fn Payment.late_flag(self, remark: Remark) -> LateFlag? {
-  // Any refund flags such a notice, as if its amount were all that was claimed. Nothing else does.
-  claim if @refunded > 0
-      and remark is :too_late(date, :notice(_, some(amount)), _)
-        | :won_asked_again(date, amount, _) {
-    result is some(flag)
-      and flag.date == date
-      and flag.amount == amount
-      and flag.range == flag_refund(@paid, @refunded, amount)
-  } else {
-    result is none
-  }
-
-  // Whatever the notice could take beyond the payment's unrefunded cents is reported as certain.
-  claim if result is some(flag) {
-    flag.range.at_least == max(@refunded + min(flag.amount, @paid) - @paid, 0)
-  }
-
-  match remark {
-    :too_late(date, :notice(_, some(amount)), _) | :won_asked_again(date, amount, _) => LateFlag {
-      date,
-      amount,
-      range: try flag_refund(@paid, @refunded, amount),
-    }
-    else => none
-  }
-}
-
-// Returns the flag that goes with a remark of one of this payment's disputes, if that's a
-// concession with a flag. The portions don't show what a late concession gives up.
-pub fn Payment.concession_flag(self, remark: Remark) -> LateFlag? {
-  // It's flagged as a late notice for its amount would be.
-  claim if @refunded > 0 and remark is :too_late(date, :concession(amount), _) {
-    result is some(flag)
-      and flag.date == date
-      and flag.amount == amount
-      and flag.range == flag_refund(@paid, @refunded, amount)
-  } else {
-    result is none
-  }
-
-  :too_late(date, :concession(amount), _) = remark else return none
-  LateFlag { date, amount, range: try flag_refund(@paid, @refunded, amount) }
-}
-
-// A ruling that came after `ending`, and gives the merchant more or less than that did.
-pub data RulingFlag {
-  date: Date,
-  awarded: Portion,
-  ending: Ending,
-  by_ending: Portion,
-  // If it gives less, this is the refunded money that the difference claims again.
-  range: RefundFlag?,
-}
-
-// Returns the flag that goes with a remark of one of this payment's disputes, if that's a ruling
-// with a flag. The portions don't show what a late ruling gives.
-pub fn Payment.ruling_flag(self, remark: Remark) -> RulingFlag? {
-  claim (result is not none)
-    == (remark is :too_late(_, :ruling(awarded), ending) and awarded != ending.won())
-
-  claim if result is some(flag) {
-    remark == :too_late(flag.date, :ruling(flag.awarded), flag.ending)
-      and flag.by_ending == flag.ending.won()
-  }
-
-  // What it takes is flagged as a late notice for that much would be.
-  claim if result is some(flag) {
-    if @refunded > 0 and flag.awarded < flag.by_ending {
-      flag.range == flag_refund(@paid, @refunded, flag.by_ending - flag.awarded)
-        and @is_warned_by(flag.range, flag.by_ending - flag.awarded)
-    } else {
-      flag.range is none
-    }
-  }
-
-  :too_late(date, :ruling(awarded), ending) = remark else return none
-  by_ending: Portion = match ending {
-    :issuer_missed(_, won) | :withdrawn(_, won) | :ruled(_, won, _) => won
-    :merchant_missed(_, _) | :conceded(_) => 0
-  }
-
-  if awarded == by_ending { return none }
-  range = flag_refund(@paid, @refunded, max(by_ending - awarded, 0))
-  RulingFlag { date, awarded, ending, by_ending, range }
 }
 
 fn flag_refund(paid: Amount, refunded: Portion, claimed: Portion) -> RefundFlag? {

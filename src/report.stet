@@ -3,7 +3,7 @@ import printf
 import time { Date }
 import unicode
 import ./dispute { Dispute, Ending, Remark, Turn }
-import ./payment { LateFlag, Payment, RefundFlag, RulingFlag }
+import ./payment { MoveFlag, Payment, RefundFlag, RulingFlag }
 import ./rounds { Account, Place, Statement }
 import ./split { Split }
 import ./window { Window }
@@ -162,22 +162,21 @@ fn add_details(edit out: Text, statement: Statement, dispute: Dispute) {
 }
 
 fn add_remark(edit out: Text, payment: Payment, remark: Remark) {
-  label = if remark is :may_ask_for_won(_) { "CHECK" } else { "Note" }
-  add_line(edit out, "    {label}: {describe_remark(remark)}")
-  if payment.late_flag(remark) is some(flag) { add_late_flag(edit out, flag) }
-  if payment.concession_flag(remark) is some(flag) { add_concession_flag(edit out, flag) }
-  if payment.ruling_flag(remark) is some(flag) { add_ruling_flag(edit out, flag) }
+  if note_for(remark) is some(note) { add_line(edit out, "    Note: {note}") }
+
+  warning = payment.warning(remark) else return
+  match warning {
+    :notice(flag) => add_move_flag(edit out, "notice", "asks for", flag)
+    :concession(flag) => add_move_flag(edit out, "concession", "gives up", flag)
+    :ruling(flag) => add_ruling_flag(edit out, flag)
+    :check(date) =>
+      add_line(edit out, "    CHECK: the notice of {date} may ask for money shown as won")
+  }
 }
 
-fn add_late_flag(edit out: Text, flag: LateFlag) {
-  LateFlag { date, amount, range } = flag
-  add_line(edit out, "    FLAG: the notice of {date} asks for {amount}, so {describe_flag(range)}")
-}
-
-fn add_concession_flag(edit out: Text, flag: LateFlag) {
-  LateFlag { date, amount, range } = flag
-  start = "    FLAG: the concession of {date}"
-  add_line(edit out, "{start} gives up {amount}, so {describe_flag(range)}")
+fn add_move_flag(edit out: Text, move: Str, verb: Str, flag: MoveFlag) {
+  MoveFlag { date, amount, range } = flag
+  add_line(edit out, "    FLAG: the {move} of {date} {verb} {amount}, so {describe_flag(range)}")
 }
 
 fn add_ruling_flag(edit out: Text, flag: RulingFlag) {
@@ -242,7 +241,7 @@ fn describe_ending(ending: Ending) -> Text {
   }
 }
 
-fn describe_remark(remark: Remark) -> Text {
+fn note_for(remark: Remark) -> Text? {
   match remark {
     :too_late(date, :notice(_, _), _) =>
       "the notice of {date} came after the dispute was over. If it stands, log it as a new dispute"
@@ -256,6 +255,6 @@ fn describe_remark(remark: Remark) -> Text {
     :reminder(date) => "the notice of {date} was a repeat, and didn't move the deadline"
     :demand_changed(date, demand, contested) | :won_asked_again(date, demand, contested) =>
       "the notice of {date} asked for {demand}, which left {contested} contested"
-    :may_ask_for_won(date) => "the notice of {date} may ask for money shown as won"
+    :may_ask_for_won(_) => none  // Its warning says all that there is to say.
   }
 }
