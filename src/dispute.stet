@@ -46,9 +46,8 @@ pub type Remark =
   | reopened(date: Date, window: Window)
   | reason_changed(date: Date, before: Text, after: Text)
   | reminder(date: Date)
-  | demand_changed(date: Date, demand: Amount, contested: Portion)
-  // A notice that was on time asked for cents that had been won, which stay won.
-  | won_asked_again(date: Date, demand: Amount, contested: Portion)
+  // `asks_for_won` says that the demand takes in cents that had been won, which stay won.
+  | demand_changed(date: Date, demand: Amount, contested: Portion, asks_for_won: Bool)
   // A notice that was on time may be after won cents. This comes after its other remarks.
   | may_ask_for_won(date: Date)
 
@@ -361,8 +360,10 @@ internal fn Dispute.apply(edit self, date: Date, move: Move) {
 
   // So is one that's on time, if it asks for more than the portions show as claimed.
   claim if succeeds and on_time and move is :notice(_, some(demand)) {
-    demand <= @split.claimed()
-      or @remarks.get(@remarks.size - 2) == :won_asked_again(date, demand, @split.contested)
+    demand <= @split.claimed() or @remarks.ends_with([
+      :demand_changed(date, demand, @split.contested, true),
+      :may_ask_for_won(date),
+    ])
   }
 
   // Such a notice gets one check, after its other remarks, and so does one with an amount that
@@ -587,11 +588,8 @@ fn Dispute.receive_notice(edit self, date: Date, take terms: Frozen<Terms>, dema
   amount = demand else return
   if amount != @split.contested {
     @split.restate(amount)
-    if amount > @split.claimed() {
-      @remarks.push(:won_asked_again(date, amount, @split.contested))
-    } else {
-      @remarks.push(:demand_changed(date, amount, @split.contested))
-    }
+    asks_for_won = amount > @split.claimed()
+    @remarks.push(:demand_changed(date, amount, @split.contested, asks_for_won))
   }
 
   // The log can't say which cents a notice means, so the portions stay as they are.

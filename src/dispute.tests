@@ -215,7 +215,7 @@ test "a caller gets a notice's check as one remark, after its others, even if bo
   expect dispute.remarks[1..] == [
     :reminder(day(13)),
     :reminder(day(14)),
-    :won_asked_again(day(14), 100.00, 60.00),
+    :demand_changed(day(14), 100.00, 60.00, true),
     :may_ask_for_won(day(14)),
   ]
   expect dispute.portions() == "40.00 0.00 0.00 60.00" and dispute.turn == :merchant(day(17))

@@ -86,70 +86,44 @@ spec fn Payment.is_warned_by(self, flag: RefundFlag?, demand: Money) -> Bool {
     and range.at_most >= min(@refunded, demand)
 }
 
-// Says that `demand` is covered by the payment's own flag, or by one in the dispute `id`.
-spec fn Payment.has_flag_for(self, id: Str, demand: Amount) -> Bool {
+// Says that `demand` is covered by the payment's own flag, or by that of a notice among `remarks`.
+spec fn Payment.covers(self, demand: Amount, remarks: [Remark]) -> Bool {
   totals = @totals() else return true  // There's no statement of a total that can't be counted.
-  dispute = @disputes.get(id) else return false
-  @is_warned_by(totals.refund_flag, demand)
-    or (dispute.remarks.last() is some(remark) and @is_warned_by(@late_flag(remark)?.range, demand))
-    or (dispute.remarks is [.., flagged, :may_ask_for_won(_)]
-      and @is_warned_by(@late_flag(flagged)?.range, demand))
+  @is_warned_by(totals.refund_flag, demand) or any remark in remarks {
+    @warning(remark) is some(:notice(flag)) and @is_warned_by(flag.range, demand)
+  }
 }
 
 // Applies a move to a dispute. A notice opens the dispute if it's new.
 internal fn Payment.apply(edit self, id: Str, date: Date, move: Move) {
+  spec earlier_remarks = (old @disputes).get(id)?.remarks.size else 0
+
   claim succeeds == (old self).accepts(id, date, move)
   claim if succeeds { has_moved(old self, self, id, date, move) } else { identical(self, old self) }
 
-  // A late notice changes no cent, and is flagged if anything has been refunded.
-  claim if move is :notice(_, _)
+  // A late move changes no cent, and leaves one remark. Any refund flags a notice, and a concession
+  // for all the refunded cents that it gives up. A ruling is flagged unless it gives what its
+  // ending did, whatever that was.
+  claim if move is not :appeal(_)
       and (old @disputes).get(id) is some(before)
       and not is_on_time(before, date, move) {
     succeeds
       and @disputes.get(id) is some(after)
       and has_waited(before, after, date)
-      and after.remarks.size == before.remarks.size + 1
-      and after.remarks.last() is some(remark)
-      and (@late_flag(remark) is not none) == (old @refunded > 0)
-  }
-
-  // A ruling that finds a deadline missed changes no cent, and is flagged unless it gives the
-  // merchant just what they gained by that deadline.
-  claim if move is :ruling(awarded)
-      and (old @disputes).get(id) is some(before)
-      and not is_current_on(before.turn, date) {
-    succeeds
-      and @disputes.get(id) is some(after)
-      and has_waited(before, after, date)
-      and after.remarks.last() is some(remark)
-      and (@ruling_flag(remark) is none) == (awarded == after.split.won - before.split.won)
-  }
-
-  // However the dispute ended, a late ruling is flagged unless it gives what that ending did.
-  claim if move is :ruling(awarded)
-      and (old @disputes).get(id) is some(before)
-      and not is_on_time(before, date, move) {
-    succeeds
-      and @disputes.get(id) is some(after)
       and after.turn is :over(ending)
-      and after.remarks.last() is some(remark)
-      and (@ruling_flag(remark) is none) == (awarded == ending.won())
-  }
-
-  // A late concession changes no cent, and is flagged for all the refunded cents that it gives up.
-  claim if move is :concession(amount)
-      and (old @disputes).get(id) is some(before)
-      and not is_on_time(before, date, move) {
-    succeeds
-      and @disputes.get(id) is some(after)
-      and has_waited(before, after, date)
-      and after.remarks.last() is some(remark)
-      and @is_warned_by(@concession_flag(remark)?.range, amount) == (@refunded > 0)
+      and after.remarks[before.remarks.size..] is [remark]
+      and match move {
+        :notice(_, _) => (@refunded > 0) == (@warning(remark) is some(:notice(_)))
+        :concession(amount) => (@refunded > 0)
+          == (@warning(remark) is some(:concession(flag)) and @is_warned_by(flag.range, amount))
+        :ruling(awarded) => (awarded != ending.won()) == (@warning(remark) is some(:ruling(_)))
+        else => @warning(remark) is none
+      }
   }
 
   // Whatever has been decided, a notice is flagged for all the refunded cents that it asks for.
   claim if succeeds and move is :notice(_, some(demand)) and @refunded > 0 {
-    @has_flag_for(id, demand)
+    @disputes.get(id) is some(after) and @covers(demand, after.remarks[earlier_remarks..])
   }
 
   if edit @disputes.get(id) is some(dispute) { return dispute.apply(date, move) }

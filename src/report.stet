@@ -253,7 +253,7 @@ fn note_for(remark: Remark) -> Text? {
     }
     :reason_changed(date, before, after) => "the reason changed from {before} to {after} on {date}"
     :reminder(date) => "the notice of {date} was a repeat, and didn't move the deadline"
-    :demand_changed(date, demand, contested) | :won_asked_again(date, demand, contested) =>
+    :demand_changed(date, demand, contested, _) =>
       "the notice of {date} asked for {demand}, which left {contested} contested"
     :may_ask_for_won(_) => none  // Its warning says all that there is to say.
   }

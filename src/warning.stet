@@ -25,7 +25,7 @@ pub data RulingFlag {
 // Returns the warning that goes with a remark of one of this payment's disputes, if it has one.
 pub fn Payment.warning(self, remark: Remark) -> Warning? {
   claim match remark {
-    :too_late(date, :notice(_, some(amount)), _) | :won_asked_again(date, amount, _)
+    :too_late(date, :notice(_, some(amount)), _) | :demand_changed(date, amount, _, true)
       if @refunded > 0 => result is some(:notice(flag)) and @is_move_flag(flag, date, amount)
     :too_late(date, :concession(amount), _) if @refunded > 0 =>
       result is some(:concession(flag)) and @is_move_flag(flag, date, amount)
@@ -46,7 +46,7 @@ pub fn Payment.warning(self, remark: Remark) -> Warning? {
   }
 
   match remark {
-    :too_late(date, :notice(_, some(amount)), _) | :won_asked_again(date, amount, _) =>
+    :too_late(date, :notice(_, some(amount)), _) | :demand_changed(date, amount, _, true) =>
       :notice(try @flag_move(date, amount))
     :too_late(date, :concession(amount), _) => :concession(try @flag_move(date, amount))
     :too_late(date, :ruling(awarded), ending) => :ruling(try @flag_ruling(date, awarded, ending))
