@@ -78,8 +78,9 @@ pub type Dispute {
   pub readonly turn: Turn,
   // The last amount that an accepted notice gave, even a late one. The split may not show it.
   pub readonly last_demand: Amount,
-  // How long the issuer could have reopened what a ruling won, had no appeal closed its window.
-  pub readonly closed_until: Date? = none,
+  // An appeal of a ruling closes the issuer's window over the cents that the ruling won. The issuer
+  // may still send a notice for them, so notices get a check up to the last day of any such window.
+  pub readonly check_notices_until: Date? = none,
   pub readonly documents: Set<Text> = Set(),
   pub readonly remarks: List<Remark> = [],
 }
@@ -90,7 +91,7 @@ pub type Dispute {
   // What's conceded stays conceded.
   claim every method { @split.conceded >= old @split.conceded }
   // What's won or lost stays so. `apply` claims the same of all but the cents that it reopens.
-  claim every method except [apply, reopen] {
+  claim every method except [apply, appeal, reopen] {
     @split.won >= old @split.won and @split.lost >= old @split.lost
   }
   // The merchant never counts as having answered while evidence is missing.
@@ -121,7 +122,7 @@ internal fn Dispute.open(date: Date, take terms: Frozen<Terms>, amount: Amount) 
     result.terms == terms and result.documents.is_empty() and result.remarks.is_empty()
   }
 
-  claim if succeeds { result.closed_until is none }
+  claim if succeeds { result.check_notices_until is none }
 
   turn: Turn = :merchant(deadline(date, terms.merchant_days))
   Dispute { split: Split.new(amount), turn, terms, last_demand: amount }
@@ -198,7 +199,7 @@ pub spec fn has_only_waited(before: Dispute, after: Dispute, date: Date) -> Bool
   has_waited(before, after, date)
     and after.terms == before.terms
     and after.last_demand == before.last_demand
-    and after.closed_until == before.closed_until
+    and after.check_notices_until == before.check_notices_until
     and identical(after.documents, before.documents)
     and after.remarks == before.remarks
 }
@@ -371,7 +372,7 @@ internal fn Dispute.apply(edit self, date: Date, move: Move) {
   claim if succeeds
       and on_time
       and move is :notice(_, some(demand))
-      and (demand > @split.disputed - @split.won or is_by(date, old @closed_until)) {
+      and (demand > @split.disputed - @split.won or is_by(date, old @check_notices_until)) {
     checks_in(@remarks) == checks_in(old @remarks) + 1 and @remarks.last() == :may_ask_for_won(date)
   } else {
     checks_in(@remarks) == checks_in(old @remarks)
@@ -379,8 +380,8 @@ internal fn Dispute.apply(edit self, date: Date, move: Move) {
 
   // Each window that an appeal of a ruling closes is remembered to its last day, and no other is.
   claim every day: Date {
-    is_by(day, @closed_until)
-      == (is_by(day, old @closed_until)
+    is_by(day, @check_notices_until)
+      == (is_by(day, old @check_notices_until)
         or (succeeds and is_by(day, window_closed_by(old self, date, move)?.until)))
   }
 
@@ -485,26 +486,18 @@ internal fn Dispute.apply(edit self, date: Date, move: Move) {
   claim @terms == old @terms or ((move is :notice(_, _) | :appeal(_)) and on_time)
   claim @terms.position >= old @terms.position
 
-  // A move that reopens the dispute goes on as one that's on time.
-  if move is :notice(terms, _)
-      and terms.position > @terms.position
-      and @window(:reopen, date) is some(usable) {
-    @reopen(date, usable, terms.merchant_days)
-  } else if move is :appeal(terms) {
-    usable = @window(:appeal, date) else fail BadMove.no_appeal_window
-    if terms.position <= @terms.position {
-      fail BadMove.not_a_later_stage(terms.stage, @terms.stage)
-    }
-
-    @reopen(date, usable, terms.merchant_days)
-  }
-
-  @wait_until(date)
-  if @turn is :over(ending) { return @remark_late(date, move, ending) }
-
   match move {
-    :notice(terms, demand) => @receive_notice(date, terms, demand)
-    :appeal(terms) => @terms = terms
+    :appeal(terms) => @appeal(date, terms)
+    :notice(terms, demand) if @window_for_notice(date, terms) is some(usable) => {
+      @reopen(date, usable, terms.merchant_days)
+      @follow_notice(date, terms, demand)
+    }
+    // Nothing else revives a dispute, so the arms below this one are for moves that are on time.
+    _ if @ending_by(date) is some(ending) => @remark_late(date, move, ending)
+    :notice(terms, demand) => {
+      @call_for_answer(date, terms)
+      @follow_notice(date, terms, demand)
+    }
     :submission(documents) => @submit(date, documents)
     :concession(amount) => @decide(:conceded, amount, :conceded(date))
     :withdrawal(amount) => @decide(:won, amount, :withdrawn(date, amount))
@@ -519,17 +512,28 @@ internal fn Dispute.after_move(self, date: Date, move: Move) -> Dispute {
   moved
 }
 
+fn Dispute.appeal(edit self, date: Date, take terms: Frozen<Terms>) {
+  window = @window(:appeal, date) else fail BadMove.no_appeal_window
+  if terms.position <= @terms.position { fail BadMove.not_a_later_stage(terms.stage, @terms.stage) }
+
+  issuer_window = @window(:reopen, date)
+  @reopen(date, window, terms.merchant_days)
+  @terms = terms
+  if window.ending is :ruled(_, _, _) and issuer_window is some(closed) {
+    @check_notices_until = max(closed.until, @check_notices_until else closed.until)
+  }
+}
+
+// Returns the window through which a notice reopens the dispute, if it does.
+fn Dispute.window_for_notice(self, date: Date, terms: Terms) -> Window? {
+  if terms.position > @terms.position { @window(:reopen, date) } else { none }
+}
+
 // Makes a window's cents contested again, and gives the merchant `days` to answer.
 fn Dispute.reopen(edit self, date: Date, window: Window, days: Days) {
   proved require @window(window.recourse, date) == window
 
   due = deadline(date, days)  // This comes first, so that a refusal changes nothing.
-  if window.recourse is :appeal
-      and window.ending is :ruled(_, _, _)
-      and @window(:reopen, date) is some(closed) {
-    @closed_until = max(closed.until, @closed_until else closed.until)
-  }
-
   @wait_until(date)
   @split.reopen(window.outcome, window.amount)
   @turn = :merchant(due)
@@ -537,6 +541,7 @@ fn Dispute.reopen(edit self, date: Date, window: Window, days: Days) {
 }
 
 fn Dispute.remark_late(edit self, date: Date, move: Move, ending: Ending) {
+  @wait_until(date)
   if move is :notice(terms, demand) {
     @last_demand = demand else @last_demand
     @remarks.push(:too_late(date, :notice(terms, @last_demand), ending))
@@ -561,13 +566,9 @@ fn Dispute.rule(edit self, date: Date, awarded: Portion) {
   @split.decide_rest(:lost)
 }
 
-fn Dispute.receive_notice(edit self, date: Date, take terms: Frozen<Terms>, demand: Amount?) {
+// Gives the merchant a turn to answer a notice in a dispute that's still open.
+fn Dispute.call_for_answer(edit self, date: Date, terms: Terms) {
   proved require @turn is not :over(_)
-  claim if succeeds {
-    checks_in(@remarks)
-      == checks_in(old @remarks)
-        + Int(demand is some(asked) and (asked > @split.claimed() or is_by(date, @closed_until)))
-  }
 
   if terms.position < @terms.position { fail BadMove.earlier_stage(terms.stage, @terms.stage) }
 
@@ -577,6 +578,15 @@ fn Dispute.receive_notice(edit self, date: Date, take terms: Frozen<Terms>, dema
   } else {
     @turn = :merchant(deadline(date, terms.merchant_days))
   }
+}
+
+// Puts a notice's terms and its amount in force, once it has given the merchant their turn.
+fn Dispute.follow_notice(edit self, date: Date, take terms: Frozen<Terms>, demand: Amount?) {
+  proved require @turn is :merchant(_)
+  claim checks_in(@remarks)
+    == checks_in(old @remarks) + Int(
+      demand is some(asked) and (asked > @split.claimed() or is_by(date, @check_notices_until))
+    )
 
   if terms.reason != @terms.reason {
     @remarks.push(:reason_changed(date, @terms.reason, terms.reason))
@@ -586,14 +596,15 @@ fn Dispute.receive_notice(edit self, date: Date, take terms: Frozen<Terms>, dema
   @last_demand = demand else @last_demand
 
   amount = demand else return
-  if amount != @split.contested {
-    @split.restate(amount)
-    asks_for_won = amount > @split.claimed()
+  is_changed = amount != @split.contested
+  @split.restate(amount)
+  asks_for_won = amount > @split.claimed()
+  if is_changed {
     @remarks.push(:demand_changed(date, amount, @split.contested, asks_for_won))
   }
 
   // The log can't say which cents a notice means, so the portions stay as they are.
-  if amount > @split.claimed() or (@closed_until is some(until) and date <= until) {
+  if asks_for_won or (@check_notices_until is some(until) and date <= until) {
     @remarks.push(:may_ask_for_won(date))
   }
 }
