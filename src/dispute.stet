@@ -333,24 +333,15 @@ internal fn Dispute.apply(edit self, date: Date, move: Move) {
   spec won = (old self).won_by(date) - cents_in(window, :won)
   spec lost = (old self).lost_by(date) - cents_in(window, :lost)
 
+  // --- Refusals ---
+
   claim fails == is_refused(old self, date, move)
   claim if fails { identical(self, old self) }
 
+  // --- Late moves ---
+
   // A move that's late has no more effect on the money than no move at all.
   claim if not on_time and move is not :appeal(_) { succeeds and has_waited(old self, self, date) }
-
-  // What's decided stays decided, apart from the cents of the window that the move uses.
-  claim if succeeds { @split.won >= won and @split.lost >= lost }
-
-  // Once a dispute has been over with no window open, no move changes a cent of it.
-  claim every earlier: Date {
-    if earlier <= date and (old self).is_final_on(earlier) { stays_final(old self, self, earlier) }
-  }
-
-  // A reopening is put on record before the move's other remarks.
-  claim if succeeds and window is some(used) {
-    @remarks.get(old @remarks.size) == :reopened(date, used)
-  }
 
   // A late notice is put on record with its amount, and a blank one stands for the last one given.
   claim if not on_time and move is :notice(terms, demand) {
@@ -359,51 +350,12 @@ internal fn Dispute.apply(edit self, date: Date, move: Move) {
         == old @remarks + [:too_late(date, :notice(terms, demand else old @last_demand), ending)]
   }
 
-  // So is one that's on time, if it asks for more than the portions show as claimed.
-  claim if succeeds and on_time and move is :notice(_, some(demand)) {
-    demand <= @split.claimed() or @remarks.ends_with([
-      :demand_changed(date, demand, @split.contested, true),
-      :may_ask_for_won(date),
-    ])
-  }
-
-  // Such a notice gets one check, after its other remarks, and so does one with an amount that
-  // comes by the last day of a window that an appeal closed. No other move gets one.
-  claim if succeeds
-      and on_time
-      and move is :notice(_, some(demand))
-      and (demand > @split.disputed - @split.won or is_by(date, old @check_notices_until)) {
-    checks_in(@remarks) == checks_in(old @remarks) + 1 and @remarks.last() == :may_ask_for_won(date)
-  } else {
-    checks_in(@remarks) == checks_in(old @remarks)
-  }
-
-  // Each window that an appeal of a ruling closes is remembered to its last day, and no other is.
-  claim every day: Date {
-    is_by(day, @check_notices_until)
-      == (is_by(day, old @check_notices_until)
-        or (succeeds and is_by(day, window_closed_by(old self, date, move)?.until)))
-  }
-
   // Every other late move is put on record as it came, with the ending that it followed.
   claim if not on_time and move is not :notice(_, _) | :appeal(_) {
     @turn is :over(ending) and @remarks == old @remarks + [:too_late(date, move, ending)]
   }
 
-  claim @last_demand
-    == if succeeds and move is :notice(_, some(demand)) { demand } else { old @last_demand }
-
-  // Nothing is lost except by a ruling or the merchant's own deadline, or conceded by anyone else.
-  claim if @split.lost > old @split.lost {
-    move is :ruling(_) or (old @turn is :merchant(due) and due < date)
-  }
-
-  claim if @split.conceded != old @split.conceded { move is :concession(_) }
-
-  // A notice or an appeal that's accepted puts its terms in force, and calls for an answer.
-  claim if succeeds and on_time and move is :notice(terms, _) | :appeal(terms) {
-    @terms == terms and @turn is :merchant(due) and date <= due
-  }
+  // --- Money ---
 
   // A move that's on time decides exactly the cents that it names.
   claim if on_time {
@@ -442,8 +394,54 @@ internal fn Dispute.apply(edit self, date: Date, move: Move) {
     }
   }
 
+  // What's decided stays decided, apart from the cents of the window that the move uses.
+  claim if succeeds { @split.won >= won and @split.lost >= lost }
+
+  // Once a dispute has been over with no window open, no move changes a cent of it.
+  claim every earlier: Date {
+    if earlier <= date and (old self).is_final_on(earlier) { stays_final(old self, self, earlier) }
+  }
+
+  // Nothing is lost except by a ruling or the merchant's own deadline, or conceded by anyone else.
+  claim if @split.lost > old @split.lost {
+    move is :ruling(_) or (old @turn is :merchant(due) and due < date)
+  }
+
+  claim if @split.conceded != old @split.conceded { move is :concession(_) }
+
   // The merchant never has more at stake than the issuer has just asked for.
   claim if succeeds and move is :notice(_, some(demand)) { @split.contested <= demand }
+
+  // --- Terms and turns ---
+
+  // A notice or an appeal that's accepted puts its terms in force, and calls for an answer.
+  claim if succeeds and on_time and move is :notice(terms, _) | :appeal(terms) {
+    @terms == terms and @turn is :merchant(due) and date <= due
+  }
+
+  // Only a timely notice or appeal changes the terms, and never to those of an earlier stage.
+  claim @terms == old @terms or ((move is :notice(_, _) | :appeal(_)) and on_time)
+  claim @terms.position >= old @terms.position
+
+  // A turn's days run from the move that starts it. No other move changes a deadline.
+  claim if succeeds and on_time {
+    match move {
+      :notice(terms, _) | :appeal(terms) if not is_reminder(old self, date, terms) =>
+        @turn is :merchant(due) and due == date.plus_days(terms.merchant_days)
+      :submission(_) if old @turn is :merchant(_) and has_all_evidence(self) =>
+        follows_answer(@turn, @terms, date)
+      :concession(amount) if amount == old @split.contested => @turn == :over(:conceded(date))
+      :withdrawal(amount) if amount == old @split.contested =>
+        @turn == :over(:withdrawn(date, amount))
+      :ruling(awarded) => @turn == :over(:ruled(date, awarded, old @split.contested - awarded))
+      else => @turn == old @turn
+    }
+  }
+
+  // Nobody is left with a deadline that they've already missed.
+  claim if succeeds { is_current_on(@turn, date) }
+
+  // --- Evidence ---
 
   // The file gains the documents of a submission that's on time, and nothing else.
   claim if succeeds and on_time and move is :submission(sent) {
@@ -464,27 +462,43 @@ internal fn Dispute.apply(edit self, date: Date, move: Move) {
     if has_all_evidence(self) { @turn is :issuer(_) | :network } else { @turn == old @turn }
   }
 
-  // A turn's days run from the move that starts it. No other move changes a deadline.
-  claim if succeeds and on_time {
-    match move {
-      :notice(terms, _) | :appeal(terms) if not is_reminder(old self, date, terms) =>
-        @turn is :merchant(due) and due == date.plus_days(terms.merchant_days)
-      :submission(_) if old @turn is :merchant(_) and has_all_evidence(self) =>
-        follows_answer(@turn, @terms, date)
-      :concession(amount) if amount == old @split.contested => @turn == :over(:conceded(date))
-      :withdrawal(amount) if amount == old @split.contested =>
-        @turn == :over(:withdrawn(date, amount))
-      :ruling(awarded) => @turn == :over(:ruled(date, awarded, old @split.contested - awarded))
-      else => @turn == old @turn
-    }
+  // --- Remarks on moves that are on time ---
+
+  // A reopening is put on record before the move's other remarks.
+  claim if succeeds and window is some(used) {
+    @remarks.get(old @remarks.size) == :reopened(date, used)
   }
 
-  // Nobody is left with a deadline that they've already missed.
-  claim if succeeds { is_current_on(@turn, date) }
+  // A notice is put on record if it asks for more than the portions show as claimed.
+  claim if succeeds and on_time and move is :notice(_, some(demand)) {
+    demand <= @split.claimed() or @remarks.ends_with([
+      :demand_changed(date, demand, @split.contested, true),
+      :may_ask_for_won(date),
+    ])
+  }
 
-  // Only a timely notice or appeal changes the terms, and never to those of an earlier stage.
-  claim @terms == old @terms or ((move is :notice(_, _) | :appeal(_)) and on_time)
-  claim @terms.position >= old @terms.position
+  // Such a notice gets one check, after its other remarks, and so does one with an amount that
+  // comes by the last day of a window that an appeal closed. No other move gets one.
+  claim if succeeds
+      and on_time
+      and move is :notice(_, some(demand))
+      and (demand > @split.disputed - @split.won or is_by(date, old @check_notices_until)) {
+    checks_in(@remarks) == checks_in(old @remarks) + 1 and @remarks.last() == :may_ask_for_won(date)
+  } else {
+    checks_in(@remarks) == checks_in(old @remarks)
+  }
+
+  // --- What's kept for later notices ---
+
+  claim @last_demand
+    == if succeeds and move is :notice(_, some(demand)) { demand } else { old @last_demand }
+
+  // Each window that an appeal of a ruling closes is remembered to its last day, and no other is.
+  claim every day: Date {
+    is_by(day, @check_notices_until)
+      == (is_by(day, old @check_notices_until)
+        or (succeeds and is_by(day, window_closed_by(old self, date, move)?.until)))
+  }
 
   match move {
     :appeal(terms) => @appeal(date, terms)
