@@ -3,6 +3,7 @@
 part dispute_spec
 
 import time { Date }
+import ./ending { cents_lost, cents_won }
 import ./policy { Days, Requirement, Terms }
 import ./split { Amount, Money, Outcome, Portion, Split, is_decided }
 import ./window { Recourse, Window }
@@ -10,29 +11,8 @@ import ./window { Recourse, Window }
 // A party may still move on the day that it's due.
 pub type Turn = merchant(due: Date) | issuer(due: Date) | network | over(Ending)
 
-// What decided the last contested cent, with the cents that it alone won or lost.
-pub type Ending =
-  | merchant_missed(due: Date, lost: Portion)
-  | issuer_missed(due: Date, won: Portion)
-  | conceded(Date)
-  | withdrawn(date: Date, won: Portion)
-  | ruled(date: Date, won: Portion, lost: Portion)
-
-// For a missed deadline, this is the day that the move was due.
-pub fn Ending.date(self) -> Date {
-  match self {
-    :merchant_missed(due, _) | :issuer_missed(due, _) => due
-    :conceded(date) | :withdrawn(date, _) | :ruled(date, _, _) => date
-  }
-}
-
-pub spec fn Ending.won(self) -> Money {
-  if self is :issuer_missed(_, won) | :withdrawn(_, won) | :ruled(_, won, _) { won } else { 0 }
-}
-
-pub spec fn Ending.lost(self) -> Money {
-  if self is :merchant_missed(_, lost) | :ruled(_, _, lost) { lost } else { 0 }
-}
+// The library's callers import it from here too.
+pub type Ending = ending.Ending
 
 pub type Move =
   | notice(terms: Frozen<Terms>, demand: Amount?)
@@ -89,7 +69,9 @@ pub type Dispute {
   // It's somebody's turn for exactly as long as a cent is contested.
   claim (@turn is :over(_)) == (@split.contested == 0)
   // What its ending decided is still there to be reopened.
-  claim if @turn is :over(ending) { ending.won() <= @split.won and ending.lost() <= @split.lost }
+  claim if @turn is :over(ending) {
+    cents_won(ending) <= @split.won and cents_lost(ending) <= @split.lost
+  }
   // What's conceded stays conceded.
   claim every method { @split.conceded >= old @split.conceded }
   // What's won or lost stays so. `apply` claims the same of all but the cents that it reopens.
@@ -430,7 +412,8 @@ fn Dispute.remark_late(edit self, date: Date, move: Move, ending: Ending) {
 
 // If anything is left open, the turn and its deadline stay as they were.
 fn Dispute.decide(edit self, outcome: Outcome, amount: Portion, ending: Ending) {
-  proved require ending.won() == (if outcome is :won { amount } else { 0 }) and ending.lost() == 0
+  proved require cents_won(ending) == (if outcome is :won { amount } else { 0 })
+    and cents_lost(ending) == 0
 
   if amount > @split.contested { fail BadMove.more_than_contested(amount, @split.contested) }
   @split.decide(outcome, amount)

@@ -3,9 +3,10 @@ part warning
 
 import time { Date }
 import ./dispute {
-  Dispute, Ending, Move, Remark, fits_calendar, has_only_waited, has_waited, is_current_on,
-  is_on_time, is_refused,
+  Dispute, Move, Remark, fits_calendar, has_only_waited, has_waited, is_current_on, is_on_time,
+  is_refused,
 }
+import ./ending { Ending, cents_won }
 import ./split { Amount, Money, Portion, Split }
 
 pub type Payment {
@@ -116,7 +117,7 @@ internal fn Payment.apply(edit self, id: Str, date: Date, move: Move) {
         :notice(_, _) => (@refunded > 0) == (@warning(remark) is some(:notice(_)))
         :concession(amount) => (@refunded > 0)
           == (@warning(remark) is some(:concession(flag)) and @is_warned_by(flag.range, amount))
-        :ruling(awarded) => (awarded != ending.won()) == (@warning(remark) is some(:ruling(_)))
+        :ruling(awarded) => (awarded != cents_won(ending)) == (@warning(remark) is some(:ruling(_)))
         else => @warning(remark) is none
       }
   }

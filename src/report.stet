@@ -2,7 +2,8 @@
 import printf
 import time { Date }
 import unicode
-import ./dispute { Dispute, Ending, Remark, Turn }
+import ./dispute { Dispute, Remark, Turn }
+import ./ending { Ending }
 import ./payment { MoveFlag, Payment, RefundFlag, RulingFlag }
 import ./rounds { Account, Place, Statement }
 import ./split { Split }

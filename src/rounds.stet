@@ -3,10 +3,10 @@ part attention, finality
 
 import time { Date }
 import ./dispute { Dispute, Move, has_only_waited, is_current_on, stays_final }
+import ./ending { date_of }
 import ./payment { Payment, PaymentError, Totals, has_aged, has_moved }
 import ./policy { NoTerms, Policy }
 import ./split { Amount, Portion, Split }
-import ./window { date_of }
 
 // `line` is any number by which the caller knows the entry.
 pub data Entry { line: Int, date: Date, payment: Text, event: Event }

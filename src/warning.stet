@@ -29,7 +29,7 @@ pub fn Payment.warning(self, remark: Remark) -> Warning? {
       if @refunded > 0 => result is some(:notice(flag)) and @is_move_flag(flag, date, amount)
     :too_late(date, :concession(amount), _) if @refunded > 0 =>
       result is some(:concession(flag)) and @is_move_flag(flag, date, amount)
-    :too_late(date, :ruling(awarded), ending) if awarded != ending.won() =>
+    :too_late(date, :ruling(awarded), ending) if awarded != cents_won(ending) =>
       result is some(:ruling(flag)) and @is_ruling_flag(flag, date, awarded, ending)
     :may_ask_for_won(date) => result == :check(date)
     else => result is none
@@ -73,7 +73,7 @@ spec fn Payment.is_ruling_flag(
   flag.date == date
     and flag.awarded == awarded
     and flag.ending == ending
-    and flag.by_ending == ending.won()
+    and flag.by_ending == cents_won(ending)
     and if @refunded > 0 and awarded < flag.by_ending {
       flag.range == flag_refund(@paid, @refunded, flag.by_ending - awarded)
     } else {
@@ -86,11 +86,7 @@ fn Payment.flag_move(self, date: Date, amount: Amount) -> MoveFlag? {
 }
 
 fn Payment.flag_ruling(self, date: Date, awarded: Portion, ending: Ending) -> RulingFlag? {
-  by_ending: Portion = match ending {
-    :issuer_missed(_, won) | :withdrawn(_, won) | :ruled(_, won, _) => won
-    :merchant_missed(_, _) | :conceded(_) => 0
-  }
-
+  by_ending = ending.won()
   if awarded == by_ending { return none }
   range = flag_refund(@paid, @refunded, max(by_ending - awarded, 0))
   RulingFlag { date, awarded, ending, by_ending, range }

@@ -1,8 +1,8 @@
 // Says for how long, and over which cents, a dispute that's over can still be reopened.
 import time { Date }
-import ./dispute { Ending }
+import ./ending { Ending, cents_lost, cents_won, date_of }
 import ./policy { Terms }
-import ./split { Amount, Money, Outcome, Portion }
+import ./split { Amount, Money, Outcome }
 
 // The merchant appeals, and the issuer reopens with a notice. Appeals are listed first.
 pub type Recourse = appeal | reopen
@@ -20,13 +20,10 @@ const last_date = Date { year: 9999, month: 12, day: 31 }
 
 // Returns the cents that an ending leaves open to one party.
 spec fn cents_for(recourse: Recourse, ending: Ending) -> Money {
-  if recourse is :appeal or ending is :merchant_missed(_, _) { ending.lost() } else { ending.won() }
-}
-
-pub spec fn date_of(ending: Ending) -> Date {
-  match ending {
-    :merchant_missed(due, _) | :issuer_missed(due, _) => due
-    :conceded(date) | :withdrawn(date, _) | :ruled(date, _, _) => date
+  if recourse is :appeal or ending is :merchant_missed(_, _) {
+    cents_lost(ending)
+  } else {
+    cents_won(ending)
   }
 }
 
@@ -52,13 +49,8 @@ internal fn Window.after(ending: Ending, terms: Terms, recourse: Recourse) -> Wi
   }
 
   days = try if recourse is :appeal { terms.appeal_days } else { terms.reopen_days }
-  (start, outcome, cents): (Date, Outcome, Portion) = match (ending, recourse) {
-    (:merchant_missed(date, lost), _) | (:ruled(date, _, lost), :appeal) => (date, :lost, lost)
-    (:issuer_missed(date, won) | :withdrawn(date, won) | :ruled(date, won, _), :reopen) =>
-      (date, :won, won)
-    else => return none
-  }
-
-  until = start.plus_days(days) else last_date
-  Window { recourse, until, amount: try Amount.of(cents), outcome, ending }
+  is_loss = recourse is :appeal or ending is :merchant_missed(_, _)
+  amount = try Amount.of(if is_loss { ending.lost() } else { ending.won() })
+  until = ending.date().plus_days(days) else last_date
+  Window { recourse, until, amount, outcome: if is_loss { :lost } else { :won }, ending }
 }
