@@ -1,5 +1,5 @@
 // The library's entry point. It replays a log under a policy, and says where each payment stands.
-part attention, finality, ledger
+part accounts, attention, checks, finality, ledger
 
 import time { Date }
 import ./dispute { Dispute, Move, has_only_waited, is_current_on, stays_final }
@@ -40,106 +40,6 @@ pub data Refusal { line: Int, message: Text, named: Place? = none }
 
 // A payment, or one of its disputes.
 pub data Place { payment: Text, dispute: Text? = none }
-
-fn Entry.place(self) -> Place {
-  match @event {
-    :payment(_) | :refund(_) => Place { payment: @payment }
-    :notice(id, _, _, _)
-      | :appeal(id, _)
-      | :submission(id, _)
-      | :concession(id, _)
-      | :withdrawal(id, _)
-      | :ruling(id, _) => Place { payment: @payment, dispute: id }
-  }
-}
-
-spec fn Statement.leaves_out(self, line: Int) -> Bool {
-  @later_lines.has(line) or @refused.any(refusal => refusal.line == line)
-}
-
-spec fn has_dispute(accounts: [Account], payment: Str, dispute: Str) -> Bool {
-  accounts.any(account => account.id == payment and account.payment.disputes.has(dispute))
-}
-
-// Says that a refusal casts doubt on `place`: the dispute that it names, if the statement has that,
-// and otherwise the payment.
-spec fn Statement.is_doubted(self, place: Place, refusal: Refusal) -> Bool {
-  named = refusal.named else return false
-  is_dispute_shown = named.dispute is some(id) and has_dispute(@accounts, named.payment, id)
-  @accounts.any(account => account.id == named.payment)
-    and place.payment == named.payment
-    and place.dispute == if is_dispute_shown { named.dispute } else { none }
-}
-
-spec fn Statement.doubting_lines(self, place: Place, refused: [Refusal]) -> [Int] {
-  refused.filter(refusal => @is_doubted(place, refusal)).map(refusal => refusal.line)
-}
-
-// Returns the payments and disputes that may be wrong, each with the refused lines that name it.
-pub fn Statement.marks(self) -> Map<Place, List<Int>> {
-  // Each refusal is marked once where it casts doubt, and nowhere else.
-  claim every place: Place {
-    is_permutation(result.get(place) else [], @doubting_lines(place, @refused))
-  }
-
-  claim every _, lines in result { lines.is_sorted() }
-
-  if @refused.is_empty() { return Map() }  // This saves listing every dispute.
-  shown = places_in(@accounts)
-  var marks = Map<Place, List<Int>>()
-  for done, refusal in @refused {
-    invariant every key: Place {
-      (marks.get(key) else []) == @doubting_lines(key, @refused[..done])
-    }
-
-    named = refusal.named else continue
-    place = if shown.has(named) { named } else { Place { payment: named.payment } }
-    if shown.has(place) { marks.get_or_insert(place, []).push(refusal.line) }
-  }
-
-  for _, edit lines in marks { lines.sort() }
-  marks
-}
-
-spec fn Account.shows(self, place: Place) -> Bool {
-  @id == place.payment and if place.dispute is some(id) { @payment.disputes.has(id) } else { true }
-}
-
-fn places_in(accounts: [Account]) -> Set<Place> {
-  claim every place: Place {
-    result.has(place) == accounts.any(account => account.shows(place))
-  }
-
-  var places = Set<Place>()
-  for done, account in accounts {
-    invariant every place: Place {
-      places.has(place) == accounts[..done].any(one => one.shows(place))
-    }
-
-    places.put(Place { payment: account.id })
-    places.extend(account.payment.disputes.keys()
-      .map(id => Place { payment: account.id, dispute: id }))
-  }
-
-  places
-}
-
-// Returns the documents in a dispute's file that can never meet anything, in the file's order.
-pub fn Statement.unknown_documents(self, dispute: Dispute) -> List<Text> {
-  claim every document: Text {
-    result.has(document) == (dispute.documents.has(document) and not @known_documents.has(document))
-  }
-
-  dispute.documents.filter(document => not @known_documents.has(document)).into_list()
-}
-
-pub data TotalTooLarge { payment: Text }
-
-pub TotalTooLarge is Shown {
-  fn text(self) -> Text {
-    "the disputes of {@payment} total more cents than can be counted"
-  }
-}
 
 // Applies the entries by date, and those of one day in the order given. One bad entry doesn't stop
 // the rest, since it would hide every other dispute's deadline, so look at the result's `refused`.
@@ -264,64 +164,27 @@ fn date_order(entries: [Entry]) -> List<Int> {
   order
 }
 
+fn Entry.place(self) -> Place {
+  match @event {
+    :payment(_) | :refund(_) => Place { payment: @payment }
+    :notice(id, _, _, _)
+      | :appeal(id, _)
+      | :submission(id, _)
+      | :concession(id, _)
+      | :withdrawal(id, _)
+      | :ruling(id, _) => Place { payment: @payment, dispute: id }
+  }
+}
+
+spec fn Statement.leaves_out(self, line: Int) -> Bool {
+  @later_lines.has(line) or @refused.any(refusal => refusal.line == line)
+}
+
+spec fn has_dispute(accounts: [Account], payment: Str, dispute: Str) -> Bool {
+  accounts.any(account => account.id == payment and account.payment.disputes.has(dispute))
+}
+
 spec fn are_refusals_of(refused: [Refusal], entries: [Entry]) -> Bool {
   refused.map(refusal => refusal.line) == entries.map(entry => entry.line)
     and refused.map(refusal => refusal.named) == entries.map(entry => some(entry.place()))
-}
-
-spec fn Account.is_current(self, today: Date) -> Bool {
-  every _, dispute in @payment.disputes { is_current_on(dispute.turn, today) }
-}
-
-// Says that an account shows one of the disputed payments, as it stands `today`.
-spec fn is_account_in(account: Account, payments: Map<Text, Payment>, today: Date) -> Bool {
-  payments.get(account.id) is some(payment)
-    and not payment.disputes.is_empty()
-    and has_aged(payment, account.payment, today)
-}
-
-// Says that each disputed payment has one account, and that there are no others.
-spec fn are_accounts_of(accounts: [Account], payments: Map<Text, Payment>, today: Date) -> Bool {
-  has_each = every id, payment in payments {
-    payment.disputes.is_empty() or accounts.count(account => account.id == id) == 1
-  }
-
-  has_each and every account in accounts { is_account_in(account, payments, today) }
-}
-
-proof fn has_each_dispute(accounts: [Account], payments: Map<Text, Payment>, today: Date) {
-  require are_accounts_of(accounts, payments, today)
-
-  claim every payment_id, payment in payments {
-    every id, _ in payment.disputes { has_dispute(accounts, payment_id, id) }
-  }
-}
-
-fn accounts_on(today: Date, take payments: Map<Text, Payment>) -> List<Account> {
-  claim if fails {
-    any _, payment in old payments { payment.is_too_large() }
-  }
-
-  claim if succeeds { are_accounts_of(result, old payments, today) }
-  claim if succeeds { result.all(account => account.is_current(today)) }
-  claim if succeeds {
-    every account in result { account.totals == account.payment.totals() }
-  }
-
-  var accounts = List<Account>()
-  for id, edit payment in payments {
-    invariant every key, given in old payments {
-      accounts.count(account => account.id == key)
-        == Int(not _rest.has(key) and not given.disputes.is_empty())
-    }
-
-    if payment.disputes.is_empty() { continue }
-    spec before = payment
-    prove identical((old payments).get(id), some(before))
-    payment.wait_until(today)
-    totals = payment.totals() else fail TotalTooLarge { payment: id }
-    accounts.push(Account { id, payment, totals })
-  }
-
-  accounts
 }
