@@ -2,11 +2,32 @@
 import server/scenarios { CommandResult, run_command, start_command, write_file }
 import ./samples { header, log_csv, policy_json, report_txt, windows_json }
 
-const example = "policy.json log.csv --on 2027-01-06"
+const two_stage_policy = """
+  \{"stages": ["inquiry", "chargeback"], "reasons": \{"fraud": \{
+    "inquiry":
+      \{"merchant_days": 7, "issuer_days": 14, "evidence": \{"proof of purchase": ["receipt"]}},
+    "chargeback":
+      \{"merchant_days": 20, "issuer_days": 30, "evidence": \{"proof of identity": ["3ds_record"]}}
+  }}}
+  """
 
-fn with_tool(scene: fn()) {
-  files: [(Str, [u8])] = [("policy.json", policy_json), ("log.csv", log_csv.bytes)]
-  scenarios.run(main, autostart: false, files: files, scene)
+fn with_tool(scene: fn()) { scenarios.run(main, autostart: false, scene) }
+
+// Writes the two files, and returns the arguments for a report on them.
+fn prepare(log: Str, policy: [u8]) -> Text {
+  write_file("policy.json", policy)
+  write_file("log.csv", log)
+  "policy.json log.csv --on 2027-01-06"
+}
+
+fn run_log(log: Str, policy: [u8] = policy_json, since: Str? = none) -> CommandResult {
+  arguments = prepare(log, policy)
+  run_command(if since is some(date) { "{arguments} --since {date}" } else { arguments })
+}
+
+// Reports on rows that are under the usual header.
+fn run_on(rows: Str, policy: [u8] = two_stage_policy, since: Str? = none) -> CommandResult {
+  run_log(header + rows, policy, since)
 }
 
 fn stops_with(message: Str) -> CommandResult {
@@ -15,17 +36,17 @@ fn stops_with(message: Str) -> CommandResult {
 
 test "the example" with scenarios {
   with_tool(() => {
-    expect run_command(example) == CommandResult { stdout: report_txt }
+    expect run_log(log_csv) == CommandResult { stdout: report_txt }
     expect run_command("--help").stdout.contains("usage")
   })
 }
 
 test "each refused row is named, and the report is still printed" with scenarios {
   with_tool(() => {
-    write_file("log.csv", log_csv + "2027-01-02,concession,P-1002,D-2,,,101,\nnonsense\n")
+    log = log_csv + "2027-01-02,concession,P-1002,D-2,,,101,\nnonsense\n"
     mark = "    CHECK: line 19 was refused, so this dispute may be wrong\n"
     marked = report_txt.replace("\nPayment P-1003", "{mark}\nPayment P-1003")
-    expect run_command(example) == CommandResult {
+    expect run_log(log) == CommandResult {
       exit_code: 1,
       stdout: marked.replace("-06\n", "-06\nLeft out: 2 rows refused, from line 19\n"),
       stderr: "disputes: log: line 19: 101.00 is more than the 100.00 that's still contested\n"
@@ -36,18 +57,16 @@ test "each refused row is named, and the report is still printed" with scenarios
 
 test "a file that can't be used stops the report" with scenarios {
   with_tool(() => {
+    _ = prepare(log_csv, policy_json)
     expect run_command("x log.csv") == stops_with(`policy: "x": no such file or folder`)
     expect run_command("policy.json x") == stops_with(`log: "x": no such file or folder`)
 
-    write_file("log.csv", "date,event\n")
-    expect run_command(example)
-      == stops_with("log: the header needs exactly one column named payment")
-
-    write_file("policy.json", `{"stages": ["a", "a"], "reasons": {}}`)
-    expect run_command(example) == stops_with("policy: the stage a is listed twice")
-
-    write_file("policy.json", policy_json.replace(": 7,", ": -7,"))
-    expect run_command(example)
+    // A bad policy is named even if the log is bad too.
+    log = "date,event\n"
+    expect run_log(log) == stops_with("log: the header needs exactly one column named payment")
+    expect run_log(log, `{"stages": ["a", "a"], "reasons": {}}`)
+      == stops_with("policy: the stage a is listed twice")
+    expect run_log(log, policy_json.replace(": 7,", ": -7,"))
       == stops_with("policy: reasons.fraud.inquiry.merchant_days: must be at least 0")
     expect run_command("policy.json log.csv --on tomorrow").exit_code == 2
   })
@@ -60,8 +79,7 @@ test "a stray quote in the header stops the report" with scenarios {
     2027-01-02,notice,P,D,inquiry,fraud,100,,TV 55"
     """
   with_tool(() => {
-    write_file("log.csv", log)
-    expect run_command(example) == stops_with(
+    expect run_log(log) == stops_with(
       "log: a quoted cell of the header takes in the rows down to line 3, so look for a stray quote"
     )
   })
@@ -69,25 +87,10 @@ test "a stray quote in the header stops the report" with scenarios {
 
 test "a reader that goes away ends the tool with 141" with scenarios {
   with_tool(() => {
-    process = start_command(example)
+    process = start_command(prepare(log_csv, policy_json))
     process.close_output()
     expect process.wait_for_exit(1m) == 141
   })
-}
-
-const two_stage_policy = """
-  \{"stages": ["inquiry", "chargeback"], "reasons": \{"fraud": \{
-    "inquiry":
-      \{"merchant_days": 7, "issuer_days": 14, "evidence": \{"proof of purchase": ["receipt"]}},
-    "chargeback":
-      \{"merchant_days": 20, "issuer_days": 30, "evidence": \{"proof of identity": ["3ds_record"]}}
-  }}}
-  """
-
-fn run_on(rows: Str, policy: Str = two_stage_policy) -> CommandResult {
-  write_file("policy.json", policy)
-  write_file("log.csv", header + rows)
-  run_command(example)
 }
 
 test "a late notice that claims refunded money is flagged" with scenarios {
@@ -893,12 +896,6 @@ test "using one window closes the other" with scenarios {
   })
 }
 
-fn run_since(since: Str, rows: Str) -> CommandResult {
-  write_file("policy.json", windows_json)
-  write_file("log.csv", header + rows)
-  run_command("{example} --since {since}")
-}
-
 const old_and_new_rows = """
   2026-08-03,payment,P1,,,,100.00,
   2026-08-20,notice,P1,D,chargeback,not_received,100.00,
@@ -927,7 +924,7 @@ test "--since counts the disputed payments that it leaves out" with scenarios {
 
     """
   with_tool(() => {
-    expect run_since("2026-12-01", old_and_new_rows) == CommandResult { stdout }
+    expect run_on(old_and_new_rows, windows_json, since: "2026-12-01") == CommandResult { stdout }
   })
 }
 
@@ -957,7 +954,7 @@ test "--since adds no line if it leaves out nothing" with scenarios {
 
     """
   with_tool(() => {
-    expect run_since("2026-09-04", old_and_new_rows) == CommandResult { stdout }
+    expect run_on(old_and_new_rows, windows_json, since: "2026-09-04") == CommandResult { stdout }
   })
 }
 
@@ -989,7 +986,7 @@ test "a payment that ended on the date of --since stays" with scenarios {
 
     """
   with_tool(() => {
-    expect run_since("2026-12-01", rows) == CommandResult { stdout }
+    expect run_on(rows, windows_json, since: "2026-12-01") == CommandResult { stdout }
   })
 }
 
@@ -1027,7 +1024,7 @@ test "--since keeps what's contested or not final, however old" with scenarios {
 
     """
   with_tool(() => {
-    expect run_since("2026-12-01", rows) == CommandResult { stdout }
+    expect run_on(rows, windows_json, since: "2026-12-01") == CommandResult { stdout }
   })
 }
 
@@ -1069,7 +1066,7 @@ test "--since goes by each dispute's last ending, and keeps a payment whole" wit
 
     """
   with_tool(() => {
-    expect run_since("2026-12-01", rows) == CommandResult { stdout }
+    expect run_on(rows, windows_json, since: "2026-12-01") == CommandResult { stdout }
   })
 }
 
@@ -1102,7 +1099,8 @@ test "the count of finished payments comes after the rows that are left out" wit
     """
   stderr = "disputes: log: line 7: no earlier entry records the payment P9\n"
   with_tool(() => {
-    expect run_since("2026-12-01", rows) == CommandResult { exit_code: 1, stdout, stderr }
+    expect run_on(rows, windows_json, since: "2026-12-01")
+      == CommandResult { exit_code: 1, stdout, stderr }
   })
 }
 
@@ -1124,14 +1122,14 @@ test "--since may be after the report's date" with scenarios {
 
     """
   with_tool(() => {
-    expect run_since("2027-01-07", rows) == CommandResult { stdout }
+    expect run_on(rows, windows_json, since: "2027-01-07") == CommandResult { stdout }
   })
 }
 
 test "a bad date for --since stops the report" with scenarios {
   since = each("2026-02-30", "yesterday", "1/2/2027", "")
   with_tool(() => {
-    result = run_since(since, old_and_new_rows)
+    result = run_on(old_and_new_rows, windows_json, since)
     expect result.exit_code == 2 and result.stdout == ""
     expect result.stderr.lines()[0].contains("--since")
   })
@@ -1146,8 +1144,8 @@ test "--since doesn't hide a new notice that claims an old payment's refund" wit
     2027-01-06,notice,P,D,chargeback,not_received,100.00,
     """
   with_tool(() => {
-    result = run_since("2026-12-01", rows)
-    expect result == run_command(example)
+    result = run_on(rows, windows_json, since: "2026-12-01")
+    expect result == run_on(rows, windows_json)
     expect result.stdout.contains("100.00 already refunded is claimed again")
   })
 }
@@ -1188,7 +1186,7 @@ test "--since keeps an old payment that has a late move of that date or later" w
 
     """
   with_tool(() => {
-    expect run_since("2026-12-01", rows) == CommandResult { stdout }
+    expect run_on(rows, windows_json, since: "2026-12-01") == CommandResult { stdout }
   })
 }
 
@@ -1274,7 +1272,7 @@ test "a notice that asks again for won cents gets a check, which keeps its payme
 
     """
   with_tool(() => {
-    expect run_since("2026-12-01", rows) == CommandResult { stdout }
+    expect run_on(rows, windows_json, since: "2026-12-01") == CommandResult { stdout }
   })
 }
 
@@ -1413,9 +1411,7 @@ test "two ditto marks can't swallow a notice, whatever commas it has" with scena
     """
   stderr = stray_quote(4, 5) + stray_quote(8, 9)
   with_tool(() => {
-    write_file("policy.json", windows_json)
-    write_file("log.csv", log)
-    expect run_command(example) == CommandResult { exit_code: 1, stdout, stderr }
+    expect run_log(log, windows_json) == CommandResult { exit_code: 1, stdout, stderr }
   })
 }
 
@@ -1464,9 +1460,7 @@ test "a cell with a line break and five commas is refused, even an honest note" 
     """
   stderr = stray_quote(4, 6) + stray_quote(13, 14)
   with_tool(() => {
-    write_file("policy.json", windows_json)
-    write_file("log.csv", log)
-    expect run_command(example) == CommandResult { exit_code: 1, stdout, stderr }
+    expect run_log(log, windows_json) == CommandResult { exit_code: 1, stdout, stderr }
   })
 }
 
@@ -1685,7 +1679,8 @@ test "--since keeps an old payment for each kind of flag or check" with scenario
     """
   stderr = "disputes: log: line 9: the amount is missing\n"
   with_tool(() => {
-    expect run_since("2026-12-01", rows) == CommandResult { exit_code: 1, stdout, stderr }
+    expect run_on(rows, windows_json, since: "2026-12-01")
+      == CommandResult { exit_code: 1, stdout, stderr }
   })
 }
 
@@ -1733,9 +1728,7 @@ test "a spreadsheet's export is reported on, though its newest row is first" wit
 
     """
   with_tool(() => {
-    write_file("policy.json", windows_json)
-    write_file("log.csv", log)
-    expect run_command(example) == CommandResult { stdout }
+    expect run_log(log, windows_json) == CommandResult { stdout }
   })
 }
 
@@ -1798,9 +1791,7 @@ test "a stray quote in the header stops the report, even if it takes in just one
 
     """
   with_tool(() => {
-    write_file("policy.json", windows_json)
-    write_file("log.csv", log)
-    expect run_command(example) == stops_with(
+    expect run_log(log, windows_json) == stops_with(
       "log: a quoted cell of the header takes in the rows down to line 2, so look for a stray quote"
     )
   })
