@@ -14,6 +14,8 @@ type Reason = fraud | not_received
 type Stage = inquiry | chargeback | rebuttal | arbitration
 data Round { reason: Reason, stage: Stage }
 
+const inquiry = Round { reason: :fraud, stage: :inquiry }
+
 type Document = receipt | address_match | tracking | signature | rebuttal_letter | case_file | photo
 type Choices = List<Document> where 1 <= it.size <= 3
 type Needs = List<Choices> where it.size <= 2
@@ -592,10 +594,17 @@ fn lines_where(rows: [Row], matches: fn(Row) -> Bool) -> List<Int> {
   List.filled_by(rows.size, at => at + 2).filter(line => matches(rows[line - 2]))
 }
 
-// Takes a step, and returns its row of the log.
-fn Model.log_step(edit self, payment: PaymentId, step: Step) -> Row? {
-  is_refused = not @step(payment, step)
-  if step is :wait(_) { none } else { Row { day: @today, payment, step, is_refused } }
+// Takes the steps, and returns their rows of the log.
+fn log_steps(edit model: Model, steps: [(PaymentId, Step)]) -> List<Row> {
+  var rows = List<Row>()
+  for (payment, step) in steps {
+    is_refused = not model.step(payment, step)
+    if step is not :wait(_) {
+      rows.push(Row { day: model.today, payment, step, is_refused })
+    }
+  }
+
+  rows
 }
 
 // Returns the lines that mark one of a payment's disputes, or with none, the payment itself.
@@ -735,8 +744,8 @@ fn Model.expect_same(self, policy: Policy, rows: [Row]) {
 
 fn follow(policy: Policy, rulebook: Rulebook, steps: [(PaymentId, Step)]) {
   var model = Model { rulebook }, rows = List<Row>()
-  for (payment, step) in steps {
-    if model.log_step(payment, step) is some(row) { rows.push(row) }
+  for step in steps {
+    rows += log_steps(edit model, [step])
     model.expect_same(policy, rows)
   }
 }
@@ -772,7 +781,7 @@ test "it matches on any day, however the rows of different days and unreadable o
   var model = Model { rulebook: drawn.rulebook() }, rows = List<Row>(), evenings = List<Model>()
   for (payment, step) in opened(:q, first, [:wait(1)]) + opened(:p, first) + steps {
     if step is :wait(days) and days > 0 { evenings.push(model) }
-    row = model.log_step(payment, step) else continue
+    [row] = log_steps(edit model, [(payment, step)]) else continue
 
     // A row may go anywhere below the last one of its own day.
     highest = (rows.find_last_where(other => other.day == row.day) else -1) + 1
@@ -804,7 +813,6 @@ test "it matches when many notices are alike" (
   history: History,
   notices: List<(ShortWait, OpenedPayment, Id, EarlyRound, NearCents?)>,
 ) {
-  inquiry = Round { reason: :fraud, stage: :inquiry }
   var steps = opened(:q, inquiry) + opened(:p, inquiry, history.steps)
   for (days, payment, id, round, demand) in notices {
     steps.push((payment, :wait(days)))
@@ -824,22 +832,35 @@ table History     | steps: List<Step> {
   ruled           | [:act(:a, :rule(12))]
 }
 
+// Returns steps that pay 20 cents, refund some of them, and dispute 12.
+fn refunded(cents: Cents) -> List<Step> {
+  [:pay(20), :refund(cents), :act(:a, :notice(inquiry, 12))]
+}
+
+// Returns the statement on the day that one payment's steps end, without asking the model.
+fn statement_after(steps: [Step]) -> Statement {
+  var today = 1, log = Text(header)
+  for step in steps {
+    if step is :wait(days) { today += days }
+    if row_for(:p, step) is some(row) { log.add("{day(today)},{row}\n") }
+  }
+
+  log_file.read(log).statement(sample_policy(), day(today))
+}
+
 // This doesn't use the model's rules, so it holds even where the model and the library share a gap.
 test "no notice asks for a refunded payment without a warning" (
   refund: Cents,
   history: History,
-  steps: List<Step>,
+  more: List<Step>,
 ) {
-  var today = 1, log = Text(header)
-  inquiry = Round { reason: :fraud, stage: :inquiry }
-  opening: List<Step> = [:pay(20), :refund(refund), :act(:a, :notice(inquiry, 12))]
-  for step in opening + history.steps + steps {
-    if step is :wait(days) { today += days }
-    if row_for(:p, step) is some(row) { log.add("{day(today)},{row}\n") }
+  steps = refunded(refund) + history.steps + more
+  for at, step in steps {
     if step is not :act(_, :notice(_, _)) { continue }
 
-    statement = log_file.read(log).statement(sample_policy(), day(today))
-    if statement.refused.any(refusal => refusal.line == log.count("\n")) { continue }
+    statement = statement_after(steps[..at + 1])
+    line = 2 + steps[..at].count(earlier => earlier is not :wait(_))
+    if statement.refused.any(refusal => refusal.line == line) { continue }
     expect report.render(statement).contains("already refunded")
   }
 }
@@ -849,15 +870,8 @@ test "whatever the ending, a late move is flagged if it takes from a refunded pa
   refund: Cents,
   late: Action,
 ) {
-  var today = 1, log = Text(header)
-  inquiry = Round { reason: :fraud, stage: :inquiry }
-  opening: List<Step> = [:pay(20), :refund(refund), :act(:a, :notice(inquiry, 12))]
-  for step in opening + each(History.all[1..]).steps + [:wait(1), :act(:a, late)] {
-    if step is :wait(days) { today += days }
-    if row_for(:p, step) is some(row) { log.add("{day(today)},{row}\n") }
-  }
-
-  statement = log_file.read(log).statement(sample_policy(), day(today))
+  ended = refunded(refund) + each(History.all[1..]).steps
+  statement = statement_after(ended + [:wait(1), :act(:a, late)])
   takes = statement.refused.is_empty() and match late {
     :notice(_, _) | :concede(_) => true
     :rule(cents) => cents < statement.accounts[0].totals.split.won.units
@@ -873,12 +887,8 @@ test "a copy of an accepted notice changes no account, anywhere below it" (
   history: History,
   steps: List<(PaymentId, Step)>,
 ) {
-  var model = Model { rulebook: example_rulebook() }, rows = List<Row>()
-  inquiry = Round { reason: :fraud, stage: :inquiry }
-  for (payment, step) in opened(:q, inquiry) + opened(:p, inquiry, history.steps) + steps {
-    if model.log_step(payment, step) is some(row) { rows.push(row) }
-  }
-
+  var model = Model { rulebook: example_rulebook() }
+  rows = log_steps(edit model, opened(:q, inquiry) + opened(:p, inquiry, history.steps) + steps)
   policy = sample_policy()
   before = statement_of(rows, policy, model.today)
   for at, row in rows {
@@ -908,7 +918,6 @@ test "it matches when rulings come after any ending" (
     if refund is some(cents) { steps.push(:refund(cents)) }
   }
 
-  inquiry = Round { reason: :fraud, stage: :inquiry }
   follow(sample_policy(), example_rulebook(), opened(:p, inquiry, steps))
 }
 
@@ -1027,11 +1036,9 @@ test "a dispute that's shown as over, with no window, never changes by a cent" (
   lives: Lives,
   more: List<Step>,
 ) {
-  var model = Model { rulebook: drawn.rulebook() }, rows = List<Row>()
-  for (payment, step) in steps_of(lives, model.rulebook) + more.map(one => (PaymentId.p, one)) {
-    if model.log_step(payment, step) is some(row) { rows.push(row) }
-  }
-
+  var model = Model { rulebook: drawn.rulebook() }
+  steps = steps_of(lives, model.rulebook) + more.map(step => (PaymentId.p, step))
+  rows = log_steps(edit model, steps)
   policy = policy_of(model.rulebook)
   var settled: Split? = none
   for today in 1..=model.today {
@@ -1059,9 +1066,8 @@ test "a shorter report is the full one without its finished payments, whatever t
   var model = Model { rulebook: drawn.rulebook() }, rows = List<Row>()
   first = model.rulebook.keys()[0]
   for at, story in stories {
-    for (payment, step) in opened(PaymentId.all[at], first, story.history.steps + story.more) {
-      if model.log_step(payment, step) is some(row) { rows.push(row) }
-    }
+    steps = opened(PaymentId.all[at], first, story.history.steps + story.more)
+    rows += log_steps(edit model, steps)
   }
 
   policy = policy_of(model.rulebook)
