@@ -1,5 +1,5 @@
 import sim
-import ./samples { all_spaces, day, header, log_csv, text_of }
+import ./samples { Slip, all_spaces, cells_of, day, header, log_csv, text_of }
 
 fn problem(row: Str) -> Text {
   log = read(header + row)
@@ -102,7 +102,7 @@ test "a file without its columns, or with an open quote, isn't read" {
 
 test "two stray quotes can't hide the rows between them, whichever column they're in" {
   column = each(0..9)
-  var first = "2027-01-02,submission,P,D,,,,photo,".split(',').map(cell => Text(cell))
+  var first = cells_of("2027-01-02,submission,P,D,,,,photo,")
   var last = copy first
   first[column] = "\"{first[column]}"
   last[column] = "{last[column]}\""
@@ -155,7 +155,7 @@ test "a note may mention a date and an event, unless it has too many commas" {
 }
 
 test "a heading of several lines isn't taken for rows" {
-  var names = header.trim().split(',').map(name => Text(name))
+  var names = cells_of(header.trim())
   names.insert(each(0..=8), "\"Refund\nreason\"")
   expect read(names.join(",")) == LogFile {}
 }
@@ -199,18 +199,7 @@ test "each row that isn't blank is read or set aside, under its own line" (sampl
   expect log.unreadable.map(refusal => refusal.line) == unreadable_lines
 }
 
-type Slip = faultless | bad_date | bad_event | cell_too_few | cell_too_many
 type Slips = List<Slip> where 1 <= it.size <= 4
-
-// Returns the cells of a notice, with a note at `note_at`.
-fn Slip.cells(self, note_at: Int) -> List<Text> {
-  var cells = "2027-01-02,notice,P,D,inquiry,fraud,5,".split(',').map(cell => Text(cell))
-  if self is :bad_date { cells[0] = "1/2/2027" }
-  if self is :bad_event { cells[1] = "notcie" }
-  if self is not :cell_too_few { cells.insert(note_at, "call Ann") }
-  if self is :cell_too_many { cells.insert(note_at, "urgent") }
-  cells
-}
 
 fn Refusal.last_line(self) -> Int {
   rest = @message.cut_text("down to line ").1 else return @line
@@ -219,8 +208,8 @@ fn Refusal.last_line(self) -> Int {
 
 test "wherever two stray quotes fall, each line is read or named" (slips: Slips) {
   note_at = Sim.below(9)
-  var lines =
-    [header.trim().split(',').map(name => Text(name))] + slips.map(slip => slip.cells(note_at))
+  notice = cells_of("2027-01-02,notice,P,D,inquiry,fraud,5,")
+  var lines = [cells_of(header.trim())] + slips.map(slip => slip.cells(notice, "call Ann", note_at))
   lines[0].insert(note_at, "note")
 
   last = 1 + Sim.below(slips.size)

@@ -7,7 +7,7 @@ import ./log_file
 import ./policy { Policy }
 import ./report
 import ./rounds { Account, Statement }
-import ./samples { day, header, sample_policy }
+import ./samples { Slip, cells_of, day, header, sample_policy }
 import ./split { Money, Split }
 
 type Reason = fraud | not_received
@@ -123,7 +123,8 @@ type Step = wait(Wait) | pay(Price) | refund(Cents) | act(Id, Action)
 type Fate = open | won | conceded | lost
 type Party = merchant | issuer | network
 
-type Late =
+// A move that the report may have to warn of.
+type Concern =
   // A notice that found no cent open, or asked for one that was won. `open` is what it left open.
   | notice(on_day: Int, cents: Int, open: Int)
   | ruling(on_day: Int, cents: Int, after: Gift)
@@ -148,7 +149,7 @@ type Case {
   documents: List<Document> = [],
   // Every amount that an accepted notice gave.
   amounts: List<Int>,
-  late: List<Late> = [],
+  concerns: List<Concern> = [],
   // This is what the last move or deadline that decided cents gave, so it's the ending's at the
   // end.
   gift: Gift = Gift { giver: "", cents: 0 },
@@ -250,11 +251,11 @@ fn Case.act(edit self, action: Action, rulebook: Rulebook, today: Int) -> Bool {
   if open == 0 {
     if action is :notice(_, demand) {
       if demand is some(cents) { @amounts.push(cents) }
-      @late.push(:notice(today, @amounts[@amounts.size - 1], open))
+      @concerns.push(:notice(today, @amounts[@amounts.size - 1], open))
     }
 
-    if action is :rule(cents) { @late.push(:ruling(today, cents, @gift)) }
-    if action is :concede(cents) { @late.push(:concession(today, cents)) }
+    if action is :rule(cents) { @concerns.push(:ruling(today, cents, @gift)) }
+    if action is :concede(cents) { @concerns.push(:concession(today, cents)) }
     return true
   }
 
@@ -296,8 +297,8 @@ fn Case.act(edit self, action: Action, rulebook: Rulebook, today: Int) -> Bool {
         while @count(:open) > cents { _ = @settle(1, :won) }
         while @cents.size < cents { @cents.push(:open) }
         asks_again = cents > @cents.size - @count(:won)
-        if asks_again { @late.push(:notice(today, cents, @count(:open))) }
-        if asks_again or not @cut_short.is_empty() { @late.push(:doubt(today)) }
+        if asks_again { @concerns.push(:notice(today, cents, @count(:open))) }
+        if asks_again or not @cut_short.is_empty() { @concerns.push(:doubt(today)) }
       }
     }
   }
@@ -406,7 +407,7 @@ fn Purchase.refund_words(self, claimed: Int) -> Text? {
   "between {Money.units(least)} and {Money.units(most)} already refunded is"
 }
 
-// Returns a late notice's note and its flag, or nothing if it has no flag.
+// Returns a notice's note and its flag, or nothing if it has no flag.
 fn Purchase.notice_lines(self, on_day: Int, cents: Int, open: Int) -> List<Text> {
   range = @refund_words(cents) else return []
   notice = "the notice of {day(on_day)}"
@@ -453,7 +454,7 @@ fn Purchase.concession_lines(self, on_day: Int, cents: Int) -> List<Text> {
 
 // Returns the flags that single moves should have in the report, under their notes, and the checks.
 fn Purchase.warnings(self) -> List<Text> {
-  @cases.values().flat_map(case => case.late.flat_map(late => match late {
+  @cases.values().flat_map(case => case.concerns.flat_map(concern => match concern {
     :notice(on_day, cents, open) => @notice_lines(on_day, cents, open)
     :ruling(on_day, cents, after) => @ruling_lines(on_day, cents, after)
     :concession(on_day, cents) => @concession_lines(on_day, cents)
@@ -569,24 +570,17 @@ fn Purchase.expect_same(self, account: Account, today: Int) {
   expect account.totals.overclaimed.units == max(claimed - @paid, 0)
 }
 
-// A slip that makes a row unreadable, whatever its date.
-type Flaw = bad_date | bad_event | cell_too_few | cell_too_many
-
-data Row { day: Int, payment: PaymentId, step: Step, is_refused: Bool, flaw: Flaw? = none }
+data Row { day: Int, payment: PaymentId, step: Step, is_refused: Bool, slip: Slip = :faultless }
 
 fn Row.text(self) -> Text {
   rest = row_for(@payment, @step) else panic("a wait has no row")
-  flaw = @flaw else return "{day(@day)},{rest}"
-  match flaw {
-    :bad_date => "1/2/2027,{rest}"
-    :bad_event => "{day(@day)},un{rest}"
-    :cell_too_few => "{day(@day)},{rest.cut_last(',').0}"
-    :cell_too_many => "{day(@day)},{rest},"
-  }
+  cells = cells_of("{day(@day)},{rest}")
+  last = cells.size - 1
+  @slip.cells(cells[..last], cells[last], last).join(",")
 }
 
 fn Row.is_refused_on(self, today: Int) -> Bool {
-  @is_refused and (@day <= today or @flaw is not none)
+  @is_refused and (@day <= today or @slip is not :faultless)
 }
 
 // The header is on line 1.
@@ -611,7 +605,7 @@ fn log_steps(edit model: Model, steps: [(PaymentId, Step)]) -> List<Row> {
 fn Model.marks(self, rows: [Row], payment: PaymentId, dispute: Id?) -> List<Text> {
   lines = lines_where(rows, row => {
     if not row.is_refused_on(@today) or row.payment != payment { return false }
-    if row.flaw is some(:cell_too_few | :cell_too_many) { return false }
+    if row.slip is :cell_too_few | :cell_too_many { return false }
     if row.step is :act(id, _) and @purchases[payment].cases.has(id) { return dispute == id }
     dispute is none
   })
@@ -711,7 +705,7 @@ fn statement_of(rows: [Row], policy: Policy, today: Int) -> Statement {
 fn Model.expect_same(self, policy: Policy, rows: [Row]) {
   statement = statement_of(rows, policy, @today)
   expect statement.later_lines.sorted()
-    == lines_where(rows, row => row.day > @today and row.flaw is none)
+    == lines_where(rows, row => row.day > @today and row.slip is :faultless)
   expect statement.refused.map(refusal => refusal.line)
     == lines_where(rows, row => row.is_refused_on(@today))
 
@@ -772,11 +766,13 @@ test "it matches for several payments whose disputes have the same names" (
   follow(policy_of(drawn.rulebook()), drawn.rulebook(), opening + steps)
 }
 
+type Mistake = Slip where it is not :faultless
+
 test "it matches on any day, however the rows of different days and unreadable ones are mixed" (
   drawn: DrawnPolicy,
   first: Round,
   steps: List<(PaymentId, Step)>,
-  garbled: List<(Wait, PaymentId, Step, Flaw)>,
+  garbled: List<(Wait, PaymentId, Step, Mistake)>,
 ) {
   var model = Model { rulebook: drawn.rulebook() }, rows = List<Row>(), evenings = List<Model>()
   for (payment, step) in opened(:q, first, [:wait(1)]) + opened(:p, first) + steps {
@@ -788,14 +784,14 @@ test "it matches on any day, however the rows of different days and unreadable o
     rows.insert(highest + Sim.below(rows.size + 1 - highest), row)
   }
 
-  for (number, payment, step, flaw) in garbled {
+  for (number, payment, step, slip) in garbled {
     if step is :wait(_) { continue }
     rows.insert(Sim.below(rows.size + 1), Row {
       day: number,
       payment,
       step,
       is_refused: true,
-      flaw,
+      slip,
     })
   }
 

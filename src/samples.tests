@@ -8,6 +8,22 @@ pub const report_txt: Str = embed "../examples/report.txt"
 
 pub const header = "date,event,payment,dispute,stage,reason,amount,documents\n"
 
+pub fn cells_of(row: Str) -> List<Text> { row.split(',').map(cell => Text(cell)) }
+
+// A slip makes a row unreadable, whatever its date.
+pub type Slip = faultless | bad_date | bad_event | cell_too_few | cell_too_many
+
+// Returns a row's cells: `others`, which begin with its date and its event, and `spare` at `at`.
+// The spare cell is the one that a slip leaves out or repeats.
+pub fn Slip.cells(self, others: [Text], spare: Str, at: Int) -> List<Text> {
+  var cells = copy others
+  if self is :bad_date { cells[0] = "1/2/2027" }
+  if self is :bad_event { cells[1].insert(0, "un") }
+  if self is not :cell_too_few { cells.insert(at, spare) }
+  if self is :cell_too_many { cells.insert(at, spare) }
+  cells
+}
+
 pub fn sample_policy() -> Policy { Policy.read(policy_json) }
 
 // A policy in which fraud's first two stages open windows.
