@@ -1,106 +1,17 @@
 // Compares the library, from CSV to report, with a model that lives through every day and
 // follows every cent. The model has its own copy of the policy's rules.
-import json { Json }
 import sim
-import ./dispute { Turn }
-import ./log_file
-import ./policy { Policy }
-import ./report
-import ./rounds { Account, Statement }
-import ./samples { Slip, cells_of, day, header, sample_policy }
-import ./split { Money, Split }
-
-type Reason = fraud | not_received
-type Stage = inquiry | chargeback | rebuttal | arbitration
-data Round { reason: Reason, stage: Stage }
-
-const inquiry = Round { reason: :fraud, stage: :inquiry }
-
-type Document = receipt | address_match | tracking | signature | rebuttal_letter | case_file | photo
-type Choices = List<Document> where 1 <= it.size <= 3
-type Needs = List<Choices> where it.size <= 2
-type Days = Int where 0 <= it <= 30
-
-// A turn with no issuer's days ends in a ruling.
-data Rules {
-  days: Days,
-  issuer_days: Days?,
-  needs: Needs,
-  reopen_days: Days? = none,
-  appeal_days: Days? = none,
-}
-
-type Rulebook = Map<Round, Rules>
-
-fn example_rulebook() -> Rulebook {
-  rows: List<(Reason, Stage, Days, Days?, Needs)> = [
-    (:fraud, :inquiry, 7, 14, [[:receipt]]),
-    (:fraud, :chargeback, 20, 30, [[:receipt], [:address_match]]),
-    (:fraud, :rebuttal, 10, 10, [[:rebuttal_letter]]),
-    (:fraud, :arbitration, 5, none, [[:case_file]]),
-    (:not_received, :chargeback, 15, 30, [[:receipt], [:tracking, :signature]]),
-    (:not_received, :rebuttal, 10, 10, [[:signature], [:rebuttal_letter]]),
-    (:not_received, :arbitration, 5, none, [[:case_file]]),
-  ]
-
-  Map.of(rows, ((reason, stage, days, issuer_days, needs)) => {
-    (Round { reason, stage }, Rules { days, issuer_days, needs })
-  })
-}
-
-// Rules for each stage of each reason, and maybe one round that's left out.
-data DrawnPolicy { rules: [[Rules; 4]; 2], gap: Round? }
-
-fn DrawnPolicy.rulebook(self) -> Rulebook {
-  var rulebook: Rulebook = Map()
-  for reason in Reason.all {
-    stages = Stage.all.filter(stage => Round { reason, stage } != @gap)
-    for stage in stages {
-      var rules = @rules[Int(reason)][Int(stage)]
-
-      // A policy is refused if a reason's last stage has a window.
-      if stage == stages.last() {
-        rules = Rules { ..rules, reopen_days: none, appeal_days: none }
-      }
-
-      rulebook[Round { reason, stage }] = rules
-    }
-  }
-
-  rulebook
-}
-
-data PolicyJson { stages: List<Stage>, reasons: Map<Text, Map<Text, StageJson>> = Map() }
-
-data StageJson {
-  merchant_days: Int,
-  issuer_days: Int?,
-  reopen_days: Int?,
-  appeal_days: Int?,
-  evidence: Map<Text, Choices>,
-}
-
-PolicyJson is Json
-
-fn policy_of(rulebook: Rulebook) -> Policy {
-  var file = PolicyJson { stages: Stage.all }
-
-  // A reason's stages are written backward, since only the list of stages gives their order.
-  for round in rulebook.keys().reversed() {
-    Rules { days, issuer_days, needs, reopen_days, appeal_days } = rulebook[round]
-    var evidence = Map<Text, Choices>()
-    for number, choices in needs { evidence["need {number}"] = choices }
-    edit stages = file.reasons.get_or_insert(round.reason.name, Map())
-    stages[round.stage.name] = StageJson {
-      merchant_days: days,
-      issuer_days,
-      reopen_days,
-      appeal_days,
-      evidence,
-    }
-  }
-
-  Policy.read(json.encode(file))
+import /src/dispute { Turn }
+import /src/log_file
+import /src/policy { Policy }
+import /src/report
+import /src/rounds { Account, Statement }
+import /src/samples { Slip, cells_of, day, header, sample_policy }
+import /src/split { Money, Split }
+import ./readers { is_key_line, is_warning, outline_of, runs_of, shortened, window_rows_of }
+import ./rulebook {
+  Document, DrawnPolicy, Reason, Round, Rulebook, Rules, Stage, example_rulebook, inquiry,
+  policy_of,
 }
 
 type Cents = Int where 1 <= it <= 12
@@ -477,19 +388,6 @@ fn Case.document_lines(self, rulebook: Rulebook) -> List<Text> {
     + useless.map(document => "    CHECK: nothing in the policy accepts \"{document.name}\"")
 }
 
-// Returns each run of a report's lines that begin with `start`, after the line that's above it.
-fn runs_of(start: Str, text: Str) -> List<Text> {
-  lines = text.lines()
-  var found = List<Text>()
-  for at, line in lines {
-    if not line.starts_with(start) { continue }
-    if not lines[at - 1].starts_with(start) { found.push(lines[at - 1]) }
-    found.push(line)
-  }
-
-  found
-}
-
 fn by_words(today: Int, days_left: Int) -> Text {
   left: Text = if days_left == 0 { "today" } else { "in {days_left.with_noun("day", "days")}" }
   "by {day(today + days_left)} ({left})"
@@ -539,14 +437,6 @@ fn Purchase.key_lines(self, today: Int) -> List<Text> {
   }
 
   lines + @cases.values().flat_map(case => case.next_move(today))
-}
-
-fn is_key_line(line: Str) -> Bool {
-  ["  Disputed", "  FLAG", "    Next", "    Needed"].any(start => line.starts_with(start))
-}
-
-fn is_warning(line: Str) -> Bool {
-  line.starts_with("    FLAG") or line.starts_with("    CHECK: the notice")
 }
 
 fn Purchase.expect_same(self, account: Account, today: Int) {
@@ -624,23 +514,6 @@ fn Model.outline(self, rows: [Row], payment: PaymentId) -> List<Text> {
   lines
 }
 
-// Returns a report's headings and marks, and any line that comes between a mark and the next block.
-fn outline_of(text: Str) -> List<Text> {
-  var outline = List<Text>(), is_under_mark = false
-  for line in text.lines() {
-    is_mark = line.contains("was refused")
-    if line.starts_with("Payment ") or line.starts_with("  Dispute ") {
-      outline.push(line.cut(':').0)
-    } else if is_mark or (is_under_mark and not line.is_empty()) {
-      outline.push(line)
-    }
-
-    is_under_mark = is_mark
-  }
-
-  outline
-}
-
 // Returns the rows of the table of windows, with one space between cells.
 fn Model.window_rows(self) -> List<Text> {
   var rows = List<Text>()
@@ -660,41 +533,6 @@ fn Model.window_rows(self) -> List<Text> {
   }
 
   rows
-}
-
-fn window_rows_of(text: Str) -> List<Text> {
-  rows = text.lines().filter(line => line.starts_with("appeal") or line.starts_with("reopen"))
-  rows.map(row => row.words().list().join(" "))
-}
-
-// Says whether `--since` leaves out a payment, going only by its block in the full report.
-fn is_left_out(block: Str, since: Int) -> Bool {
-  lines = block.lines().map(line => line.trim())
-  endings = lines.filter(line => line.starts_with("Over: "))
-  late = lines.filter(line => line.contains(" came after the dispute was over"))
-  endings.size == lines.count(line => line.starts_with("Dispute "))
-    and endings.all(line => line.last_bytes(10) < "{day(since)}")
-    and late.all(line => line.cut_text(" came after").0.last_bytes(10) < "{day(since)}")
-    and lines.all(line => line.cut(':').0 is not "Not final" | "FLAG" | "CHECK")
-}
-
-// Cuts a full report down to the one that `--since` should give.
-fn shortened(full: Str, since: Int) -> Text {
-  var kept = List<Text>(), count = 0
-  for block in full.trim_end().split_text("\n\n") {
-    if block.starts_with("Payment ") and is_left_out(block, since) {
-      count += 1
-    } else {
-      kept.push(block)
-    }
-  }
-
-  if count > 0 {
-    noun = if count == 1 { "payment" } else { "payments" }
-    kept[0].add("\nLeft out: {count} {noun} finished before {day(since)}")
-  }
-
-  kept.join("\n\n") + "\n"
 }
 
 fn statement_of(rows: [Row], policy: Policy, today: Int) -> Statement {
