@@ -6,22 +6,23 @@ import /src/log_file
 import /src/policy { Policy }
 import /src/report
 import /src/rounds { Account, Statement }
-import /src/samples { Slip, cells_of, day, header, sample_policy }
+import /src/samples { Slip, day, header, sample_policy }
 import /src/split { Money, Split }
+import ./generators { History, Lives, opened, play, steps_of }
 import ./readers { is_key_line, is_warning, outline_of, runs_of, shortened, window_rows_of }
+import ./rows { Row, log_steps, row_for, statement_of }
 import ./rulebook {
-  Document, DrawnPolicy, Reason, Round, Rulebook, Rules, Stage, example_rulebook, inquiry,
-  policy_of,
+  Document, DrawnPolicy, Round, Rulebook, Rules, Stage, example_rulebook, inquiry, policy_of,
 }
 
-type Cents = Int where 1 <= it <= 12
-type Award = Int where 0 <= it <= 13
-type Wait = Int where 0 <= it <= 16
-type Price = Int where 1 <= it <= 24
-type PaymentId = p | q | r
-type Id = a | b
+pub type Cents = Int where 1 <= it <= 12
+pub type Award = Int where 0 <= it <= 13
+pub type Wait = Int where 0 <= it <= 16
+pub type Price = Int where 1 <= it <= 24
+pub type PaymentId = p | q | r
+pub type Id = a | b
 
-type Action =
+pub type Action =
   | notice(Round, Cents?)
   | submit(List<Document>)
   | concede(Cents)
@@ -29,13 +30,13 @@ type Action =
   | rule(Award)
   | appeal(Stage)
 
-type Step = wait(Wait) | pay(Price) | refund(Cents) | act(Id, Action)
+pub type Step = wait(Wait) | pay(Price) | refund(Cents) | act(Id, Action)
 
-type Fate = open | won | conceded | lost
-type Party = merchant | issuer | network
+pub type Fate = open | won | conceded | lost
+pub type Party = merchant | issuer | network
 
 // A move that the report may have to warn of.
-type Concern =
+pub type Concern =
   // A notice that found no cent open, or asked for one that was won. `open` is what it left open.
   | notice(on_day: Int, cents: Int, open: Int)
   | ruling(on_day: Int, cents: Int, after: Gift)
@@ -44,14 +45,14 @@ type Concern =
   | doubt(on_day: Int)
 
 // What ended a case, as a flag names it, and the cents that the merchant won by that alone.
-data Gift { giver: Text, cents: Int }
+pub data Gift { giver: Text, cents: Int }
 
-type Way = appeal | reopen
+pub type Way = appeal | reopen
 
 // A window. `cents` has the positions of the cents that it covers.
-data Chance { cents: List<Int>, days_left: Int }
+pub data Chance { cents: List<Int>, days_left: Int }
 
-type Case {
+pub data Case {
   cents: List<Fate>,
   round: Round,
   rules: Rules,
@@ -73,7 +74,7 @@ type Case {
   reopenings: List<Text> = [],
 }
 
-fn Case.count(self, fate: Fate) -> Int { @cents.count(cent => cent == fate) }
+pub fn Case.count(self, fate: Fate) -> Int { @cents.count(cent => cent == fate) }
 
 // Returns the positions of the cents that it settles.
 fn Case.settle(edit self, how_many: Int, fate: Fate) -> List<Int> {
@@ -217,7 +218,7 @@ fn Case.act(edit self, action: Action, rulebook: Rulebook, today: Int) -> Bool {
   true
 }
 
-type Purchase {
+pub data Purchase {
   paid: Int,
   refunded: Int = 0,
   cases: Map<Id, Case> = Map(),
@@ -242,10 +243,10 @@ fn Purchase.act(edit self, id: Id, action: Action, rulebook: Rulebook, today: In
   true
 }
 
-type Model { rulebook: Rulebook, today: Int = 1, purchases: Map<PaymentId, Purchase> = Map() }
+pub data Model { rulebook: Rulebook, today: Int = 1, purchases: Map<PaymentId, Purchase> = Map() }
 
 // Returns false if the step is refused.
-fn Model.step(edit self, payment: PaymentId, step: Step) -> Bool {
+pub fn Model.step(edit self, payment: PaymentId, step: Step) -> Bool {
   match step {
     :wait(days) => for _ in 0..days {
       @today += 1
@@ -271,26 +272,6 @@ fn Model.step(edit self, payment: PaymentId, step: Step) -> Bool {
   }
 
   true
-}
-
-// Returns a step's row of the log, apart from its date.
-fn row_for(payment: PaymentId, step: Step) -> Text? {
-  name = payment.name
-  match step {
-    :wait(_) => none
-    :pay(cents) => "payment,{name},,,,{Money.units(cents)},"
-    :refund(cents) => "refund,{name},,,,{Money.units(cents)},"
-    :act(id, :notice(round, demand)) => {
-      amount = demand.map(cents => Money.units(cents).text()) else ""
-      "notice,{name},{id.name},{round.stage.name},{round.reason.name},{amount},"
-    }
-    :act(id, :submit(documents)) =>
-      "submission,{name},{id.name},,,,{documents.map(document => document.name).join(";")}"
-    :act(id, :concede(cents)) => "concession,{name},{id.name},,,{Money.units(cents)},"
-    :act(id, :withdraw(cents)) => "withdrawal,{name},{id.name},,,{Money.units(cents)},"
-    :act(id, :rule(cents)) => "ruling,{name},{id.name},,,{Money.units(cents)},"
-    :act(id, :appeal(stage)) => "appeal,{name},{id.name},{stage.name},,,"
-  }
 }
 
 fn Case.has_turn(self, turn: Turn, today: Int) -> Bool {
@@ -460,35 +441,9 @@ fn Purchase.expect_same(self, account: Account, today: Int) {
   expect account.totals.overclaimed.units == max(claimed - @paid, 0)
 }
 
-data Row { day: Int, payment: PaymentId, step: Step, is_refused: Bool, slip: Slip = :faultless }
-
-fn Row.text(self) -> Text {
-  rest = row_for(@payment, @step) else panic("a wait has no row")
-  cells = cells_of("{day(@day)},{rest}")
-  last = cells.size - 1
-  @slip.cells(cells[..last], cells[last], last).join(",")
-}
-
-fn Row.is_refused_on(self, today: Int) -> Bool {
-  @is_refused and (@day <= today or @slip is not :faultless)
-}
-
 // The header is on line 1.
 fn lines_where(rows: [Row], matches: fn(Row) -> Bool) -> List<Int> {
   List.filled_by(rows.size, at => at + 2).filter(line => matches(rows[line - 2]))
-}
-
-// Takes the steps, and returns their rows of the log.
-fn log_steps(edit model: Model, steps: [(PaymentId, Step)]) -> List<Row> {
-  var rows = List<Row>()
-  for (payment, step) in steps {
-    is_refused = not model.step(payment, step)
-    if step is not :wait(_) {
-      rows.push(Row { day: model.today, payment, step, is_refused })
-    }
-  }
-
-  rows
 }
 
 // Returns the lines that mark one of a payment's disputes, or with none, the payment itself.
@@ -535,11 +490,6 @@ fn Model.window_rows(self) -> List<Text> {
   rows
 }
 
-fn statement_of(rows: [Row], policy: Policy, today: Int) -> Statement {
-  log = header + rows.map(row => "{row.text()}\n").join("")
-  log_file.read(log).statement(policy, day(today))
-}
-
 fn Model.expect_same(self, policy: Policy, rows: [Row]) {
   statement = statement_of(rows, policy, @today)
   expect statement.later_lines.sorted()
@@ -580,11 +530,6 @@ fn follow(policy: Policy, rulebook: Rulebook, steps: [(PaymentId, Step)]) {
     rows += log_steps(edit model, [step])
     model.expect_same(policy, rows)
   }
-}
-
-// Returns steps that pay 20 cents, dispute 12 of them, and then go on with the same payment.
-fn opened(payment: PaymentId, first: Round, rest: [Step] = []) -> List<(PaymentId, Step)> {
-  ([Step.pay(20), :act(:a, :notice(first, 12))] + rest).map(step => (payment, step))
 }
 
 test "the statement matches the model after every step" (first: Round, steps: List<Step>) {
@@ -654,16 +599,6 @@ test "it matches when many notices are alike" (
   }
 
   follow(sample_policy(), example_rulebook(), steps)
-}
-
-// Leaves a dispute over 12 cents open, or ends it. Random steps alone seldom win one in full.
-table History     | steps: List<Step> {
-  open            | []
-  merchant_missed | [:wait(8)]
-  issuer_missed   | [:act(:a, :submit([:receipt])), :wait(15)]
-  conceded        | [:act(:a, :concede(12))]
-  withdrawn       | [:act(:a, :withdraw(12))]
-  ruled           | [:act(:a, :rule(12))]
 }
 
 // Returns steps that pay 20 cents, refund some of them, and dispute 12.
@@ -781,55 +716,6 @@ test "a late ruling changes no cent, and is flagged unless it would have changed
   expect report.render(late).contains("FLAG: the ruling") == not agrees
 }
 
-// Random steps alone seldom end a dispute and then use a window, so these lives do little else.
-type End = lapse | answer_and_lapse | concede | withdraw | rule(Award)
-type Return = notice(Reason, Cents?) | appeal
-data Life { before: Step?, end: End, after: Step?, pause: Wait, back: Return }
-type Lives = List<Life> where it.size <= 4
-
-// Returns the step that's next for the dispute `a`, if it's to end in this way.
-fn Case.step_toward(self, end: End) -> Step {
-  all_open = Cents.of(min(@count(:open), 12)) else panic("a cent is open")
-  match end {
-    :concede => :act(:a, :concede(all_open))
-    :withdraw => :act(:a, :withdraw(all_open))
-    :rule(cents) => :act(:a, :rule(min(cents, all_open)))
-    :answer_and_lapse if @party is :merchant => :act(:a, :submit(Document.all))
-    else => if @party is :network { :act(:a, :rule(1)) } else { :wait(1) }
-  }
-}
-
-// Returns steps that end a dispute and try to bring it back at the next stage, again and again.
-fn steps_of(lives: Lives, rulebook: Rulebook) -> List<(PaymentId, Step)> {
-  var model = Model { rulebook }, steps = List<(PaymentId, Step)>()
-  first = rulebook.keys()[0]
-  model.extend(edit steps, [:pay(20), :refund(9), :act(:a, :notice(first, 12))])
-  for life in lives {
-    if life.before is some(step) { model.extend(edit steps, [step]) }
-    while model.purchases[:p].cases[:a].count(:open) > 0 {
-      model.extend(edit steps, [model.purchases[:p].cases[:a].step_toward(life.end)])
-    }
-
-    if life.after is some(step) { model.extend(edit steps, [step]) }
-    stage = Stage.all.get(Int(model.purchases[:p].cases[:a].round.stage) + 1) else :arbitration
-    back: Action = match life.back {
-      :notice(reason, demand) => :notice(Round { reason, stage }, demand)
-      :appeal => :appeal(stage)
-    }
-
-    model.extend(edit steps, [:wait(life.pause), :act(:a, back)])
-  }
-
-  steps
-}
-
-fn Model.extend(edit self, edit steps: List<(PaymentId, Step)>, more: [Step]) {
-  for step in more {
-    _ = @step(:p, step)
-    steps.push((:p, step))
-  }
-}
-
 test "it matches when a dispute ends and comes back, again and again" (
   drawn: DrawnPolicy,
   lives: Lives,
@@ -850,14 +736,14 @@ test "it matches when notices follow the appeals of several rulings" (hearings: 
   }
 
   var model = Model { rulebook }, steps = List<(PaymentId, Step)>()
-  model.extend(edit steps, [:pay(20), :act(:a, :notice(rulebook.keys()[0], 12))])
+  play(edit model, edit steps, [:pay(20), :act(:a, :notice(rulebook.keys()[0], 12))])
   for at, hearing in hearings {
     open = model.purchases[:p].cases[:a].count(:open)
     ruling: Step = :act(:a, :rule(hearing.award % max(open, 1)))
     next = Round { reason: :fraud, stage: Stage.all[at + 1] }
-    model.extend(edit steps, [ruling, :wait(hearing.pause), :act(:a, :appeal(next.stage))])
+    play(edit model, edit steps, [ruling, :wait(hearing.pause), :act(:a, :appeal(next.stage))])
     for (days, demand) in hearing.demands {
-      model.extend(edit steps, [:wait(days), :act(:a, :notice(next, demand))])
+      play(edit model, edit steps, [:wait(days), :act(:a, :notice(next, demand))])
     }
   }
 
