@@ -2,8 +2,9 @@
 import sim
 import /src/policy { Policy }
 import /src/samples { Slip, sample_policy }
+import ./expected { expect_same }
 import ./generators { History, Lives, opened, play, steps_of }
-import ./model { Award, Cents, Id, Model, PaymentId, Step, Wait, expect_same }
+import ./model { Award, Cents, Id, Model, PaymentId, Step, Wait }
 import ./rows { Row, log_steps }
 import ./rulebook {
   DrawnPolicy, Round, Rulebook, Rules, Stage, example_rulebook, inquiry, policy_of,
