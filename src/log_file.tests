@@ -100,66 +100,6 @@ test "a file without its columns, or with an open quote, isn't read" {
   expect read(header + "\"2027") fails csv.ParseError { line: 2, kind: :unclosed_quote }
 }
 
-test "two stray quotes can't hide the rows between them, whichever column they're in" {
-  column = each(0..9)
-  var first = cells_of("2027-01-02,submission,P,D,,,,photo,")
-  var last = copy first
-  first[column] = "\"{first[column]}"
-  last[column] = "{last[column]}\""
-
-  rows = [first.join(","), "2027-01-03,notice,P,E,inquiry,fraud,5,,", last.join(",")]
-  text = rows.join(each("\n", "\r\n"))
-  log = read(header.replace("\n", ",note\n") + text)
-  message = "a quoted cell takes in the rows down to line 4, so look for a stray quote"
-  quoted = text.split('"').list()[1]
-  named = Place {
-    payment: if column == 2 { quoted } else { "P" },
-    dispute: if column == 3 { quoted } else { "D" },
-  }
-
-  expect log == LogFile { unreadable: [Refusal { line: 2, message, named }] }
-}
-
-test "two stray quotes can't hide a row that has a mistake of its own" {
-  hidden = each(
-    "2027-01-02,notice,P,D,inquiry,fraud,100,",
-    "2027-01-02,Notice,P,D,inquiry,fraud,100,,",
-    "1/2/2027,notice,P,D,inquiry,fraud,100,,",
-    "1/2/2027,Notice,P,D,inquiry,fraud,100,,",
-    "1/2/2027,appeal,P,D,arbitration,,,,",
-    "2027-01-02,appeal,P,D,arbitration,",
-  )
-  log = read(header.replace("\n", ",note\n") + "2027-01-01,payment,P,,,,100,,\"\n{hidden}\"")
-  message = "a quoted cell takes in the rows down to line 3, so look for a stray quote"
-  named = Place { payment: "P" }
-  expect log == LogFile { unreadable: [Refusal { line: 2, message, named }] }
-}
-
-test "a note of several lines isn't taken for rows, up to four commas" {
-  note = each(
-    "2027-01-02\nrefund",
-    "2027-01-02, refund\nsent",
-    "a, b, c,\nrefund, by 2027-01-02",
-    "\n2027-01-02,appeal,P,D,arbitration",  // This is the rule's limit, as it could be a row.
-  )
-  log = read("note," + header + "\"{note}\",2027-01-01,payment,P,,,,5,")
-  expect log.entries.size == 1 and log.unreadable.is_empty()
-}
-
-test "a note may mention a date and an event, unless it has too many commas" {
-  more = each(0..4)
-  commas = ", and so on".repeat(more)
-  note = "Called Ann, Bob and Cy, 2027-01-02, no answer{commas}\nOffer a credit, refund{commas}"
-  log = read(header.replace("\n", ",note\n") + "2027-01-01,payment,P,,,,5,,\"{note}\"")
-  expect (log.entries.size, log.unreadable.size) == if more == 0 { (1, 0) } else { (0, 1) }
-}
-
-test "a heading of several lines isn't taken for rows" {
-  var names = cells_of(header.trim())
-  names.insert(each(0..=8), "\"Refund\nreason\"")
-  expect read(names.join(",")) == LogFile {}
-}
-
 test "a row of several lines that's set aside names its last" {
   expect problem("\"a\nb\nc\"")
     == "the row has 1 cell, and the header has 8. A quoted cell runs down to line 4"
@@ -199,6 +139,142 @@ test "each row that isn't blank is read or set aside, under its own line" (sampl
   expect log.unreadable.map(refusal => refusal.line) == unreadable_lines
 }
 
+// Returns up to two spaces of any kind, but no line feed, which would change the rows' numbers.
+fn padding(kinds: [Text]) -> Text {
+  List.filled_by(Sim.below(3), _ => sim.one_of(kinds)).join("").replace("\n", "")
+}
+
+test "no mix of spaces around headings, values and documents changes what's read" (_run: u8) {
+  kinds = all_spaces()
+  log = log_csv + "1/2/2027,ruling,P-1002,D-2,,,1,\n,,,,,,,\n"
+  padded = log.lines().map(
+    line => line.split(',')
+      .map(cell => {
+        names = cell.split(';').map(name => "{padding(kinds)}{name}{padding(kinds)}")
+        "\"{names.join(";")}\""
+      })
+      .join(",")
+  )
+  expect read(padded.join("\n")) == read(log)
+}
+
+test "only spaces are ignored, and only around a name" {
+  kinds = Set.of(all_spaces())
+  for code in 0..0x10000 {
+    if code is 0x22 | 0xd800..=0xdfff { continue }  // A quote, and what isn't a character.
+    mark = text_of(code)
+    log = read("{header}2027-01-01,payment,\"{mark}P{mark}Q{mark}\",,,,1,")
+    expect log.entries[0].payment
+      == if kinds.has(mark) { "P{mark}Q" } else { "{mark}P{mark}Q{mark}" }
+  }
+}
+
+// --- Stray quotes, and the rule of five commas ---
+
+// Returns a log whose only row, from line 2 to `last`, is refused by the rule.
+fn refused_down_to(last: Int, named: Place = Place { payment: "P", dispute: "D" }) -> LogFile {
+  message = "a quoted cell takes in the rows down to line {last}, so look for a stray quote"
+  LogFile { unreadable: [Refusal { line: 2, message, named }] }
+}
+
+type Commas = Int where 0 <= it <= 6
+
+test "a row is refused just if one cell has a line break and five commas" (
+  above: Commas,
+  below: Commas,
+) {
+  line_break = each("", "\n", "\r\n")
+  note = "\"{"2027-01-02, ".repeat(above)}{line_break}{"refund, ".repeat(below)}\""
+  others = "\"a,b,c,d,e,f\",\"a,b,c,d,e\nf\""  // Neither counts, and they don't add up.
+  in_row = "a,b,c,{header}{note},{others},2027-01-01,ruling,P,D,,,5,"
+  in_header = "{note},{others},{header}"
+  if line_break.is_empty() or above + below < 5 {
+    expect read(in_row).entries.size == 1 and read(in_row).unreadable.is_empty()
+    expect read(in_header) == LogFile {}
+    return
+  }
+
+  expect read(in_row) == refused_down_to(4)
+  expect read(in_header) fails StrayQuoteInHeader { last_line: 3 }
+}
+
+fn with_cell(row: Str, at: Int, cell: Str) -> Text {
+  var cells = cells_of(row.trim())
+  cells.insert(at, cell)
+  cells.join(",")
+}
+
+test "in any column, only the commas count, and not whether a line looks like a row" {
+  (note, is_refused): (Str, Bool) = each(
+    ("Refund\nreason", false),
+    ("2027-01-02\nrefund", false),
+    ("2027-01-02, refund\nsent", false),
+    ("a, b, c,\nrefund, by 2027-01-02", false),
+    ("Called Ann, Bob and Cy, 2027-01-02, no answer\nOffer a credit, refund", false),
+    ("Called Ann, Bob and Cy, 2027-01-02, no answer, and so on\nOffer a credit, refund", true),
+    ("\n2027-01-02,appeal,P,D,arbitration", false),  // This row is within the rule's limit.
+    ("\n2027-01-02,appeal,P,D,arbitration,", true),
+    ("\n1/2/2027,appeal,P,D,arbitration,,,,", true),
+    ("\n2027-01-02,notice,P,D,inquiry,fraud,100,", true),
+    ("\n2027-01-02,Notice,P,D,inquiry,fraud,100,,", true),
+    ("\n1/2/2027,notice,P,D,inquiry,fraud,100,,", true),
+    ("\n1/2/2027,Notice,P,D,inquiry,fraud,100,,", true),
+  )
+  at = each(0..=8)
+  row = with_cell("2027-01-01,payment,P,,,,5,", at, "\"{note}\"")
+  log = read(with_cell(header, at, "note") + "\n" + row)
+  in_header = with_cell(header, at, "\"{note}\"")
+  if is_refused {
+    expect log == refused_down_to(3, Place { payment: "P" })
+    expect read(in_header) fails StrayQuoteInHeader { last_line: 2 }
+  } else {
+    expect log.entries.size == 1 and log.unreadable.is_empty()
+    expect read(in_header) == LogFile {}
+  }
+}
+
+test "two stray quotes can't hide the rows between them, whichever column they're in" {
+  column = each(0..9)
+  var first = cells_of("2027-01-02,submission,P,D,,,,photo,")
+  var last = copy first
+  first[column] = "\"{first[column]}"
+  last[column] = "{last[column]}\""
+
+  rows = [first.join(","), "2027-01-03,notice,P,E,inquiry,fraud,5,,", last.join(",")]
+  text = rows.join(each("\n", "\r\n"))
+  log = read(header.replace("\n", ",note\n") + text)
+  quoted = text.split('"').list()[1]
+  named = Place {
+    payment: if column == 2 { quoted } else { "P" },
+    dispute: if column == 3 { quoted } else { "D" },
+  }
+
+  expect log == refused_down_to(4, named)
+}
+
+table Cell | text: Str {
+  blank    | ""
+  word     | "fraud"
+  date     | "2027-01-02"
+  event    | "notice"
+  comma    | "Dec 28, 2026"
+}
+
+type Cells = List<Cell> where 5 <= it.size <= 9
+
+// The marks are in a column of notes, so what's left around them is a row with no mistake.
+test "two ditto marks can't hide a row of six cells or more, whatever it holds" (cells: Cells) {
+  hidden = cells.map(cell => cell.text).join(",")
+  good = "2027-01-01,ruling,P,D,,,5,"
+  name = each("Bo", "\"Lee, Ann\"", "\"Lee\nAnn\"")
+  text = each(
+    "{header.trim()},note,name\n{good},\",Bo\n{hidden},\",{name}",
+    "name,note,{header}{name},\",{hidden}\nBo,\",{good}",
+    "{header.trim()},name,note\n{good},{name},\"\n{hidden},\"",
+  )
+  expect read(text) == refused_down_to(text.lines().size)
+}
+
 type Slips = List<Slip> where 1 <= it.size <= 4
 
 fn Refusal.last_line(self) -> Int {
@@ -231,84 +307,5 @@ test "wherever two stray quotes fall, each line is read or named" (slips: Slips)
   for line in (if is_in_header { 3 } else { 2 })..=lines.size {
     expect log.entries.any(entry => entry.line == line)
       or log.unreadable.any(refusal => refusal.line <= line <= refusal.last_line())
-  }
-}
-
-table Cell | text: Str {
-  blank    | ""
-  word     | "fraud"
-  date     | "2027-01-02"
-  event    | "notice"
-  comma    | "Dec 28, 2026"
-}
-
-type Cells = List<Cell> where 5 <= it.size <= 9
-
-// The marks are in a column of notes, so what's left around them is a row with no mistake.
-test "two ditto marks can't hide a row of six cells or more, whatever it holds" (cells: Cells) {
-  hidden = cells.map(cell => cell.text).join(",")
-  good = "2027-01-01,ruling,P,D,,,5,"
-  name = each("Bo", "\"Lee, Ann\"", "\"Lee\nAnn\"")
-  text = each(
-    "{header.trim()},note,name\n{good},\",Bo\n{hidden},\",{name}",
-    "name,note,{header}{name},\",{hidden}\nBo,\",{good}",
-    "{header.trim()},name,note\n{good},{name},\"\n{hidden},\"",
-  )
-  last = text.lines().size
-  message = "a quoted cell takes in the rows down to line {last}, so look for a stray quote"
-  named = Place { payment: "P", dispute: "D" }
-  expect read(text) == LogFile { unreadable: [Refusal { line: 2, message, named }] }
-}
-
-type Commas = Int where 0 <= it <= 6
-
-test "a row is refused just if one cell has a line break and five commas" (
-  above: Commas,
-  below: Commas,
-) {
-  line_break = each("", "\n", "\r\n")
-  note = "\"{"2027-01-02, ".repeat(above)}{line_break}{"refund, ".repeat(below)}\""
-  others = "\"a,b,c,d,e,f\",\"a,b,c,d,e\nf\""  // Neither counts, and they don't add up.
-  in_row = "a,b,c,{header}{note},{others},2027-01-01,ruling,P,D,,,5,"
-  in_header = "{note},{others},{header}"
-  if line_break.is_empty() or above + below < 5 {
-    expect read(in_row).entries.size == 1 and read(in_row).unreadable.is_empty()
-    expect read(in_header) == LogFile {}
-    return
-  }
-
-  message = "a quoted cell takes in the rows down to line 4, so look for a stray quote"
-  named = Place { payment: "P", dispute: "D" }
-  expect read(in_row) == LogFile { unreadable: [Refusal { line: 2, message, named }] }
-  expect read(in_header) fails StrayQuoteInHeader { last_line: 3 }
-}
-
-// Returns up to two spaces of any kind, but no line feed, which would change the rows' numbers.
-fn padding(kinds: [Text]) -> Text {
-  List.filled_by(Sim.below(3), _ => sim.one_of(kinds)).join("").replace("\n", "")
-}
-
-test "no mix of spaces around headings, values and documents changes what's read" (_run: u8) {
-  kinds = all_spaces()
-  log = log_csv + "1/2/2027,ruling,P-1002,D-2,,,1,\n,,,,,,,\n"
-  padded = log.lines().map(
-    line => line.split(',')
-      .map(cell => {
-        names = cell.split(';').map(name => "{padding(kinds)}{name}{padding(kinds)}")
-        "\"{names.join(";")}\""
-      })
-      .join(",")
-  )
-  expect read(padded.join("\n")) == read(log)
-}
-
-test "only spaces are ignored, and only around a name" {
-  kinds = Set.of(all_spaces())
-  for code in 0..0x10000 {
-    if code is 0x22 | 0xd800..=0xdfff { continue }  // A quote, and what isn't a character.
-    mark = text_of(code)
-    log = read("{header}2027-01-01,payment,\"{mark}P{mark}Q{mark}\",,,,1,")
-    expect log.entries[0].payment
-      == if kinds.has(mark) { "P{mark}Q" } else { "{mark}P{mark}Q{mark}" }
   }
 }
