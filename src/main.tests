@@ -47,6 +47,7 @@ test "a file that can't be used stops the report" with scenarios {
     _ = prepare(log_csv, policy_json)
     expect run_command("x log.csv") == stops_with(`policy: "x": no such file or folder`)
     expect run_command("policy.json x") == stops_with(`log: "x": no such file or folder`)
+    expect run_command("policy.json log.csv --on tomorrow").exit_code == 2
 
     // A bad policy is named even if the log is bad too.
     log = "date,event\n"
@@ -55,7 +56,6 @@ test "a file that can't be used stops the report" with scenarios {
       == stops_with("policy: the stage a is listed twice")
     expect run_log(log, policy_json.replace(": 7,", ": -7,"))
       == stops_with("policy: reasons.fraud.inquiry.merchant_days: must be at least 0")
-    expect run_command("policy.json log.csv --on tomorrow").exit_code == 2
   })
 }
 

@@ -1,5 +1,5 @@
 import ./log_file
-import ./samples { day, header, log_csv, report_txt, sample_policy }
+import ./samples { all_spaces, day, header, log_csv, report_txt, sample_policy }
 
 fn report_on(today: Int, log: Str) -> Text {
   render(log_file.read(log).statement(sample_policy(), day(today)))
@@ -99,7 +99,8 @@ test "a notice that comes too late says how to follow it" {
 }
 
 test "a space that was pasted around a value changes nothing, whatever its kind" {
-  space = each(" ", "\t", "\u{a0}", "\u{202f}", "\u{3000}")
+  // These cells aren't quoted, so CR and LF would end their rows.
+  space = each(all_spaces().filter(kind => kind != "\r" and kind != "\n"))
   log = each(
     log_csv.replace("case_file", "case_file{space}"),
     log_csv.replace(";", ";{space}"),

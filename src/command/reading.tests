@@ -91,7 +91,7 @@ test "an invisible character around a name in the policy stops the report" with 
   })
 }
 
-test "two ditto marks can't swallow a notice, whatever commas it has" with scenarios {
+test "a notice between two ditto marks is refused, even with extra commas" with scenarios {
   log = """
     date,event,payment,dispute,stage,reason,amount,documents,notes,customer
     2026-12-15,payment,A,,,,100.00,,,
